@@ -75,10 +75,15 @@ pub spec fn is_possible(grid: Grid, demands: [Size], plan: Plan) -> Bool {
   }
 }
 
-// The cost of a plan's fuel and of its blackouts.
+// The cost of a junction's fuel and of its blackout.
+pub spec fn cost_at(grid: Grid, plan: Plan, j: Int) -> Int {
+  require fits(grid, plan) and 0 <= j < grid.junctions.size
+
+  plan.outputs[j] * grid.junctions[j].cost + plan.unmet[j] * blackout_price
+}
+
 pub spec fn total_cost(grid: Grid, plan: Plan) -> Int {
   require fits(grid, plan)
 
-  range_list(0, grid.junctions.size)
-    .sum(j => plan.outputs[j] * grid.junctions[j].cost + plan.unmet[j] * blackout_price)
+  range_list(0, grid.junctions.size).sum(j => cost_at(grid, plan, j))
 }

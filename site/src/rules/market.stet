@@ -1,7 +1,11 @@
 // The market meets demand a unit at a time, and always buys the cheapest unit that can get there.
 // The price at a junction is what its next unit would cost.
-import ./grid { Grid, Plan, Price, blackout_price }
-import ./offers { Offer, best_offers }
+import ./grid {
+  Grid, Line, Plan, Price, blackout_price, brought, cost_at, fits, imports, is_possible, total_cost,
+}
+import ./offers { Offer, are_real, are_unbeaten, best_offers }
+
+part market_lemmas
 
 pub type Market {
   pub readonly grid: Grid,
@@ -9,22 +13,51 @@ pub type Market {
   pub readonly plan: Plan,
   pub readonly offers: List<Offer>,
 }
+  // No limit is exceeded, and at every junction the units in equal the units out.
+  claim is_possible(@grid, @demands, @plan)
+  claim are_real(@grid, @plan, @offers) and are_unbeaten(@grid, @plan, @offers)
+  // No generator runs at a loss, and demand only goes unmet at the blackout price.
+  claim every j, offer in @offers {
+    (@plan.outputs[j] == 0 or @grid.junctions[j].cost <= offer.price)
+      and (@plan.unmet[j] == 0 or offer.price == blackout_price)
+  }
 
 // Meets the demand at each junction.
 pub fn Market.new(take grid: Grid, demands: [Size]) -> Market {
   require demands.size == grid.junctions.size
+  claim result.grid == old grid and result.demands == demands
+  claim terminates
 
   plan = Plan.idle(grid)
   offers = best_offers(grid, plan)
   var market = Market { grid, demands: List.filled(demands.size, 0), plan, offers }
-  while next_in_turn(market.demands, demands) is some(junction) { market.add_unit(junction) }
+  while next_in_turn(market.demands, demands) is some(junction) {
+    invariant market.grid == old grid
+    invariant every j, demand in market.demands { demand <= demands[j] }
+
+    decreases demands.sum() - market.demands.sum()
+
+    market.add_unit(junction)
+  }
+
   market
 }
 
 // The junction that has had the smallest share of its turns, so that a shortage is spread around.
 fn next_in_turn(taken: [Size], wanted: [Size]) -> Size? {
+  proved require taken.size == wanted.size
+  claim match result {
+    some(j) => j < wanted.size and taken[j] < wanted[j]
+    none => every j, demand in wanted { taken[j] >= demand }
+  }
+
   var next: Size? = none
   for j in 0..wanted.size {
+    invariant match next {
+      some(n) => n < j and taken[n] < wanted[n]
+      none => every i in 0..j { taken[i] >= wanted[i] }
+    }
+
     if taken[j] >= wanted[j] { continue }
     if next is some(n) and taken[n] * wanted[j] <= taken[j] * wanted[n] { continue }
     next = j
@@ -37,24 +70,56 @@ pub fn Market.price(self, junction: Size) -> Price { @offers[junction].price }
 
 // Adds one unit to a junction's demand, and takes up its offer.
 pub fn Market.add_unit(edit self, junction: Size) {
+  require junction < @demands.size
+  claim @grid == old @grid
+  claim @demands == (old @demands).with_item_at(junction, old @demands[junction] + 1)
+  claim total_cost(@grid, @plan) == total_cost(@grid, old @plan) + old @price(junction)
+
+  spec (plan_before, offers_before) = (@plan, @offers)
   @demands[junction] += 1
   if @offers[junction].price == blackout_price {
     @plan.unmet[junction] += 1
+    proof cost_changes_at(@grid, plan_before, @plan, junction)
     return
   }
 
-  source = carry_unit(edit @plan.flows, @grid, @offers, junction)
+  source = carry_unit(edit @plan, @grid, @offers, junction)
   @plan.outputs[source] += 1
   @offers = best_offers(@grid, @plan)
+  proof cost_changes_at(@grid, plan_before, @plan, source)
+  prove are_unbeaten(@grid, @plan, offers_before)
+  prove every j, offer in @offers { offers_before[j].price <= offer.price } by {
+    real_offers_cost_no_less(@grid, @plan, @offers, offers_before, j)
+  }
 }
 
 // Follows an offer back to its generator, adding a unit to each line on the way, and returns the
 // generator's junction.
-fn carry_unit(edit flows: List<Int>, grid: Grid, offers: [Offer], junction: Size) -> Size {
+fn carry_unit(edit plan: Plan, grid: Grid, offers: [Offer], junction: Size) -> Size {
+  proved require are_real(grid, plan, offers) and are_unbeaten(grid, plan, offers)
+  proved require junction < offers.size
+  proved require every k, line in grid.lines { -line.limit <= plan.flows[k] <= line.limit }
+  claim result < offers.size and offers[result].via is none
+  claim offers[result].price == offers[junction].price
+  claim plan.outputs == old plan.outputs and plan.unmet == old plan.unmet
+  claim has_carried(grid, offers, old plan.flows, plan.flows, result, junction)
+
   var at = junction
   while offers[at].via is some(k) {
+    invariant at < offers.size and offers[at].price == offers[junction].price
+    invariant plan.outputs == old plan.outputs and plan.unmet == old plan.unmet
+    invariant has_carried(grid, offers, old plan.flows, plan.flows, at, junction)
+    invariant every i, line in grid.lines {
+      plan.flows[i] == (old plan.flows)[i]
+        or offers[at].effort < max(offers[line.from].effort, offers[line.to].effort)
+    }
+
+    decreases offers[at].effort
+
     line = grid.lines[k]
-    flows[k] += if at == line.to { 1 } else { -1 }
+    spec before = plan.flows
+    plan.flows[k] += if at == line.to { 1 } else { -1 }
+    proof imports_change(grid.lines, before, plan.flows, k)
     at = line.other_end(at)
   }
 

@@ -1,4 +1,4 @@
-import ./grid { Junction, Line }
+import ./grid { Junction }
 
 fn prices(market: Market) -> List<Int> { market.offers.map(offer => Int(offer.price)) }
 
