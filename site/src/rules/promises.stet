@@ -1,0 +1,64 @@
+// What's true of every Market, whatever its grid and its demand.
+import ./balance { rent, surplus_at, money_balances }
+import ./grid { Plan, is_possible, total_cost }
+import ./market { Market }
+
+// No possible plan meets the same demand for less.
+pub proof fn costs_least(market: Market, other: Plan) {
+  require is_possible(market.grid, market.demands, other)
+  claim total_cost(market.grid, market.plan) <= total_cost(market.grid, other)
+
+  // At the market's prices, both plans send the towns the same bill. No generator or line keeps
+  // more of it under the other plan, so no less of it goes on that plan's costs.
+  money_balances(market, market.plan)
+  money_balances(market, other)
+  sum_le(
+    range_list(0, market.demands.size),
+    j => surplus_at(market, other, j),
+    j => surplus_at(market, market.plan, j),
+  )
+  sum_le(
+    range_list(0, market.grid.lines.size),
+    k => rent(market, other, k),
+    k => rent(market, market.plan, k),
+  )
+}
+
+// Whether one more unit could travel along these junctions, from the first to the last.
+pub spec fn could_deliver(market: Market, path: [Size]) -> Bool {
+  path.size > 0 and (every j in path { j < market.demands.size }) and every step in 1..path.size {
+    (here, next) = (path[step - 1], path[step])
+    any k, line in market.grid.lines {
+      (line.from == here and line.to == next and market.plan.flows[k] < line.limit)
+        or (line.to == here and line.from == next and market.plan.flows[k] > -line.limit)
+    }
+  }
+}
+
+// If a generator has a unit to spare and could deliver it, then no costlier one runs at the far
+// end, and nobody there goes without.
+pub proof fn uses_the_cheaper_first(market: Market, path: [Size], idle: Size, far: Size) {
+  require could_deliver(market, path) and path[0] == idle and path[path.size - 1] == far
+  require market.plan.outputs[idle] < market.grid.junctions[idle].capacity
+  claim market.plan.outputs[far] == 0
+    or market.grid.junctions[far].cost <= market.grid.junctions[idle].cost
+  claim market.plan.unmet[far] == 0
+
+  price_never_rises(market, path, path.size - 1)
+}
+
+proof fn price_never_rises(market: Market, path: [Size], step: Size) {
+  require could_deliver(market, path) and step < path.size
+  claim market.price(path[step]) <= market.price(path[0])
+
+  if step > 0 { price_never_rises(market, path, step - 1) }
+}
+
+// Prices only differ across a line that's full, and its power runs toward the dearer end.
+pub proof fn only_full_lines_split(market: Market, k: Size) {
+  require k < market.grid.lines.size
+
+  spec line = market.grid.lines[k]
+  claim if market.price(line.from) < market.price(line.to) { market.plan.flows[k] == line.limit }
+  claim if market.price(line.from) > market.price(line.to) { market.plan.flows[k] == -line.limit }
+}
