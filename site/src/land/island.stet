@@ -6,15 +6,14 @@ pub const size: Vec2 = vec2(160, 100)
 
 // The height of the ground, which is 0 at the shore and about 1 on the highest peaks.
 pub fn height(at: Vec2) -> F32 {
-  inland = lowland(at + vec2(noise(at * 0.09), noise(at * 0.09 + 40)) * 7 - 3.5)
-    + (rough(at * 0.13) - 0.5) * 0.34
+  wander = vec2(rough(at * 0.1), rough(at * 0.1 + 40)) - 0.5
+  inland = lowland(at + wander * 15) + (rough(at * 0.2) - 0.5) * 0.3
   if inland <= 0 { return inland }
 
-  spine = mound(at, vec2(80, 36), 13)
-    + mound(at, vec2(84, 58), 9) * 0.7
-    + mound(at, vec2(58, 24), 12) * 0.6
-  crags = 1 - (rough(at * 0.11 + 9) * 2 - 1).abs()
-  inland * 0.2 + smoothstep(0, 0.3, inland) * crags * crags * (0.1 + spine * 0.7)
+  range = mound(at, vec2(78, 36), 10)
+    + mound(at, vec2(84, 60), 9) * 0.8
+    + mound(at, vec2(60, 25), 11) * 0.7
+  inland * 0.15 + smoothstep(0, 0.3, inland) * ridges(at * 0.13) * (0.08 + range * 0.8)
 }
 
 pub fn is_land(at: Vec2) -> Bool { height(at) > 0 }
@@ -27,11 +26,11 @@ fn lowland(at: Vec2) -> F32 {
     + mound(at, vec2(23, 70), 13)
     + mound(at, vec2(46, 79), 12)
   east = mound(at, vec2(80, 52), 19)
-    + mound(at, vec2(118, 53), 21)
+    + mound(at, vec2(117, 52), 19)
     + mound(at, vec2(108, 28), 13)
     + mound(at, vec2(131, 28), 12)
     + mound(at, vec2(94, 79), 15)
-  islet = mound(at, vec2(139, 86), 9) + mound(at, vec2(148, 77), 7)
+  islet = mound(at, vec2(137, 88), 7) + mound(at, vec2(148, 80), 7)
   west + east + islet - 0.42
 }
 
@@ -46,6 +45,18 @@ pub fn rough(at: Vec2) -> F32 {
     sum += noise(place) * weight
     place = place.rotate(vec2(1.7, 1.1))
     weight *= 0.5
+  }
+
+  sum
+}
+
+// The same, but folded at each scale into sharp crests.
+fn ridges(at: Vec2) -> F32 {
+  var sum: F32 = 0, weight: F32 = 0.6, place = at
+  for _ in 0..4 {
+    sum += (1 - (noise(place) * 2 - 1).abs()).powi(2) * weight
+    place = place.rotate(vec2(1.6, 1.2))
+    weight *= 0.4
   }
 
   sum

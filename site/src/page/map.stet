@@ -1,0 +1,67 @@
+// The map: a canvas that's drawn on every frame, and that the pointer pans and zooms.
+import browser
+import gpu
+import graphics
+import extra/gestures
+import ../land/weather { Weather }
+import ../scene/camera { Camera }
+import ../scene/scene { Scene }
+
+var screen: HTMLCanvasElement? = none
+var has_gpu: Bool? = none
+var camera = Camera(960, 600)
+var pointers = gestures.Pointers.new()
+
+// A browser may take its GPU away, as after a long sleep, and then have none for a while.
+task find_gpu {
+  loop {
+    @has_gpu = await gpu.start()
+    if @has_gpu == true {
+      await gpu.lost()
+      @has_gpu = none
+    }
+
+    await sleep(2s)
+  }
+}
+
+task draw {
+  run while @has_gpu == true and @screen is some(canvas)
+
+  var scene = Scene()
+  var last_frame = await Window.next_frame()
+  loop {
+    now = await Window.next_frame()
+
+    // A hidden tab gets no frames, so the gap is limited.
+    seconds = min(now - last_frame, 250.0) / 1000
+    last_frame = now
+    fit_to(canvas)
+    scene.step(F32(seconds))
+    scene.draw(canvas, @camera, Weather.new(15))
+  }
+}
+
+fn fit_to(canvas: HTMLCanvasElement) {
+  graphics.resize_to_display(canvas)
+  (width, height) = (F64(canvas.client_width), F64(canvas.client_height))
+  if (width, height) != (@camera.width, @camera.height) { @camera = Camera(width, height) }
+}
+
+pub view IslandMap() {
+  <div class="map">
+    <canvas
+      role="img"
+      aria-label="A map of an island's power grid, colored by the price of electricity"
+      on.mount={@screen = element}
+      on.pointerdown={@pointers.press(event)}
+      on.pointermove={if @pointers.move(event) is some(motion) { @camera.follow(motion) }}
+      on.pointerup={@pointers.lift(event)}
+      on.pointercancel={@pointers.cancel(event)}
+      on.wheel.prevent={@camera.follow(gestures.wheel(event, always_zooms: true))}
+    ></canvas>
+    if @has_gpu == false {
+      <p class="no-gpu" role="alert">"The map needs a browser that has WebGPU."</p>
+    }
+  </div>
+}

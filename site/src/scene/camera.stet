@@ -1,0 +1,40 @@
+// Which part of the island the window shows. Sizes on the screen are in CSS pixels.
+import shading { Camera2d, Vec2, vec2 }
+import extra/gestures { Motion, Placement }
+import ../land/island
+
+const most_zoom = 4.0
+
+pub data Camera { width: F64, height: F64, placement: Placement }
+
+// Shows the whole island, in the middle of the window.
+pub fn Camera.new(width: F64, height: F64) -> Camera {
+  size = island.size.to_f64()
+  scale = max(min(width / size.x, height / size.y), 0.1)
+  placement = Placement { x: (width - size.x * scale) / 2, y: (height - size.y * scale) / 2, scale }
+  Camera { width, height, placement }
+}
+
+// Pans and zooms, but keeps the middle of the window on the map, so that the island can't be lost.
+pub fn Camera.follow(edit self, motion: Motion) {
+  least = Camera(@width, @height).placement.scale
+  @placement.follow(motion, min_scale: least, max_scale: least * most_zoom)
+  size = island.size.to_f64() * @placement.scale
+  @placement.x = @placement.x.clamp(@width / 2 - size.x, @width / 2)
+  @placement.y = @placement.y.clamp(@height / 2 - size.y, @height / 2)
+}
+
+pub fn Camera.pixels_per_mile(self) -> F32 { F32(@placement.scale) }
+
+pub fn Camera.to_map(self, x: F64, y: F64) -> Vec2 {
+  (east, south) = @placement.point_under(x, y)
+  vec2(F32(east), F32(south))
+}
+
+pub fn Camera.to_screen(self, at: Vec2) -> (F64, F64) {
+  (@placement.x + F64(at.x) * @placement.scale, @placement.y + F64(at.y) * @placement.scale)
+}
+
+pub fn Camera.shown(self) -> Camera2d {
+  Camera2d { top_left: @to_map(0, 0), size: @to_map(@width, @height) - @to_map(0, 0) }
+}
