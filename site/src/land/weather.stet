@@ -25,7 +25,7 @@ fn Weather.hour_of_day(self) -> F32 { modulo(@hours, 24) }
 
 // The wind's strength, from 0 to 1. Fronts cross the island from the west in about ten hours.
 pub fn Weather.wind(self, at: Vec2) -> F32 {
-  front = noise(vec2(at.x * 0.009 - @hours * 0.15 + 20.3, at.y * 0.007 + @hours * 0.02))
+  front = noise(vec2(at.x * 0.009 - @hours * 0.15 + 18.9, at.y * 0.007 + @hours * 0.02 + 0.2))
   gusts = noise(at * 0.03 + vec2(@hours * -0.5, 7))
   mix(@least_wind, @most_wind, smoothstep(0.15, 0.85, front * 0.85 + gusts * 0.15))
 }

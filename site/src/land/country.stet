@@ -1,0 +1,114 @@
+// The sites and the lines between them, and the ways in which a student can change them.
+import shading { Vec2 }
+import ../rules/grid { Grid, Line }
+import ../rules/market { Market }
+import ./island
+import ./sites { Site }
+import ./weather { Weather }
+
+pub const units_per_strand = 10
+pub const most_strands = 6
+
+// This leaves room for each site's picture and label, and so limits how many there can be.
+pub const site_spacing: F32 = 9
+
+pub type Strands = Int where 1 <= it <= most_strands
+
+// A line of one or more strands of copper, between the sites with these numbers.
+pub data Wire { from: Size, to: Size, strands: Strands } where from != to
+
+pub fn Wire.joins(self, a: Size, b: Size) -> Bool {
+  (@from, @to) == (a, b) or (@from, @to) == (b, a)
+}
+
+pub fn Wire.limit(self) -> Size { @strands * units_per_strand }
+
+// `first_wires` are those that the map began with, against which new copper is judged.
+pub type Country {
+  pub readonly sites: List<Site>,
+  pub readonly wires: List<Wire>,
+  pub readonly first_wires: List<Wire>,
+}
+
+pub fn Country.new(take sites: List<Site>, wires: [Wire]) -> Country {
+  require wires.all(wire => wire.from < sites.size and wire.to < sites.size)
+
+  Country { sites, wires, first_wires: wires }
+}
+
+// The market's junctions and lines have the same numbers as the sites and the wires.
+pub fn Country.market(self, weather: Weather) -> Market {
+  junctions = @sites.map(site => site.junction(weather))
+  lines = @wires.map(wire => Line {
+    from: wire.from,
+    to: wire.to,
+    limit: wire.limit(),
+    length: Size(@miles(wire).to_int_clamped(0, 1000)),
+  })
+
+  Market(Grid { junctions, lines }, @sites.map(site => site.demand(weather)))
+}
+
+pub fn Country.miles(self, wire: Wire) -> F32 {
+  (@sites[wire.to].at - @sites[wire.from].at).length()
+}
+
+pub fn Country.wire_between(self, a: Size, b: Size) -> Size? {
+  @wires.find_where(wire => wire.joins(a, b))
+}
+
+// ## Changing it
+
+pub type Refusal = too_close | at_sea | off_the_map | line_at_most
+
+pub table explain(refusal: Refusal) -> Str {
+  :too_close    => "That's too close to another site."
+  :at_sea       => "Only wind farms and pylons can stand in the sea."
+  :off_the_map  => "That's off the map."
+  :line_at_most => "That line has all the strands that its pylons can hold."
+}
+
+// Adds a strand between two sites, on a new line if they have none.
+pub fn Country.string(edit self, from: Size, to: Size) {
+  require from != to and from < @sites.size and to < @sites.size
+
+  k = @wire_between(from, to) else {
+    @wires.push(Wire { from, to, strands: 1 })
+    return
+  }
+
+  @wires[k].strands = Strands.of(@wires[k].strands + 1) else fail Refusal.line_at_most
+}
+
+// Takes a strand off a line. The line goes with its last one.
+pub fn Country.cut(edit self, k: Size) {
+  match Strands.of(@wires[k].strands - 1) {
+    some(fewer) => @wires[k].strands = fewer
+    none => _ = @wires.remove(k)
+  }
+}
+
+// Returns the new site's number.
+pub fn Country.build(edit self, take site: Site) -> Size {
+  at = site.at
+  if at.max(Vec2.zero()).min(island.size) != at { fail Refusal.off_the_map }
+  if site.kind is not :wind | :pylon and not island.is_land(at) { fail Refusal.at_sea }
+  if @sites.any(other => (other.at - at).length() < site_spacing) { fail Refusal.too_close }
+  @sites.push(site)
+  @sites.size - 1
+}
+
+// Removes a site with its lines. The later sites' numbers each go down by one.
+pub fn Country.demolish(edit self, j: Size) {
+  _ = @sites.remove(j)
+  @wires = without_site(@wires, j)
+  @first_wires = without_site(@first_wires, j)
+}
+
+fn without_site(wires: [Wire], gone: Size) -> List<Wire> {
+  wires.filter(wire => wire.from != gone and wire.to != gone).map(wire => Wire {
+    ..wire,
+    from: if wire.from > gone { wire.from - 1 } else { wire.from },
+    to: if wire.to > gone { wire.to - 1 } else { wire.to },
+  })
+}

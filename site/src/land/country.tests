@@ -1,0 +1,86 @@
+import shading { vec2 }
+import ./maps { Start }
+import ./sites { Kind }
+
+// At seven in the evening the towns want all of their size.
+const windy_evening = Weather.new(19, wind: :gale)
+const calm_evening = Weather.new(19, wind: :calm)
+
+// In the two towns, these are the numbers of the towns, and of the line between them.
+const tarn = 2
+const kingsmouth = 3
+const link = 2
+
+fn town_prices(country: Country, weather: Weather) -> (Int, Int) {
+  market = country.market(weather)
+  (market.price(tarn), market.price(kingsmouth))
+}
+
+test "the wind sets the price on its own side of a full line" {
+  expect town_prices(Start.two_towns.country(), windy_evening) == (0, 60)
+  expect town_prices(Start.two_towns.country(), calm_evening) == (35, 60)
+}
+
+test "enough copper gives both towns one price, which is dearer for one of them" {
+  var country = Start.two_towns.country()
+  for _ in 0..5 { country.string(kingsmouth, tarn) }
+  expect country.wires.size == 4 and country.wires[link].limit() == 60
+  expect town_prices(country, windy_evening) == (35, 35)
+  expect country.string(tarn, kingsmouth) fails Refusal.line_at_most
+}
+
+test "cutting a line's last strand removes it, and a town goes short" {
+  var country = Start.two_towns.country()
+  country.cut(link)
+  expect country.wire_between(tarn, kingsmouth) is none
+  expect country.market(windy_evening).plan.unmet == [0, 0, 0, 5, 0]
+}
+
+test "a site needs room, and most need land" {
+  var country = Start.two_towns.country()
+  expect country.build(Site("New", :town, vec2(58, 50))) fails Refusal.too_close
+  expect country.build(Site("New", :town, vec2(90, 8))) fails Refusal.at_sea
+  expect country.build(Site("New", :wind, vec2(90, -8))) fails Refusal.off_the_map
+  expect country == Start.two_towns.country()
+  expect country.build(Site("New", :wind, vec2(90, 8))) == 5
+}
+
+test "demolishing a site leaves the other lines where they were" {
+  var country = Start.two_towns.country()
+  country.demolish(1)
+  ends = country.wires.map(wire => "{country.sites[wire.from].name}-{country.sites[wire.to].name}")
+  expect ends == ["Gale Head-Tarn", "Tarn-Kingsmouth", "Saltmarsh-Kingsmouth"]
+  expect country.first_wires == country.wires
+}
+
+test "every map's sites stand where a student could have built them" {
+  var country = Country([], [])
+  for site in each(Start.all).country().sites { expect country.build(site) succeeds }
+}
+
+type Change = string(u8, u8) | cut(u8) | build(Kind, u8, u8) | demolish(u8)
+
+fn apply(edit country: Country, change: Change) {
+  (sites, wires) = (country.sites.size, country.wires.size)
+  match change {
+    :string(a, b) if sites > 0 and a % sites != b % sites => country.string(a % sites, b % sites)
+    :cut(k) if wires > 0 => country.cut(k % wires)
+    :build(kind, x, y) => _ = country.build(Site("New", kind, vec2(F32(x) / 1.6, F32(y) / 2.6)))
+    :demolish(j) if sites > 0 => country.demolish(j % sites)
+    else => {}
+  }
+}
+
+test "after any changes, every unit that's wanted is made or unmet" (
+  start: Start,
+  changes: List<Change>,
+  hour: u8,
+) {
+  var country = start.country()
+  for change in changes {
+    apply(edit country, change) catch Refusal(_) {}
+  }
+
+  market = country.market(Weather.new(F32(hour)))
+  expect market.plan.outputs.sum() + market.plan.unmet.sum() == market.demands.sum()
+}

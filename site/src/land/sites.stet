@@ -1,0 +1,47 @@
+// The things that stand on the map, and what each offers or asks of the market.
+import shading { Vec2, smoothstep }
+import ../rules/grid { Cost, Junction }
+import ./weather { Weather }
+
+// `cost` and `size` are what a new one starts with.
+pub table Kind | label: Str | cost: Cost | size: Units {
+  pylon   | "Pylon"           | 0   | 0
+  town    | "Town"            | 0   | 20
+  wind    | "Wind farm"       | 0   | 30
+  solar   | "Solar farm"      | 5   | 30
+  nuclear | "Nuclear station" | 10  | 30
+  hydro   | "Hydro dam"       | 20  | 20
+  coal    | "Coal station"    | 35  | 40
+  gas     | "Gas station"     | 60  | 40
+  oil     | "Oil station"     | 120 | 10
+}
+
+pub type Units = Int where 0 <= it <= 80
+
+// `size` is a town's peak demand or a generator's full capacity, and `cost` is for each unit made.
+pub data Site { name: Text, kind: Kind, at: Vec2, size: Units, cost: Cost }
+
+pub fn Site.new(name: Str, kind: Kind, at: Vec2, size: Units? = none) -> Site {
+  Site { name, kind, at, size: size else kind.size, cost: kind.cost }
+}
+
+pub fn Kind.is_generator(self) -> Bool { self is not :pylon | :town }
+
+pub fn Site.junction(self, weather: Weather) -> Junction {
+  share: F32 = match @kind {
+    :pylon | :town => 0
+    :wind => smoothstep(0.08, 0.92, weather.wind(@at))
+    :solar => weather.sunshine(@at)
+    else => 1
+  }
+
+  Junction { capacity: @whole_units(share), cost: @cost }
+}
+
+pub fn Site.demand(self, weather: Weather) -> Size {
+  if @kind == :town { @whole_units(weather.appetite()) } else { 0 }
+}
+
+fn Site.whole_units(self, share: F32) -> Size {
+  Size((F32(@size) * share).round().to_int_clamped(0, @size))
+}
