@@ -13,7 +13,9 @@ pub fn height(at: Vec2) -> F32 {
   range = mound(at, vec2(78, 36), 10)
     + mound(at, vec2(84, 60), 9) * 0.8
     + mound(at, vec2(60, 25), 11) * 0.7
-  inland * 0.15 + smoothstep(0, 0.3, inland) * ridges(at * 0.13) * (0.08 + range * 0.8)
+  inland * 0.15
+    + smoothstep(0, 0.3, inland) * ridges((at + wander * 9).rotate(vec2(0.17, 0.1)))
+      * (0.06 + range * 0.7)
 }
 
 pub fn is_land(at: Vec2) -> Bool { height(at) > 0 }

@@ -4,10 +4,10 @@ import ./country { Country, Strands, Wire }
 import ./sites { Site }
 
 pub table Start | label: Str {
-  island    | "The whole island"
-  two_towns | "Two towns"
-  unwired   | "No lines yet"
-  bare      | "Bare land"
+  island        | "The whole island"
+  two_towns     | "Two towns"
+  unwired       | "No lines yet"
+  bare          | "Bare land"
 }
 
 pub fn Start.country(self) -> Country {
@@ -20,7 +20,11 @@ pub fn Start.country(self) -> Country {
 }
 
 fn wired(sites: [Site], links: [(Text, Text, Strands)]) -> Country {
-  Country(sites, links.map(((from, to, strands)) => Wire { from: number_of(sites, from), to: number_of(sites, to), strands }))
+  Country(sites, links.map(((from, to, strands)) => Wire {
+    from: number_of(sites, from),
+    to: number_of(sites, to),
+    strands,
+  }))
 }
 
 fn number_of(sites: [Site], name: Str) -> Size {
@@ -48,13 +52,13 @@ fn island_sites() -> List<Site> {
     Site("Dogger Shoal", :wind, vec2(149, 32), size: 25),
     Site("Southsea", :town, vec2(86, 67), size: 14),
     Site("Sunfield", :solar, vec2(99, 83), size: 50),
-    Site("Little Holm", :town, vec2(136, 87), size: 13),
+    Site("Little Holm", :town, vec2(136, 87), size: 12),
     Site("Holm Diesel", :oil, vec2(147, 78), size: 5),
   ]
 }
 
 const island_wires: List<(Text, Text, Strands)> = [
-  ("Gale Head", "Norwick", 3),
+  ("Gale Head", "Norwick", 4),
   ("Gale Head", "Skua Moor", 2),
   ("Skua Moor", "Crow Cross", 4),
   ("Norwick", "Crow Cross", 2),

@@ -4,16 +4,16 @@ import ../rules/grid { Cost, Junction }
 import ./weather { Weather }
 
 // `cost` and `size` are what a new one starts with.
-pub table Kind | label: Str | cost: Cost | size: Units {
-  pylon   | "Pylon"           | 0   | 0
-  town    | "Town"            | 0   | 20
-  wind    | "Wind farm"       | 0   | 30
-  solar   | "Solar farm"      | 5   | 30
-  nuclear | "Nuclear station" | 10  | 30
-  hydro   | "Hydro dam"       | 20  | 20
-  coal    | "Coal station"    | 35  | 40
-  gas     | "Gas station"     | 60  | 40
-  oil     | "Oil station"     | 120 | 10
+pub table Kind | label: Str        | cost: Cost | size: Units {
+  pylon        | "Pylon"           | 0          | 0
+  town         | "Town"            | 0          | 20
+  wind         | "Wind farm"       | 0          | 30
+  solar        | "Solar farm"      | 5          | 30
+  nuclear      | "Nuclear station" | 10         | 30
+  hydro        | "Hydro dam"       | 20         | 20
+  coal         | "Coal station"    | 35         | 40
+  gas          | "Gas station"     | 60         | 40
+  oil          | "Oil station"     | 120        | 10
 }
 
 pub type Units = Int where 0 <= it <= 80

@@ -3,9 +3,9 @@ import browser
 import gpu
 import graphics
 import extra/gestures
-import ../land/weather { Weather }
 import ../scene/camera { Camera }
-import ../scene/scene { Scene }
+import ../scene/scene { Scene, Subject }
+import ./session
 
 var screen: HTMLCanvasElement? = none
 var has_gpu: Bool? = none
@@ -25,10 +25,12 @@ task find_gpu {
   }
 }
 
-task draw {
-  run while @has_gpu == true and @screen is some(canvas)
+// The day goes on without a GPU, since the page's words still tell what's happening.
+task play {
+  run while @screen is some(canvas)
+  restart on @has_gpu
 
-  var scene = Scene()
+  var scene = if @has_gpu == true { some(Scene()) } else { none }
   var last_frame = await Window.next_frame()
   loop {
     now = await Window.next_frame()
@@ -37,8 +39,16 @@ task draw {
     seconds = min(now - last_frame, 250.0) / 1000
     last_frame = now
     fit_to(canvas)
-    scene.step(F32(seconds))
-    scene.draw(canvas, @camera, Weather.new(15))
+    session.pass_time(seconds)
+    if edit scene is some(drawn) {
+      subject = Subject {
+        country: session.country,
+        market: session.market,
+        weather: session.weather,
+      }
+
+      drawn.draw(canvas, @camera, subject, F32(seconds))
+    }
   }
 }
 

@@ -1,33 +1,60 @@
 // Draws the whole picture, from the ground up.
 import browser
-import graphics { Frame, Texture }
-import shading { black, rgb }
+import graphics { Frame, RenderPass, Texture }
+import shading { black, rgb, smoothstep, white }
+import ../land/country { Country }
 import ../land/weather { Weather }
+import ../rules/market { Market }
 import ./camera { Camera }
+import ./contours { Field }
 import ./ground { Terrain }
+import ./motion { Motion }
+import ./palette
 
-// `seconds` is real time, which goes on moving the waves while the day is paused.
-pub type Scene { survey: Texture, seconds: F32 = 0 }
+pub type Scene { survey: Texture, motion: Motion = Motion {} }
+
+// What a frame is a picture of. The market is the country's own.
+pub data Subject { country: read Country, market: read Market, weather: Weather }
 
 pub fn Scene.new() -> Scene { Scene { survey: ground.survey() } }
 
-pub fn Scene.step(edit self, seconds: F32) { @seconds += seconds }
+// Moves everything on by the seconds since the last frame, and draws it.
+pub fn Scene.draw(
+  edit self,
+  canvas: HTMLCanvasElement,
+  camera: Camera,
+  subject: Subject,
+  seconds: F32,
+) {
+  @motion.step(subject.market, seconds)
 
-pub fn Scene.draw(self, canvas: HTMLCanvasElement, camera: Camera, weather: Weather) {
-  frame = Frame.new(canvas)
-  pixel_size = camera.shown().size.y / F32(frame.height)
+  var frame = Frame.new(canvas)
+  shown = camera.shown()
+  pixel_size = shown.size.y / F32(frame.height)
+  prices = contours.spread(edit frame, shown, subject.country, @motion)
   frame.render_to_screen(black, (edit pass) => {
-    pass.camera = camera.shown()
-    pass.fill(pixel => {
-      at = pixel.position_2d()
-      ground.color_at(
-        at,
-        Terrain.at(@survey, at),
-        rgb(0.05, 0.25, 0.18),
-        weather,
-        @seconds,
-        pixel_size,
-      )
-    })
+    pass.camera = shown
+    @draw_ground(edit pass, prices, subject, pixel_size)
+  })
+}
+
+fn Scene.draw_ground(
+  self,
+  edit pass: RenderPass,
+  prices: Texture,
+  subject: Subject,
+  pixel_size: F32,
+) {
+  (weather, seconds) = (subject.weather, @motion.seconds)
+  has_prices = not subject.country.sites.is_empty()
+  pass.fill(pixel => {
+    at = pixel.position_2d()
+    (terrain, field) = (Terrain.at(@survey, at), Field.at(prices, pixel.uv))
+    tint = if has_prices { palette.color(field.level) } else { rgb(0.3, 0.5, 0.25) }
+    surface = ground.color_at(at, terrain, tint * 0.42 + 0.025, weather, seconds, pixel_size)
+
+    // The contours glow through the night, and trail off a little way out to sea.
+    strength = smoothstep(-0.36, 0.05, terrain.height) * 0.75
+    surface.mix(tint.mix(white, 0.2), field.contour(pixel_size) * strength)
   })
 }
