@@ -1,6 +1,9 @@
 import shading { Vec2, vec2 }
 import test_tabs { BrowserTab, TestColor, css, open_blank_tab, wait }
+import ./land/maps { Start }
+import ./land/sites { Site }
 import ./scene/camera { Camera }
+import ./scene/tokens
 
 with test_tabs
 
@@ -13,6 +16,20 @@ fn open_map() -> BrowserTab {
   tab.visit("/")
   wait(50ms)
   tab
+}
+
+// Lets the day go on, without drawing the frames on the way. An hour takes five seconds.
+fn skip(tab: BrowserTab, time: Duration) {
+  tab.set_gpu_drawing(false)
+  tab.set_frame_rate(5)
+  wait(time)
+  tab.set_gpu_drawing(true)
+  tab.set_frame_rate(60)
+  wait(250ms)
+}
+
+fn place_of(name: Str) -> Vec2 {
+  Start.island.country().sites.first_where(site => site.name == name)?.at else panic("no such site")
 }
 
 // Where a place on the map is on the canvas.
@@ -47,6 +64,7 @@ fn streaks(colors: [TestColor]) -> Int {
 }
 
 test "the cheap west is blue and the dear east is orange, with contours between" {
+  set_time_limit(2m)
   tab = open_map()
   (sea, west, east) =
     (color_of(tab, vec2(3, 50)), color_of(tab, vec2(28, 82)), color_of(tab, vec2(112, 42)))
@@ -55,4 +73,92 @@ test "the cheap west is blue and the dear east is orange, with contours between"
   expect east.r > east.g > east.b + 30
   expect streaks(colors_along(tab, vec2(72, 38), vec2(92, 38), 100)) >= 6
   expect streaks(colors_along(tab, vec2(106, 40), vec2(116, 40), 50)) == 0
+}
+
+// The middle strand of the line between West Gap and East Gap, which is full.
+fn gap_line(tab: BrowserTab) -> List<Int> {
+  colors_along(tab, vec2(76, 44.75), vec2(80, 45.25), 20).map(brightness)
+}
+
+// How far a pattern has slid to the right, in samples.
+fn slide(before: [Int], after: [Int]) -> Int {
+  shifts: List<Int> = [-4, -3, -2, -1, 0, 1, 2, 3, 4]
+  shifts.min_by(
+    shift => List.filled_by(12, k => (before[k + 4] - after[k + 4 + shift]).abs()).sum()
+  ) else panic("there are shifts")
+}
+
+test "pulses stream from the cheap end of a line to the dear end" {
+  set_time_limit(2m)
+  tab = open_map()
+  before = gap_line(tab)
+  wait(67ms)
+  expect 1 <= slide(before, gap_line(tab)) <= 3
+}
+
+test "an idle line is bare copper, and only a full one has a bright rim" {
+  set_time_limit(2m)
+  tab = open_map()
+  idle = colors_along(tab, vec2(61, 26.94), vec2(57, 30.24), 16)
+  expect idle.all(color => brightness(color) < 400) and gap_line(tab).any(light => light > 600)
+
+  // A strand is thinner than a pixel, so some samples land on the dark casing beside it.
+  expect idle.count(color => color.r > color.b + 20) >= 8
+  expect colors_along(tab, vec2(76, 43.2), vec2(76, 44), 5).any(color => brightness(color) > 620)
+  expect colors_along(tab, vec2(60, 37.6), vec2(60, 38.6), 6).all(color => color.r < 120)
+}
+
+fn color_on(tab: BrowserTab, site: Str, x: F32, y: F32) -> TestColor {
+  color_of(tab, place_of(site) + vec2(x, y))
+}
+
+fn is_pale(color: TestColor) -> Bool { min(color.r, min(color.g, color.b)) > 150 }
+
+test "each kind of site has its own picture" {
+  set_time_limit(2m)
+  tab = open_map()
+  expect is_pale(color_on(tab, "Gale Head", 0, -2))     // A turbine's hub.
+  expect is_pale(color_on(tab, "Sealsand", -0.7, 0.5))  // The cooling tower.
+  expect is_pale(color_on(tab, "Saltmarsh", -1, -0.8))  // The gas holder.
+  expect brightness(color_on(tab, "West Gap", 0, -2)) > 500
+  (sun, bricks) = (color_on(tab, "Sunfield", 0, -2.1), color_on(tab, "Blackpit", -1.2, -0.4))
+  expect sun.r > 240 and sun.b < 200 and bricks.r > bricks.b + 50
+  (lake, tank) = (color_on(tab, "Loch Dam", 0, -1.5), color_on(tab, "Cinderby", -0.7, 0))
+  expect lake.b > lake.r + 100 and tank.r > tank.b + 100
+  towers = colors_along(
+    tab,
+    place_of("Kingsmouth") - vec2(2.5, 0),
+    place_of("Kingsmouth") + vec2(2.5, 0),
+    10,
+  )
+
+  // A town has gray walls, and windows of which most are lit.
+  expect towers.any(color => color.r > 240 and color.b < 200)
+  expect towers.any(color => color.b > color.r > 120)
+}
+
+test "a ring shows how hard a generator works" {
+  set_time_limit(2m)
+  tab = open_map()
+
+  // The gas station is at about half of its capacity, and the coal station is idle.
+  expect brightness(color_on(tab, "Saltmarsh", 3.4, 0)) > 600
+  expect brightness(color_on(tab, "Saltmarsh", -3.4, 0)) < 450
+  expect brightness(color_on(tab, "Blackpit", 2.4, -2.4)) < 450
+}
+
+test "night falls, the contours move, and a town that goes short is ringed in red" {
+  set_time_limit(2m)
+  tab = open_map()
+  west_by_day = color_of(tab, vec2(28, 82))
+  ring = tokens.radius(Site("", :town, Vec2.zero(), size: 70)) + 0.75
+  expect color_on(tab, "Kingsmouth", 0, -ring).g > 80
+
+  skip(tab, 15s)
+  (west, east) = (color_of(tab, vec2(28, 82)), color_of(tab, vec2(112, 40)))
+  expect 60 < brightness(west) < brightness(west_by_day) * 2 / 3
+  expect min(east.r, east.b) > east.g + 30
+  expect streaks(colors_along(tab, vec2(36, 18), vec2(36, 36), 70)) >= 3
+  alarm = color_on(tab, "Kingsmouth", 0, -ring)
+  expect alarm.r > 240 and alarm.g < 130
 }

@@ -45,10 +45,10 @@ fn island_sites() -> List<Site> {
     Site("Tarn", :town, vec2(58, 56), size: 12),
     Site("West Gap", :pylon, vec2(70, 44)),
     Site("East Gap", :pylon, vec2(94, 47)),
-    Site("Kingsmouth", :town, vec2(113, 58), size: 62),
+    Site("Kingsmouth", :town, vec2(113, 58), size: 70),
     Site("Saltmarsh", :gas, vec2(128, 44), size: 45),
     Site("Eastleigh", :town, vec2(124, 25), size: 22),
-    Site("Cinderby", :oil, vec2(104, 28), size: 20),
+    Site("Cinderby", :oil, vec2(104, 28)),
     Site("Dogger Shoal", :wind, vec2(149, 32), size: 25),
     Site("Southsea", :town, vec2(86, 67), size: 14),
     Site("Sunfield", :solar, vec2(99, 83), size: 50),

@@ -68,6 +68,13 @@ fn next_in_turn(taken: [Size], wanted: [Size]) -> Size? {
 
 pub fn Market.price(self, junction: Size) -> Price { @offers[junction].price }
 
+// Whether a line has different prices at its two ends, which only a full one can.
+pub fn Market.is_bottleneck(self, k: Size) -> Bool {
+  claim if result { @plan.flows[k].abs() == @grid.lines[k].limit }
+
+  @price(@grid.lines[k].from) != @price(@grid.lines[k].to)
+}
+
 // Adds one unit to a junction's demand, and takes up its offer.
 pub fn Market.add_unit(edit self, junction: Size) {
   require junction < @demands.size

@@ -109,5 +109,6 @@ fn effort(line: Line, flow: Int) -> Size {
   claim result > 0
 
   if flow < 0 { return 1 }
-  (line.length + 1) * (100 + 400 * flow / (line.limit + 1))
+  room = max(line.limit - flow, 1)
+  (line.length + 1) * (10 + 100 * line.limit / room)
 }

@@ -56,7 +56,7 @@ pub fn color_at(
 ) -> Rgb {
   from_shore = terrain.height / max(terrain.slope.length(), 0.01)
   is_dry = smoothstep(-pixel_size, pixel_size, from_shore)
-  surface = sea(at, terrain, weather, seconds).mix(land(terrain, paint, weather), is_dry)
+  surface = sea(at, terrain, seconds).mix(land(terrain, paint, weather), is_dry)
   shadow = weather.cloud(at) * (1 - weather.darkness()) * 0.3
   surface * daylight(weather) * (1 - shadow)
 }
@@ -71,13 +71,10 @@ fn land(terrain: Terrain, paint: Rgb, weather: Weather) -> Rgb {
   cover * rgb(0.3, 0.33, 0.45).mix(rgb(1.5, 1.45, 1.35), lit)
 }
 
-fn sea(at: Vec2, terrain: Terrain, weather: Weather, seconds: F32) -> Rgb {
+fn sea(at: Vec2, terrain: Terrain, seconds: F32) -> Rgb {
   depth = max(-terrain.height, 0)
-  water = rgb(0.008, 0.03, 0.075).mix(rgb(0.025, 0.12, 0.19), smoothstep(0.3, 0, depth).powi(2))
+  water = rgb(0.006, 0.019, 0.048).mix(rgb(0.018, 0.08, 0.135), smoothstep(0.3, 0, depth).powi(2))
   surf = smoothstep(0.75, 1, sin(depth * 110 + seconds * 1.1 + noise(at * 0.3) * 5))
     * smoothstep(0.12, 0, depth)
-  swell =
-    noise(at * vec2(1.1, 0.5) - vec2(seconds * 0.7, 0)) * noise(at * 0.8 + vec2(0, seconds * 0.3))
-  whitecaps = smoothstep(0.45, 0.9, swell) * weather.wind(at)
-  water + rgb(0.5, 0.7, 0.8) * (surf * 0.1 + whitecaps * 0.04)
+  water + rgb(0.05, 0.07, 0.08) * surf
 }

@@ -7,7 +7,7 @@ pub fn level(price: Int) -> F32 { sqrt(F32(price) / blackout_price) }
 
 // The stops are at about $0, $10, $20, $35, $60, $120 and $300.
 pub fn color(at: F32) -> Rgb {
-  rgb(0.05, 0.42, 0.95)
+  rgb(0.04, 0.48, 1)
     .mix(rgb(0.04, 0.68, 0.62), between(at, 0, 0.18))
     .mix(rgb(0.25, 0.76, 0.26), between(at, 0.18, 0.26))
     .mix(rgb(0.92, 0.76, 0.13), between(at, 0.26, 0.34))

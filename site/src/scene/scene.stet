@@ -1,5 +1,6 @@
 // Draws the whole picture, from the ground up.
 import browser
+import gpu
 import graphics { Frame, RenderPass, Texture }
 import shading { black, rgb, smoothstep, white }
 import ../land/country { Country }
@@ -10,6 +11,9 @@ import ./contours { Field }
 import ./ground { Terrain }
 import ./motion { Motion }
 import ./palette
+import ./sketch { Sketch }
+import ./tokens
+import ./wires
 
 pub type Scene { survey: Texture, motion: Motion = Motion {} }
 
@@ -26,7 +30,7 @@ pub fn Scene.draw(
   subject: Subject,
   seconds: F32,
 ) {
-  @motion.step(subject.market, seconds)
+  @motion.step(subject.country, subject.market, seconds)
 
   var frame = Frame.new(canvas)
   shown = camera.shown()
@@ -35,6 +39,9 @@ pub fn Scene.draw(
   frame.render_to_screen(black, (edit pass) => {
     pass.camera = shown
     @draw_ground(edit pass, prices, subject, pixel_size)
+    draw_sketch(edit pass, @sketch_suburbs(subject), pixel_size)
+    @draw_wires(edit pass, subject, pixel_size)
+    draw_sketch(edit pass, @sketch_sites(subject), pixel_size)
   })
 }
 
@@ -51,10 +58,47 @@ fn Scene.draw_ground(
     at = pixel.position_2d()
     (terrain, field) = (Terrain.at(@survey, at), Field.at(prices, pixel.uv))
     tint = if has_prices { palette.color(field.level) } else { rgb(0.3, 0.5, 0.25) }
-    surface = ground.color_at(at, terrain, tint * 0.42 + 0.025, weather, seconds, pixel_size)
+    surface = ground.color_at(at, terrain, tint * 0.5 + 0.02, weather, seconds, pixel_size)
 
     // The contours glow through the night, and trail off a little way out to sea.
     strength = smoothstep(-0.36, 0.05, terrain.height) * 0.75
     surface.mix(tint.mix(white, 0.2), field.contour(pixel_size) * strength)
   })
+}
+
+fn Scene.draw_wires(self, edit pass: RenderPass, subject: Subject, pixel_size: F32) {
+  seconds = @motion.seconds
+  pass.draw_quads(
+    gpu.Buffer.of(wires.cables(subject.country, @motion)),
+    :premultiplied,
+    cable => cable.quad(),
+    (pixel, cable) => cable.color_at(pixel.position_2d(), seconds, pixel_size),
+  )
+}
+
+fn Scene.sketch_suburbs(self, subject: Subject) -> Sketch {
+  var sketch = Sketch {}
+  for j, site in subject.country.sites {
+    tokens.draw_suburbs(edit sketch, site, @motion.sites[j], subject.weather)
+  }
+
+  sketch
+}
+
+fn Scene.sketch_sites(self, subject: Subject) -> Sketch {
+  var sketch = Sketch {}
+  for j, site in subject.country.sites {
+    tokens.draw(edit sketch, site, @motion.sites[j], subject.weather, @motion.seconds)
+  }
+
+  sketch
+}
+
+fn draw_sketch(edit pass: RenderPass, sketch: Sketch, pixel_size: F32) {
+  pass.draw_quads(
+    gpu.Buffer.of(sketch.shapes),
+    :premultiplied,
+    shape => shape.quad(pixel_size),
+    (pixel, shape) => shape.color_at(pixel.position_2d(), pixel_size),
+  )
 }
