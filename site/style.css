@@ -1,5 +1,29 @@
 @import "stet/look";
 @palette { color: #f0a860; gray: cool; }
 
-html, body { margin: 0; height: 100%; }
-main { display: grid; height: 100dvh; }
+html, body { margin: 0; background: #0b1120; }
+
+main {
+  --background: #0b1120;
+  display: grid;
+  grid-template:
+    "headline headline side" auto
+    "tools map side" minmax(0, 1fr)
+    "timeline timeline side" auto / auto minmax(0, 1fr) 20rem;
+  height: 100dvh;
+  background: var(--background);
+}
+
+aside { grid-area: side; overflow-y: auto; border-left: 1px solid var(--border); font-size: 0.85rem; }
+aside > * { margin: 0; padding: 0.8rem 1rem; border-bottom: 1px solid var(--border); }
+aside > :last-child { border-bottom: none; }
+aside section { display: grid; gap: 0.5rem; }
+aside p { margin: 0; }
+h1 { height: 3rem; color: #ffc890; font: 600 1.2rem/1.2 Georgia, serif; }
+h2 { margin: 0; font-size: 0.95rem; }
+
+/* On a phone the parts are stacked, and the page scrolls. */
+@media (max-width: 50rem) {
+  main { grid-template: "headline" "map" min(80vw, 65dvh) "tools" "timeline" "side" / minmax(0, 1fr); height: auto; }
+  aside { border-left: none; }
+}

@@ -1,18 +1,15 @@
 import shading { Vec2, vec2 }
-import test_tabs { BrowserTab, TestColor, css, open_blank_tab, wait }
-import ./land/maps { Start }
+import test_tabs { BrowserTab, TestColor, open_blank_tab, wait }
 import ./land/sites { Site }
-import ./scene/camera { Camera }
+import ./page/steps { canvas, hold_line, pixel_of, place_of }
 import ./scene/tokens
 
 with test_tabs
 
-const canvas = css("canvas")
-
 fn open_map() -> BrowserTab {
   tab = open_blank_tab()
   tab.add_gpu()
-  tab.resize(960, 600)
+  tab.resize(1280, 780)
   tab.visit("/")
   wait(50ms)
   tab
@@ -24,18 +21,7 @@ fn skip(tab: BrowserTab, time: Duration) {
   tab.set_frame_rate(5)
   wait(time)
   tab.set_gpu_drawing(true)
-  tab.set_frame_rate(60)
-  wait(250ms)
-}
-
-fn place_of(name: Str) -> Vec2 {
-  Start.island.country().sites.first_where(site => site.name == name)?.at else panic("no such site")
-}
-
-// Where a place on the map is on the canvas.
-fn pixel_of(tab: BrowserTab, at: Vec2) -> (F64, F64) {
-  box = tab.bounding_box(canvas)
-  Camera(box.width, box.height).to_screen(at)
+  wait(400ms)
 }
 
 fn color_of(tab: BrowserTab, at: Vec2) -> TestColor {
@@ -161,4 +147,21 @@ test "night falls, the contours move, and a town that goes short is ringed in re
   expect streaks(colors_along(tab, vec2(36, 18), vec2(36, 36), 70)) >= 3
   alarm = color_on(tab, "Kingsmouth", 0, -ring)
   expect alarm.r > 240 and alarm.g < 130
+}
+
+test "a line is dashed while it's dragged, and carries pulses once it's strung" {
+  set_time_limit(2m)
+  tab = open_map()
+  (from, to) = (place_of("Sealsand"), place_of("Sunfield"))
+  (start, end) = (from.mix(to, 0.35), from.mix(to, 0.47))
+  expect colors_along(tab, start, end, 20).all(color => color.r < 120)
+
+  hold_line(tab, from, to)
+  wait(34ms)
+  expect colors_along(tab, start, end, 20).any(color => color.r > 240 and color.b < 180)
+  expect is_pale(color_on(tab, "Sunfield", 4.2, 0))
+
+  tab.pointer_up()
+  wait(34ms)
+  expect colors_along(tab, start, end, 20).any(color => brightness(color) > 650)
 }

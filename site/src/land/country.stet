@@ -57,6 +57,8 @@ pub fn Country.wire_between(self, a: Size, b: Size) -> Size? {
   @wires.find_where(wire => wire.joins(a, b))
 }
 
+pub fn Country.site_named(self, name: Str) -> Size? { @sites.find_where(site => site.name == name) }
+
 // ## Changing it
 
 pub type Refusal = too_close | at_sea | off_the_map | line_at_most

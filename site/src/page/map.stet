@@ -1,11 +1,14 @@
-// The map: a canvas that's drawn on every frame, and that the pointer pans and zooms.
+// The map: a canvas that's drawn on every frame, and that passes the pointer on to the tools.
+// A drag that no tool wants pans it.
 import browser
 import gpu
 import graphics
 import extra/gestures
 import ../scene/camera { Camera }
 import ../scene/scene { Scene, Subject }
+import ./labels { Labels }
 import ./session
+import ./tools { Pointer }
 
 var screen: HTMLCanvasElement? = none
 var has_gpu: Bool? = none
@@ -45,6 +48,7 @@ task play {
         country: session.country,
         market: session.market,
         weather: session.weather,
+        marks: tools.marks(),
       }
 
       drawn.draw(canvas, @camera, subject, F32(seconds))
@@ -58,18 +62,52 @@ fn fit_to(canvas: HTMLCanvasElement) {
   if (width, height) != (@camera.width, @camera.height) { @camera = Camera(width, height) }
 }
 
+fn follow(event: PointerEvent) {
+  slack_pixels: F32 = if event.touch { 12 } else { 6 }
+  tools.point(Pointer {
+    at: @camera.to_map(event.x, event.y),
+    slack: slack_pixels / @camera.pixels_per_mile(),
+  })
+}
+
+// A second finger means a pinch, and not a line.
+fn press(event: PointerEvent) {
+  if event.button != 0 { return }
+  @pointers.press(event)
+  follow(event)
+  if @pointers.count() == 1 { tools.press() } else { tools.drop_line() }
+}
+
+fn move(event: PointerEvent) {
+  if @pointers.move(event) is some(motion) and not tools.is_stringing { @camera.follow(motion) }
+  follow(event)
+}
+
+fn lift(event: PointerEvent) {
+  if @pointers.lift(event) { tools.tap() } else { tools.release() }
+}
+
+fn cancel(event: PointerEvent) {
+  @pointers.cancel(event)
+  tools.drop_line()
+}
+
 pub view IslandMap() {
   <div class="map">
     <canvas
       role="img"
+      class.pointing={tools.hovered is not none}
       aria-label="A map of an island's power grid, colored by the price of electricity"
       on.mount={@screen = element}
-      on.pointerdown={@pointers.press(event)}
-      on.pointermove={if @pointers.move(event) is some(motion) { @camera.follow(motion) }}
-      on.pointerup={@pointers.lift(event)}
-      on.pointercancel={@pointers.cancel(event)}
+      on.pointerdown={press(event)}
+      on.pointermove={move(event)}
+      on.pointerup={lift(event)}
+      on.pointercancel={cancel(event)}
+      on.pointerleave={tools.point(none)}
       on.wheel.prevent={@camera.follow(gestures.wheel(event, always_zooms: true))}
     ></canvas>
+    <Labels camera={@camera}/>
+    <p class="advice">{tools.advice()}</p>
     if @has_gpu == false {
       <p class="no-gpu" role="alert">"The map needs a browser that has WebGPU."</p>
     }

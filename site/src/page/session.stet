@@ -1,4 +1,7 @@
 // What the page knows: the country, the time, and the market that follows from them.
+import extra/undo { History }
+import widgets/toasts
+import ../land/country { Country, Refusal, explain }
 import ../land/maps { Start }
 import ../land/weather { Weather }
 
@@ -8,6 +11,7 @@ const seconds_per_hour = 5.0
 const clearings_per_hour = 12
 
 pub var country = Start.island.country()
+var history = History<Country>.new(max_steps: 200)
 var hours = 16.0
 
 pub live weather = Weather.new(F32(@hours))
@@ -16,3 +20,24 @@ live clearing = (@hours * clearings_per_hour).to_int_clamped()
 pub live market = @country.market(Weather.new(F32(@clearing) / clearings_per_hour))
 
 pub fn pass_time(seconds: F64) { @hours += seconds / seconds_per_hour }
+
+// ## Changing the country
+
+pub live can_undo = @history.can_undo()
+pub live can_redo = @history.can_redo()
+
+// Makes a change as one step that can be undone. If it's refused, this says why and returns false.
+pub fn change(make: fn(edit Country) fails Refusal) -> Bool {
+  var changed = copy @country
+  make(edit changed) catch refusal {
+    toasts.show(explain(refusal), kind: :warning)
+    return false
+  }
+
+  @history.record(replace(edit @country, changed))
+  true
+}
+
+pub fn undo() { @history.undo(edit @country) }
+
+pub fn redo() { @history.redo(edit @country) }

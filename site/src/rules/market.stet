@@ -44,6 +44,7 @@ pub fn Market.new(take grid: Grid, demands: [Size]) -> Market {
 }
 
 // The junction that has had the smallest share of its turns, so that a shortage is spread around.
+// Counting half of the coming turn keeps that from favoring small towns.
 fn next_in_turn(taken: [Size], wanted: [Size]) -> Size? {
   proved require taken.size == wanted.size
   claim match result {
@@ -59,7 +60,10 @@ fn next_in_turn(taken: [Size], wanted: [Size]) -> Size? {
     }
 
     if taken[j] >= wanted[j] { continue }
-    if next is some(n) and taken[n] * wanted[j] <= taken[j] * wanted[n] { continue }
+    if next is some(n) and (2 * taken[n] + 1) * wanted[j] <= (2 * taken[j] + 1) * wanted[n] {
+      continue
+    }
+
     next = j
   }
 

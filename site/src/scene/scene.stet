@@ -9,6 +9,7 @@ import ../rules/market { Market }
 import ./camera { Camera }
 import ./contours { Field }
 import ./ground { Terrain }
+import ./marks { Marks }
 import ./motion { Motion }
 import ./palette
 import ./sketch { Sketch }
@@ -18,7 +19,7 @@ import ./wires
 pub type Scene { survey: Texture, motion: Motion = Motion {} }
 
 // What a frame is a picture of. The market is the country's own.
-pub data Subject { country: read Country, market: read Market, weather: Weather }
+pub data Subject { country: read Country, market: read Market, weather: Weather, marks: Marks }
 
 pub fn Scene.new() -> Scene { Scene { survey: ground.survey() } }
 
@@ -39,9 +40,9 @@ pub fn Scene.draw(
   frame.render_to_screen(black, (edit pass) => {
     pass.camera = shown
     @draw_ground(edit pass, prices, subject, pixel_size)
-    draw_sketch(edit pass, @sketch_suburbs(subject), pixel_size)
+    draw_sketch(edit pass, @sketch_under_wires(subject), pixel_size)
     @draw_wires(edit pass, subject, pixel_size)
-    draw_sketch(edit pass, @sketch_sites(subject), pixel_size)
+    draw_sketch(edit pass, @sketch_over_wires(subject), pixel_size)
   })
 }
 
@@ -76,17 +77,19 @@ fn Scene.draw_wires(self, edit pass: RenderPass, subject: Subject, pixel_size: F
   )
 }
 
-fn Scene.sketch_suburbs(self, subject: Subject) -> Sketch {
+fn Scene.sketch_under_wires(self, subject: Subject) -> Sketch {
   var sketch = Sketch {}
   for j, site in subject.country.sites {
     tokens.draw_suburbs(edit sketch, site, @motion.sites[j], subject.weather)
   }
 
+  subject.marks.draw_highlights(edit sketch, subject.country)
   sketch
 }
 
-fn Scene.sketch_sites(self, subject: Subject) -> Sketch {
+fn Scene.sketch_over_wires(self, subject: Subject) -> Sketch {
   var sketch = Sketch {}
+  subject.marks.draw_plans(edit sketch, subject.weather, @motion.seconds)
   for j, site in subject.country.sites {
     tokens.draw(edit sketch, site, @motion.sites[j], subject.weather, @motion.seconds)
   }

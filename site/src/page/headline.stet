@@ -1,0 +1,12 @@
+// The bar above the map. It's always on the screen, so a shortage shows wherever the map is panned.
+import ./session
+import ./words
+
+pub view Headline() {
+  <header>
+    <p class="headline">{words.headline(session.country, session.market)}</p>
+    <p class="supply" class.short={session.market.plan.unmet.sum() > 0}>
+      {words.supply(session.market)}
+    </p>
+  </header>
+}

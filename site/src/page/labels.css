@@ -1,0 +1,14 @@
+.labels { position: absolute; inset: 0; pointer-events: none; font-size: 0.72rem; line-height: 1.35; }
+.pin { position: absolute; display: flex; justify-content: center; width: 0; white-space: nowrap; }
+.pin > * { flex: none; }
+
+.price { display: inline-block; padding: 0 0.35em; border-radius: 0.3em; color: #0a0f1c; font-variant-numeric: tabular-nums; }
+.site { display: flex; border-radius: 0.3em; color: #eef3fb; background: #0b1120d9; }
+.name { padding: 0 0.4em; }
+
+.full, .short { padding: 0 0.45em; border-radius: 1em; font-weight: 700; }
+.full { translate: 0 -50%; color: #1a1205; background: #fff3d6; box-shadow: 0 0 0 1.5px #0b1120; }
+.short { translate: 0 -130%; color: white; background: #d60f2b; box-shadow: 0 0 0 1.5px white; }
+
+.crowded { font-size: 0.6rem; }
+.crowded .name, .crowded .full { display: none; }

@@ -1,0 +1,59 @@
+// The words on the map: each site's price and name, any shortage, and the full lines.
+import shading { Vec2, vec2, white }
+import ../land/sites { Site }
+import ../scene/camera { Camera }
+import ../scene/palette
+import ../scene/tokens
+import ./session
+import ./words { dollars }
+
+// With less room than this the names would overlap, so only the prices are shown.
+const least_pixels_per_mile_for_names = 4.2
+
+pub view Labels(camera: Camera) {
+  <div class="labels" class.crowded={camera.pixels_per_mile() < least_pixels_per_mile_for_names}>
+    for k in words.bottlenecks(session.market) {
+      wire = session.country.wires[k]
+      middle = beside(session.country.sites[wire.from].at, session.country.sites[wire.to].at)
+      <Pin camera={camera} at={middle}><span class="full">"Full · {wire.limit()}"</span></Pin>
+    }
+    for j, site in session.country.sites key site.name {
+      <SiteLabel
+        camera={camera}
+        site={site}
+        price={session.market.price(j)}
+        unmet={session.market.plan.unmet[j]}
+      />
+    }
+  </div>
+}
+
+// A place halfway along a line and a little above it, where a tag won't hide the pulses.
+fn beside(from: Vec2, to: Vec2) -> Vec2 {
+  side = (to - from).normalize_or_zero().perpendicular() * vec2(6.5, 3.6)
+  (from + to) / 2 + (if side.y > 0 { -side } else { side })
+}
+
+view SiteLabel(camera: Camera, site: Site, price: Int, unmet: Int) {
+  edge = vec2(0, tokens.radius(site) + 0.3)
+
+  <Pin camera={camera} at={site.at + edge}>
+    <span class="site"><PriceTag price={price}/><span class="name">{site.name}</span></span>
+  </Pin>
+  if unmet > 0 {
+    <Pin camera={camera} at={site.at - edge}><strong class="short">"{unmet} unmet"</strong></Pin>
+  }
+}
+
+// A price, on the color that the map gives it.
+pub view PriceTag(price: Int) {
+  color = palette.color(palette.level(price)).mix(white, 0.15).to_srgb() * 255
+
+  <b class="price" style.background-color="rgb({color.r} {color.g} {color.b})">{dollars(price)}</b>
+}
+
+view Pin(camera: Camera, at: Vec2, children: view()) {
+  (x, y) = camera.to_screen(at)
+
+  <div class="pin" style.left="{x.round()}px" style.top="{y.round()}px">children()</div>
+}

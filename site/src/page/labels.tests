@@ -1,0 +1,22 @@
+import test_tabs { css, wait }
+import ./steps { open_page }
+
+with test_tabs
+
+test "the page opens on one full line, with a price at every site" {
+  tab = open_page()
+  expect tab.is_visible("One full line splits the country: $0 at West Gap, $60 at East Gap.")
+  expect tab.texts(css(".labels .price"))
+    == List<Text>.filled(10, "$0") + List<Text>.filled(10, "$60")
+  expect tab.texts(css(".full")) == ["Full · 30"]
+  expect tab.count(css(".labels .short")) == 0
+}
+
+test "the evening's shortage is shown at the towns that have it, and in all" {
+  tab = open_page()
+  wait(15s)
+
+  // The east wants 118 units. It has 60 of fuel, 25 of wind and 30 from the west.
+  expect tab.is_visible("Blackout: 3 of 178 units unmet")
+  expect tab.texts(css(".labels .short")) == ["2 unmet", "1 unmet"]
+}

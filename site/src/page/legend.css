@@ -1,0 +1,2 @@
+p { color: var(--muted-foreground); }
+.scale { display: flex; justify-content: space-between; }

@@ -1,0 +1,58 @@
+// Steps that the page's tests share.
+import shading { Vec2 }
+import test_tabs { BrowserTab, css, open_blank_tab, wait }
+import ../land/maps { Start }
+import ../scene/camera { Camera }
+
+pub const canvas = css("canvas")
+
+// Opens the page with a real layout but no GPU, which is quick, and enough for its words.
+pub fn open_page() -> BrowserTab {
+  tab = open_blank_tab()
+  tab.resize(1280, 780)
+  tab.set_frame_rate(10)
+  tab.visit("/")
+  wait(250ms)
+
+  // Asking for a size is what moves a test to a real browser.
+  expect tab.bounding_box(canvas).width > 800
+  tab
+}
+
+pub fn place_of(name: Str) -> Vec2 {
+  Start.island.country().sites.first_where(site => site.name == name)?.at else panic("no such site")
+}
+
+// Where a place on the map is on the canvas, until it's panned or zoomed.
+pub fn pixel_of(tab: BrowserTab, at: Vec2) -> (F64, F64) {
+  box = tab.bounding_box(canvas)
+  Camera(box.width, box.height).to_screen(at)
+}
+
+pub fn point_at(tab: BrowserTab, at: Vec2) {
+  (x, y) = pixel_of(tab, at)
+  tab.point_at(canvas, x, y)
+}
+
+pub fn click_at(tab: BrowserTab, at: Vec2) {
+  point_at(tab, at)
+  tab.pointer_down()
+  tab.pointer_up()
+}
+
+// Drags from one place to another, and doesn't let go.
+pub fn hold_line(tab: BrowserTab, from: Vec2, to: Vec2) {
+  point_at(tab, from)
+  tab.pointer_down()
+  point_at(tab, to)
+}
+
+pub fn drag(tab: BrowserTab, from: Vec2, to: Vec2) {
+  hold_line(tab, from, to)
+  tab.pointer_up()
+}
+
+// The label on the map of the site with this name, such as "$60 Kingsmouth".
+pub fn label(tab: BrowserTab, name: Str) -> Text? {
+  tab.texts(css(".labels .site")).first_where(text => text.ends_with(name))
+}

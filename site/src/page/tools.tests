@@ -1,0 +1,65 @@
+import shading { vec2 }
+import test_tabs { css }
+import ./steps { click_at, drag, hold_line, label, open_page, place_of }
+
+with test_tabs
+
+test "new copper raises the west's price, and can be undone and redone" {
+  tab = open_page()
+  drag(tab, place_of("Tarn"), place_of("Southsea"))
+
+  // The wind farms' two lines fill up too, so the west turns to its nuclear station.
+  expect tab.texts(css(".full")) == ["Full · 40", "Full · 40", "Full · 30", "Full · 10"]
+  expect label(tab, "Tarn") == "$10 Tarn"
+  drag(tab, place_of("East Gap"), place_of("West Gap"))
+  expect tab.texts(css(".full")) == ["Full · 40", "Full · 40", "Full · 40", "Full · 10"]
+
+  tab.click("Undo")
+  tab.press("control+z")
+  expect tab.texts(css(".full")) == ["Full · 30"] and tab.is_disabled("Undo")
+  tab.click("Redo")
+  expect tab.count(css(".full")) == 4
+}
+
+test "a line that ends on open ground gets a pylon, at the same price" {
+  tab = open_page()
+  drag(tab, place_of("Southsea"), vec2(70, 76))
+  expect label(tab, "Fox Hill") == "$60 Fox Hill"
+}
+
+test "a line can be dropped by Escape, or by dragging it home" {
+  tab = open_page()
+  hold_line(tab, place_of("Tarn"), place_of("Southsea"))
+  tab.press("escape")
+  tab.pointer_up()
+  drag(tab, place_of("Tarn"), place_of("Tarn") + vec2(5, 0))
+  expect tab.is_disabled("Undo")
+}
+
+test "a new town is dark until it's joined up" {
+  tab = open_page()
+  tab.click("Town")
+  click_at(tab, vec2(70, 88))
+  expect tab.is_visible("Only wind farms and pylons can stand in the sea.")
+  click_at(tab, vec2(26, 82))
+  expect label(tab, "Ashby") == "$300 Ashby" and tab.texts(css(".labels .short")) == ["15 unmet"]
+
+  drag(tab, vec2(26, 82), place_of("Sealsand"))
+  expect tab.texts(css(".labels .short")) == ["5 unmet"]
+}
+
+test "the scissors take off a strand, or demolish a site" {
+  tab = open_page()
+  tab.click("Cut")
+  click_at(tab, vec2(82, 45.5))
+  expect tab.texts(css(".full")) == ["Full · 20"]
+  click_at(tab, place_of("Saltmarsh"))
+  expect label(tab, "Saltmarsh") is none and label(tab, "Kingsmouth") == "$300 Kingsmouth"
+}
+
+test "dragging open ground pans the map, and changes nothing" {
+  tab = open_page()
+  before = tab.bounding_box(css(".full"))
+  drag(tab, vec2(70, 88), vec2(50, 88))
+  expect tab.bounding_box(css(".full")).x < before.x - 100 and tab.is_disabled("Undo")
+}

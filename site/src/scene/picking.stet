@@ -1,0 +1,33 @@
+// Finds what's drawn at a place on the map.
+import shading { Vec2, saturate }
+import ../land/country { Country, Wire, site_spacing }
+import ./tokens
+import ./wires
+
+pub type Target = site(Size) | wire(Size)
+
+// `slack` is how many miles the pointer may miss by. Sites are drawn over lines, so they come
+// first.
+pub fn target_at(country: Country, at: Vec2, slack: F32) -> Target? {
+  if site_near(country, at) is some(j) {
+    site = country.sites[j]
+    if (site.at - at).length() < tokens.radius(site) + slack { return :site(j) }
+  }
+
+  nearest = try country.wires.min_by(wire => miles_outside(country, wire, at))
+  if miles_outside(country, nearest, at) > slack { return none }
+  :wire(try country.wire_between(nearest.from, nearest.to))
+}
+
+// The nearest site, unless there's room to build another here.
+pub fn site_near(country: Country, at: Vec2) -> Size? {
+  nearest = try country.sites.min_by(site => (site.at - at).length())
+  if (nearest.at - at).length() >= site_spacing { return none }
+  country.sites.find_where(site => site.at == nearest.at)
+}
+
+fn miles_outside(country: Country, wire: Wire, at: Vec2) -> F32 {
+  (from, to) = (country.sites[wire.from].at, country.sites[wire.to].at)
+  along = saturate((at - from).dot(to - from) / (to - from).length_squared())
+  (at - from.mix(to, along)).length() - wires.half_width(F32(wire.strands))
+}
