@@ -3,6 +3,7 @@ import widgets/shortcuts { Command }
 import widgets/toasts { ToastList }
 import widgets/tooltips { Tooltips }
 import ./page/headline { Headline }
+import ./page/inspector { Inspector }
 import ./page/legend { Legend }
 import ./page/map { IslandMap }
 import ./page/session
@@ -37,6 +38,7 @@ view Page() {
     <IslandMap/>
     <aside>
       <h1>"The Price at Each Pylon"</h1>
+      <Inspector/>
       <Legend/>
     </aside>
     <ToastList/>

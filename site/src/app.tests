@@ -1,7 +1,7 @@
 import shading { Vec2, vec2 }
 import test_tabs { BrowserTab, TestColor, open_blank_tab, wait }
 import ./land/sites { Site }
-import ./page/steps { canvas, hold_line, pixel_of, place_of }
+import ./page/steps { canvas, click_at, hold_line, pixel_of, place_of }
 import ./scene/tokens
 
 with test_tabs
@@ -164,4 +164,19 @@ test "a line is dashed while it's dragged, and carries pulses once it's strung" 
   tab.pointer_up()
   wait(34ms)
   expect colors_along(tab, start, end, 20).any(color => brightness(color) > 650)
+}
+
+fn is_gold(color: TestColor) -> Bool { color.r > 240 and color.g > 220 and color.b < 150 }
+
+test "a chosen site is joined by gold arrows to the generator that sets its price" {
+  set_time_limit(2m)
+  tab = open_map()
+  (from, to) = (place_of("Saltmarsh"), place_of("Kingsmouth"))
+  (start, end) = (from.mix(to, 0.35), from.mix(to, 0.6))
+  expect not colors_along(tab, start, end, 24).any(is_gold)
+
+  click_at(tab, to)
+  wait(34ms)
+  expect colors_along(tab, start, end, 24).any(is_gold)
+  expect colors_along(tab, from + vec2(4, 0), from + vec2(5.5, 0), 8).any(is_gold)
 }

@@ -100,6 +100,8 @@ pub fn Country.build(edit self, take site: Site) -> Size {
   @sites.size - 1
 }
 
+pub fn Country.adjust(edit self, j: Size, change: fn(edit Site)) { change(edit @sites[j]) }
+
 // Removes a site with its lines. The later sites' numbers each go down by one.
 pub fn Country.demolish(edit self, j: Size) {
   _ = @sites.remove(j)

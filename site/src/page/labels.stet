@@ -4,6 +4,7 @@ import ../land/sites { Site }
 import ../scene/camera { Camera }
 import ../scene/palette
 import ../scene/tokens
+import ./selection
 import ./session
 import ./words { dollars }
 
@@ -23,6 +24,7 @@ pub view Labels(camera: Camera) {
         site={site}
         price={session.market.price(j)}
         unmet={session.market.plan.unmet[j]}
+        on.choose={selection.select(:site(j))}
       />
     }
   </div>
@@ -34,11 +36,14 @@ fn beside(from: Vec2, to: Vec2) -> Vec2 {
   (from + to) / 2 + (if side.y > 0 { -side } else { side })
 }
 
-view SiteLabel(camera: Camera, site: Site, price: Int, unmet: Int) {
+// The pointer goes through a label to the map, but the keyboard can press it.
+view SiteLabel(camera: Camera, site: Site, price: Int, unmet: Int, on.choose) {
   edge = vec2(0, tokens.radius(site) + 0.3)
 
   <Pin camera={camera} at={site.at + edge}>
-    <span class="site"><PriceTag price={price}/><span class="name">{site.name}</span></span>
+    <button class="plain site" aria-label="{site.name}, {dollars(price)}" on.click={on.choose()}>
+      <PriceTag price={price}/><span class="name">{site.name}</span>
+    </button>
   </Pin>
   if unmet > 0 {
     <Pin camera={camera} at={site.at - edge}><strong class="short">"{unmet} unmet"</strong></Pin>

@@ -3,6 +3,7 @@ import extra/undo { History }
 import widgets/toasts
 import ../land/country { Country, Refusal, explain }
 import ../land/maps { Start }
+import ../land/sites { Site }
 import ../land/weather { Weather }
 
 const seconds_per_hour = 5.0
@@ -23,6 +24,9 @@ pub fn pass_time(seconds: F64) { @hours += seconds / seconds_per_hour }
 
 // ## Changing the country
 
+// The site and the setting that the latest step adjusted, if that's what it was.
+var adjusting: (Size, Text)? = none
+
 pub live can_undo = @history.can_undo()
 pub live can_redo = @history.can_redo()
 
@@ -35,9 +39,23 @@ pub fn change(make: fn(edit Country) fails Refusal) -> Bool {
   }
 
   @history.record(replace(edit @country, changed))
+  @adjusting = none
   true
 }
 
-pub fn undo() { @history.undo(edit @country) }
+// A slider sends many small changes, and those in a row are undone as one.
+pub fn adjust(j: Size, setting: Str, make: fn(edit Site)) {
+  if @adjusting != (j, setting) { @history.record(@country) }
+  @adjusting = (j, setting)
+  @country.adjust(j, make)
+}
 
-pub fn redo() { @history.redo(edit @country) }
+pub fn undo() {
+  @history.undo(edit @country)
+  @adjusting = none
+}
+
+pub fn redo() {
+  @history.redo(edit @country)
+  @adjusting = none
+}

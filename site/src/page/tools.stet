@@ -5,6 +5,7 @@ import ../land/names
 import ../land/sites { Kind, Site }
 import ../scene/marks { Marks }
 import ../scene/picking { Target, site_near, target_at }
+import ./selection
 import ./session
 
 pub type Tool = string | cut | build(Kind)
@@ -48,13 +49,17 @@ pub fn tap() {
     (:build(kind), _) => if @pointer is some(seen) {
       build(new_site(session.country, kind, seen.at))
     }
-    else => {}
+    (:string, _) => selection.select(@hovered)
+    (:cut, none) => {}
   }
 }
 
 // A new site needs a line next, so that tool comes back.
 fn build(site: Site) {
-  if session.change((edit country) => _ = country.build(site)) { @tool = :string }
+  if session.change((edit country) => _ = country.build(site)) {
+    @tool = :string
+    selection.select(:site(session.country.sites.size - 1))
+  }
 }
 
 fn new_site(country: Country, kind: Kind, at: Vec2) -> Site {
@@ -93,7 +98,9 @@ pub fn marks() -> Marks {
     return Marks { ghost: @pointer.map(seen => Site("", kind, seen.at)) }
   }
 
-  Marks { highlights: if @hovered is some(target) { [target] } else { [] } }
+  highlights = [selection.selected, @hovered].filter_map(target => target)
+  route = if highlights.last() is some(:site(j)) { session.market.route(j) else [] } else { [] }
+  Marks { highlights, route: route.map(j => country.sites[j].at) }
 }
 
 fn draft_marks(country: Country, dragged: Draft) -> Marks {
@@ -113,7 +120,8 @@ fn draft_marks(country: Country, dragged: Draft) -> Marks {
 
 pub fn advice() -> Text {
   match @tool {
-    :string => "Drag from one site to another to string copper."
+    :string =>
+      "Drag from one site to another to string copper. Click one to see why it has its price."
     :cut => "Click a line to take off a strand, or a site to demolish it."
     :build(kind) => "Click open ground to build the {kind.label.lower_ascii()}."
   }

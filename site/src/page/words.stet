@@ -36,3 +36,49 @@ pub fn supply(market: Market) -> Text {
   (wanted, unmet) = (market.demands.sum(), market.plan.unmet.sum())
   if unmet > 0 { "Blackout: {unmet} of {wanted} units unmet" } else { "All {wanted} units met" }
 }
+
+// ## One site
+
+pub fn doing(country: Country, market: Market, j: Size) -> Text {
+  kind = country.sites[j].kind
+  (wanted, unmet) = (market.demands[j], market.plan.unmet[j])
+  match kind {
+    :pylon => "It passes on every unit that it gets."
+    :town if unmet > 0 => "It wants {units(wanted)}, and goes without {unmet}."
+    :town => "It wants {units(wanted)}, and lacks none."
+    else => "It's making {market.plan.outputs[j]} of the {units(market.grid.junctions[j].capacity)} that it could."
+  }
+}
+
+pub fn why_price(country: Country, market: Market, j: Size) -> Text {
+  route = market.route(j)
+    else return "No generator with a unit to spare can reach it, so one more would go unmet."
+  (source, price) = (country.sites[route[route.size - 1]], dollars(market.price(j)))
+  if route.size == 1 {
+    return "One more unit would be made right here, for {price}."
+  }
+
+  "One more unit would come from {source.name}, for {price}. No cheaper one is both spare and able to get here."
+}
+
+fn units(count: Int) -> Text { count.with_noun("unit", "units") }
+
+// ## One line
+
+pub fn carrying(country: Country, market: Market, k: Size) -> Text {
+  (wire, flow) = (country.wires[k], market.plan.flows[k])
+  if flow == 0 { return "It could carry {wire.limit()} units, and is idle." }
+  toward = country.sites[if flow > 0 { wire.to } else { wire.from }]
+  "It carries {flow.abs()} of {wire.limit()} units toward {toward.name}."
+}
+
+pub fn why_gap(market: Market, k: Size) -> Text {
+  line = market.grid.lines[k]
+  (here, there) = (market.price(line.from), market.price(line.to))
+  if here == there {
+    return "Both ends pay {dollars(here)}, so more copper here would save nothing just now."
+  }
+
+  (low, high) = (min(here, there), max(here, there))
+  "It's full. It buys at {dollars(low)} and sells at {dollars(high)}, and so earns {dollars((high - low) * line.limit)} an hour."
+}

@@ -72,6 +72,19 @@ fn next_in_turn(taken: [Size], wanted: [Size]) -> Size? {
 
 pub fn Market.price(self, junction: Size) -> Price { @offers[junction].price }
 
+// The junctions from this one back to the generator that would make its next unit, if any could.
+pub fn Market.route(self, junction: Size) -> List<Size>? {
+  if @price(junction) == blackout_price { return none }
+
+  var route: List<Size> = [junction], at = junction
+  while @offers[at].via is some(k) {
+    at = @grid.lines[k].other_end(at)
+    route.push(at)
+  }
+
+  route
+}
+
 // Whether a line has different prices at its two ends, which only a full one can.
 pub fn Market.is_bottleneck(self, k: Size) -> Bool {
   claim if result { @plan.flows[k].abs() == @grid.lines[k].limit }

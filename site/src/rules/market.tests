@@ -46,6 +46,12 @@ test "two routes share the load, and the shorter takes more" {
   expect 0 < flows[0] < flows[1]
 }
 
+test "a route leads back to the generator that sets the price" {
+  expect wind_and_gas(20, 15).route(1) == [1, 0]
+  expect wind_and_gas(20, 25).route(1) == [1]
+  expect wind_and_gas(20, 30).route(1) is none
+}
+
 test "an empty grid has nothing to do" {
   expect prices(Market(Grid { junctions: [], lines: [] }, [])) == []
 }

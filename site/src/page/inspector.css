@@ -1,0 +1,12 @@
+.inspector { background: #131c31; }
+header { display: flex; align-items: center; justify-content: space-between; }
+small { color: var(--muted-foreground); font-weight: 400; }
+
+/* These sentences change with the market, and the controls below them shouldn't jump. */
+.why { min-height: 3lh; color: #ffd9b0; }
+
+.slider { display: grid; grid-template-columns: 6rem 1fr 2.4rem; align-items: center; gap: 0.4rem; }
+.slider input { min-width: 0; }
+.slider b { text-align: right; }
+.buttons { display: flex; align-items: center; gap: 0.4rem; }
+.buttons select { flex: 1; min-width: 0; }

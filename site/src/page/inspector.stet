@@ -1,0 +1,125 @@
+// Describes what's selected, and has the controls that change it.
+import icons { Icon }
+import ../land/sites { Site, Units }
+import ../rules/grid { Cost }
+import ./labels { PriceTag }
+import ./selection
+import ./session
+import ./words { dollars }
+
+pub view Inspector() {
+  if selection.selected is some(target) {
+    <section class="inspector">
+      match target {
+        :site(j) => <SiteCard key={session.country.sites[j].name} j={j}/>
+        :wire(k) => <WireCard k={k}/>
+      }
+    </section>
+  }
+}
+
+view Title(children: view()) {
+  <header>
+    <h2>children()</h2>
+    <button class="ghost icon small" aria-label="Close" on.click={selection.select(none)}>
+      <Icon name={icons.x}/>
+    </button>
+  </header>
+}
+
+view SiteCard(j: Size) {
+  fn resize(size: Int) {
+    units = Units.of(size) else return
+    session.adjust(j, "size", (edit site) => site.size = units)
+  }
+
+  fn set_cost(amount: Int) {
+    cost = Cost.of(amount) else return
+    session.adjust(j, "cost", (edit site) => site.cost = cost)
+  }
+
+  site = session.country.sites.get(j) else return
+
+  <Title>
+    <PriceTag price={session.market.price(j)}/>" {site.name} "<small>{site.kind.label}</small>
+  </Title>
+  <p class="doing">{words.doing(session.country, session.market, j)}</p>
+  <p class="why">{words.why_price(session.country, session.market, j)}</p>
+  if site.kind != :pylon {
+    <Slider
+      label={if site.kind == :town { "Peak demand" } else { "Capacity" }}
+      amount={site.size}
+      shown="{site.size}"
+      most={80}
+      on.slide={resize(value)}
+    />
+  }
+  if site.kind.is_generator() {
+    <Slider
+      label="Cost of a unit"
+      amount={site.cost}
+      shown={dollars(site.cost)}
+      most={200}
+      on.slide={set_cost(value)}
+    />
+  }
+  <Joiner j={j}/>
+}
+
+view Slider(label: Str, amount: Int, shown: Str, most: Int, on.slide: Int) {
+  <div class="slider">
+    <span>{label}</span>
+    <input
+      type="range"
+      aria-label={label}
+      min="0"
+      max={most}
+      value={amount}
+      on.input={on.slide(value)}
+    />
+    <b>{shown}</b>
+  </div>
+}
+
+// This does from the keyboard what a drag does on the map.
+view Joiner(j: Size) {
+  var other = ""
+  live target = session.country.site_named(@other)
+
+  fn join() {
+    to = @target else return
+    _ = session.change((edit country) => country.string(j, to))
+  }
+
+  <div class="buttons">
+    <select aria-label="Other end" value={edit @other}>
+      <option value="">"Line to…"</option>
+      for i, site in session.country.sites key site.name {
+        if i != j { <option value={site.name}>{site.name}</option> }
+      }
+    </select>
+    <button class="small" disabled={@target is none} on.click={join()}>"String"</button>
+    <button class="small" on.click={_ = session.change((edit country) => country.demolish(j))}>
+      "Demolish"
+    </button>
+  </div>
+}
+
+view WireCard(k: Size) {
+  wire = session.country.wires.get(k) else return
+
+  <Title>"{session.country.sites[wire.from].name} – {session.country.sites[wire.to].name}"</Title>
+  <p class="doing">{words.carrying(session.country, session.market, k)}</p>
+  <p class="why">{words.why_gap(session.market, k)}</p>
+  <div class="buttons">
+    <button
+      class="small"
+      on.click={_ = session.change((edit country) => country.string(wire.from, wire.to))}
+    >
+      "Add a strand"
+    </button>
+    <button class="small" on.click={_ = session.change((edit country) => country.cut(k))}>
+      "Take one off"
+    </button>
+  </div>
+}

@@ -1,0 +1,50 @@
+import shading { vec2 }
+import test_tabs { css }
+import ./steps { click_at, label, open_page, place_of }
+
+with test_tabs
+
+test "a town's card says where its next unit would come from" {
+  tab = open_page()
+  click_at(tab, place_of("Kingsmouth"))
+  expect tab.texts(css(".doing")) == ["It wants 52 units, and lacks none."]
+  expect tab.has_text(css(".why"), "would come from Saltmarsh, for $60.")
+  click_at(tab, vec2(70, 88))
+  expect tab.count(css(".inspector")) == 0
+}
+
+test "a full line's card says what it earns, and adds and takes off strands" {
+  tab = open_page()
+  click_at(tab, vec2(82, 45.5))
+  expect tab.texts(css(".doing")) == ["It carries 30 of 30 units toward East Gap."]
+  expect tab.texts(css(".why"))
+    == ["It's full. It buys at $0 and sells at $60, and so earns $1,800 an hour."]
+  tab.click("Add a strand")
+  expect tab.texts(css(".doing")) == ["It carries 40 of 40 units toward East Gap."]
+  for _ in 0..4 { tab.click("Take one off") }
+  expect tab.count(css(".inspector")) == 0
+}
+
+test "a slider changes the price, and a whole slide is one step to undo" {
+  tab = open_page()
+  click_at(tab, place_of("Saltmarsh"))
+  tab.type("Cost of a unit", "70")
+  tab.type("Cost of a unit", "90")
+  expect label(tab, "Kingsmouth") == "$90 Kingsmouth"
+  tab.type("Capacity", "0")
+  expect tab.has_text(css(".why"), "one more would go unmet")
+  tab.click("Undo")
+  expect label(tab, "Kingsmouth") == "$90 Kingsmouth"
+  tab.click("Undo")
+  expect label(tab, "Kingsmouth") == "$60 Kingsmouth" and tab.is_disabled("Undo")
+}
+
+test "a line can be strung from the keyboard" {
+  tab = open_page()
+  tab.press_in("Tarn, $0", "enter")
+  tab.type("Other end", "Southsea")
+  tab.press_in("String", "enter")
+  expect tab.is_visible("Full · 10")
+  tab.press_in("Demolish", "enter")
+  expect label(tab, "Tarn") is none and tab.count(css(".inspector")) == 0
+}
