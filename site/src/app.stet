@@ -7,6 +7,7 @@ import ./page/inspector { Inspector }
 import ./page/legend { Legend }
 import ./page/map { IslandMap }
 import ./page/session
+import ./page/timeline { Timeline }
 import ./page/toolbar { Toolbar }
 import ./page/tools
 
@@ -36,6 +37,7 @@ view Page() {
     <Headline/>
     <Toolbar/>
     <IslandMap/>
+    <Timeline/>
     <aside>
       <h1>"The Price at Each Pylon"</h1>
       <Inspector/>

@@ -39,7 +39,7 @@ fn island_sites() -> List<Site> {
     Site("Norwick", :town, vec2(30, 38), size: 20),
     Site("Crow Cross", :pylon, vec2(50, 36)),
     Site("Loch Dam", :hydro, vec2(67, 22)),
-    Site("Blackpit", :coal, vec2(38, 57)),
+    Site("Blackpit", :coal, vec2(38, 57), size: 65),
     Site("Westhaven", :town, vec2(18, 69), size: 28),
     Site("Sealsand", :nuclear, vec2(43, 78), size: 35),
     Site("Tarn", :town, vec2(58, 56), size: 12),

@@ -1,5 +1,5 @@
 // The words on the map: each site's price and name, any shortage, and the full lines.
-import shading { Vec2, vec2, white }
+import shading { Rgb, Vec2, vec2, white }
 import ../land/sites { Site }
 import ../scene/camera { Camera }
 import ../scene/palette
@@ -50,9 +50,14 @@ view SiteLabel(camera: Camera, site: Site, price: Int, unmet: Int, on.choose) {
   }
 }
 
+// Each channel is from 0 to 255, as CSS wants it.
+pub fn price_color(price: Int) -> Rgb {
+  palette.color(palette.level(price)).mix(white, 0.15).to_srgb() * 255
+}
+
 // A price, on the color that the map gives it.
 pub view PriceTag(price: Int) {
-  color = palette.color(palette.level(price)).mix(white, 0.15).to_srgb() * 255
+  color = price_color(price)
 
   <b class="price" style.background-color="rgb({color.r} {color.g} {color.b})">{dollars(price)}</b>
 }

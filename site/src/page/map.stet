@@ -6,6 +6,7 @@ import graphics
 import extra/gestures
 import ../scene/camera { Camera }
 import ../scene/scene { Scene, Subject }
+import ./clock
 import ./labels { Labels }
 import ./session
 import ./tools { Pointer }
@@ -42,12 +43,12 @@ task play {
     seconds = min(now - last_frame, 250.0) / 1000
     last_frame = now
     fit_to(canvas)
-    session.pass_time(seconds)
+    clock.pass_time(seconds)
     if edit scene is some(drawn) {
       subject = Subject {
         country: session.country,
         market: session.market,
-        weather: session.weather,
+        weather: clock.weather,
         marks: tools.marks(),
       }
 

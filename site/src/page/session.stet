@@ -1,26 +1,17 @@
-// What the page knows: the country, the time, and the market that follows from them.
+// The country that's being played with, and the markets that follow from it.
 import extra/undo { History }
 import widgets/toasts
 import ../land/country { Country, Refusal, explain }
+import ../land/day
 import ../land/maps { Start }
 import ../land/sites { Site }
-import ../land/weather { Weather }
-
-const seconds_per_hour = 5.0
-
-// Like many real markets, this one is cleared every five minutes.
-const clearings_per_hour = 12
+import ./clock
 
 pub var country = Start.island.country()
 var history = History<Country>.new(max_steps: 200)
-var hours = 16.0
 
-pub live weather = Weather.new(F32(@hours))
-
-live clearing = (@hours * clearings_per_hour).to_int_clamped()
-pub live market = @country.market(Weather.new(F32(@clearing) / clearings_per_hour))
-
-pub fn pass_time(seconds: F64) { @hours += seconds / seconds_per_hour }
+pub live market = @country.market(clock.market_weather)
+pub live today = day.forecast(@country, clock.day, clock.wind)
 
 // ## Changing the country
 

@@ -1,0 +1,54 @@
+// A bar for each hour of today, which shows what meets the demand, over that hour's dearest and
+// cheapest prices.
+import ../land/day
+import ../land/sites { Kind }
+import ../rules/market { Market }
+import ./labels { price_color }
+import ./session
+
+const generators = Kind.all.filter(kind => kind.is_generator())
+
+pub view DayChart() {
+  live most = max(session.today.map(market => market.demands.sum()).max() else 0, 1)
+
+  <div class="chart" role="img" aria-label="Today's supply and prices, hour by hour">
+    for hour, market in session.today key hour {
+      <div class="hour">
+        <div class="bar">
+          for kind in generators {
+            <div
+              class="part-{kind.name}"
+              style.height="{F64(day.made_by(kind, session.country, market)) * 100 / F64(@most)}%"
+            ></div>
+          }
+          if market.plan.unmet.sum() > 0 {
+            <div
+              class="part-unmet"
+              style.height="{F64(market.plan.unmet.sum()) * 100 / F64(@most)}%"
+            ></div>
+          }
+        </div>
+        <PriceRange market={market}/>
+        <small>
+          if hour % 3 == 0 { "{hour.zero_pad(2)}:00" }
+        </small>
+      </div>
+    }
+  </div>
+}
+
+view PriceRange(market: Market) {
+  prices = market.offers.map(offer => offer.price)
+
+  for i, price in [prices.max() else 0, prices.min() else 0] key i {
+    color = price_color(price)
+    <div class="price" style.background-color="rgb({color.r} {color.g} {color.b})">"${price}"</div>
+  }
+}
+
+pub view Key() {
+  <div class="key">
+    for kind in generators { <span><i class="part-{kind.name}"></i>{kind.name}</span> }
+    <span><i class="part-unmet"></i>"unmet"</span>
+  </div>
+}

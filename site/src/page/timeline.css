@@ -1,0 +1,12 @@
+footer { grid-area: timeline; display: grid; gap: 0.4rem; padding: 0.5rem 1rem; border-top: 1px solid var(--border); font-size: 0.8rem; }
+.controls { display: flex; flex-wrap: wrap; align-items: center; gap: 0.4rem 0.6rem; }
+.time { min-width: 6.4rem; font-size: 0.9rem; font-variant-numeric: tabular-nums; }
+.day { position: relative; }
+
+/* The slider lies over the chart, and only its thumb shows, as a cursor. */
+input { position: absolute; inset: 0; width: 100%; height: 100%; margin: 0; padding: 0; appearance: none; background: none; cursor: ew-resize; }
+input::-webkit-slider-runnable-track { height: 100%; background: none; }
+input::-webkit-slider-thumb { width: 3px; height: 100%; margin: 0; appearance: none; border: none; border-radius: 2px; background: white; box-shadow: 0 0 0 1.5px #0b1120; }
+input::-moz-range-track { background: none; }
+input::-moz-range-thumb { width: 3px; height: 100%; border: none; border-radius: 2px; background: white; }
+.segmented > svg { align-self: center; margin: 0 0.35rem; }

@@ -1,0 +1,37 @@
+import test_tabs { css, wait }
+import ./steps { drag, label, open_page, place_of }
+
+with test_tabs
+
+test "the clock plays, hurries and pauses" {
+  tab = open_page()
+  wait(5s)
+  expect tab.is_visible("Day 1, 17:00")
+  tab.click("Fast")
+  wait(10s)
+  expect tab.has_text(css(".time"), "Day 2, 01:0")
+  tab.click("Pause")
+  paused_at = tab.texts(css(".time"))
+  wait(5s)
+  expect tab.texts(css(".time")) == paused_at
+}
+
+test "the chart sets the time, and a calm makes the evening's blackout worse" {
+  tab = open_page()
+  tab.type("Time of day", "1140")
+  wait(2s)
+  expect tab.is_visible("Day 1, 19:00") and tab.is_visible("Blackout: 3 of 178 units unmet")
+  tab.click("Calm")
+  expect tab.is_visible("Blackout: 28 of 178 units unmet") and label(tab, "Tarn") == "$35 Tarn"
+}
+
+test "the chart shows each hour's prices and shortage, and follows new copper" {
+  tab = open_page()
+  tab.click("Calm")
+  expect tab.texts(css(".hour:nth-child(20) .price")) == ["$300", "$35"]
+  expect tab.count(css(".bar .part-unmet")) == 3
+
+  // At its worst the east is 28 units short, so it takes three strands.
+  for _ in 0..3 { drag(tab, place_of("Tarn"), place_of("Southsea")) }
+  expect tab.count(css(".bar .part-unmet")) == 0
+}
