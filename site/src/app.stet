@@ -4,6 +4,7 @@ import widgets/toasts { ToastList }
 import widgets/tooltips { Tooltips }
 import ./page/headline { Headline }
 import ./page/inspector { Inspector }
+import ./page/ledger { Ledger }
 import ./page/legend { Legend }
 import ./page/map { IslandMap }
 import ./page/session
@@ -41,6 +42,7 @@ view Page() {
     <aside>
       <h1>"The Price at Each Pylon"</h1>
       <Inspector/>
+      <Ledger/>
       <Legend/>
     </aside>
     <ToastList/>

@@ -8,6 +8,7 @@ import ./weather { Weather }
 
 pub const units_per_strand = 10
 pub const most_strands = 6
+const upkeep_per_mile: F32 = 100
 
 // This leaves room for each site's picture and label, and so limits how many there can be.
 pub const site_spacing: F32 = 9
@@ -52,6 +53,14 @@ pub fn Country.market(self, weather: Weather) -> Market {
 pub fn Country.miles(self, wire: Wire) -> F32 {
   (@sites[wire.to].at - @sites[wire.from].at).length()
 }
+
+// What the copper costs to keep up, in dollars a day. It plays no part in the prices.
+pub fn Country.upkeep(self) -> Int {
+  @wires.sum(wire => wire.strands * (@miles(wire) * upkeep_per_mile).round().to_int_clamped())
+}
+
+// The same sites, with the lines that the map began with.
+pub fn Country.as_it_began(self) -> Country { Country(@sites, @first_wires) }
 
 pub fn Country.wire_between(self, a: Size, b: Size) -> Size? {
   @wires.find_where(wire => wire.joins(a, b))

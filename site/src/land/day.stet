@@ -1,4 +1,5 @@
 // A whole day's markets, worked out in advance.
+import ../rules/gains { Gains }
 import ../rules/market { Market }
 import ./country { Country }
 import ./sites { Kind }
@@ -17,4 +18,11 @@ pub fn made_by(kind: Kind, country: Country, market: Market) -> Int {
   }
 
   units
+}
+
+// Who gains over a day, given two forecasts of it for the same sites.
+pub fn gains(country: Country, before: [Market], after: [Market]) -> Gains {
+  var total = Gains(country.sites.size)
+  for hour, market in after { total.add(before[hour], market) }
+  total
 }

@@ -10,3 +10,16 @@ test "a forecast follows the hours, and adds up each kind of generator" {
   // Both oil stations run flat out on a calm evening.
   expect made_by(:oil, country, hours[19]) == 15
 }
+
+test "another strand never makes the day dearer for the island" (
+  a: u8,
+  b: u8,
+  day: u8,
+  wind: Wind,
+) {
+  var country = Start.two_towns.country()
+  before = forecast(country, day, wind)
+  if a % 5 == b % 5 { return }
+  country.string(a % 5, b % 5) catch :line_at_most { return }
+  expect gains(country, before, forecast(country, day, wind)).saving >= 0
+}

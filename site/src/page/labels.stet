@@ -1,5 +1,6 @@
-// The words on the map: each site's price and name, any shortage, and the full lines.
-import shading { Rgb, Vec2, vec2, white }
+// The words on the map: each site's price and name, any shortage, whether it gains from
+// the student's lines, and which lines are full.
+import shading { Rgb, Vec2, direction, vec2, white }
 import ../land/sites { Site }
 import ../scene/camera { Camera }
 import ../scene/palette
@@ -24,6 +25,7 @@ pub view Labels(camera: Camera) {
         site={site}
         price={session.market.price(j)}
         unmet={session.market.plan.unmet[j]}
+        gain={session.gains.junctions[j]}
         on.choose={selection.select(:site(j))}
       />
     }
@@ -37,7 +39,7 @@ fn beside(from: Vec2, to: Vec2) -> Vec2 {
 }
 
 // The pointer goes through a label to the map, but the keyboard can press it.
-view SiteLabel(camera: Camera, site: Site, price: Int, unmet: Int, on.choose) {
+view SiteLabel(camera: Camera, site: Site, price: Int, unmet: Int, gain: Int, on.choose) {
   edge = vec2(0, tokens.radius(site) + 0.3)
 
   <Pin camera={camera} at={site.at + edge}>
@@ -45,6 +47,13 @@ view SiteLabel(camera: Camera, site: Site, price: Int, unmet: Int, on.choose) {
       <PriceTag price={price}/><span class="name">{site.name}</span>
     </button>
   </Pin>
+  if gain != 0 {
+    <Pin camera={camera} at={site.at + edge.rotate(direction(-2.2))}>
+      <span class="outcome" class.loss={gain < 0} aria-hidden="true">
+        if gain > 0 { "+" } else { "−" }
+      </span>
+    </Pin>
+  }
   if unmet > 0 {
     <Pin camera={camera} at={site.at - edge}><strong class="short">"{unmet} unmet"</strong></Pin>
   }

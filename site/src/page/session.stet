@@ -13,6 +13,10 @@ var history = History<Country>.new(max_steps: 200)
 pub live market = @country.market(clock.market_weather)
 pub live today = day.forecast(@country, clock.day, clock.wind)
 
+pub live as_it_began = @country.as_it_began()
+live today_as_it_began = day.forecast(@as_it_began, clock.day, clock.wind)
+pub live gains = day.gains(@country, @today_as_it_began, @today)
+
 // ## Changing the country
 
 // The site and the setting that the latest step adjusted, if that's what it was.

@@ -9,4 +9,3 @@ input::-webkit-slider-runnable-track { height: 100%; background: none; }
 input::-webkit-slider-thumb { width: 3px; height: 100%; margin: 0; appearance: none; border: none; border-radius: 2px; background: white; box-shadow: 0 0 0 1.5px #0b1120; }
 input::-moz-range-track { background: none; }
 input::-moz-range-thumb { width: 3px; height: 100%; border: none; border-radius: 2px; background: white; }
-.segmented > svg { align-self: center; margin: 0 0.35rem; }

@@ -6,6 +6,10 @@ pub fn dollars(amount: Int) -> Text {
   "{if amount < 0 { "−" } else { "" }}${amount.abs().with_commas()}"
 }
 
+pub fn signed_dollars(amount: Int) -> Text {
+  "{if amount > 0 { "+" } else { "" }}{dollars(amount)}"
+}
+
 pub fn bottlenecks(market: Market) -> List<Size> {
   List.filled_by(market.grid.lines.size, k => Size(k)).filter(k => market.is_bottleneck(k))
 }
