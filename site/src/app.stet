@@ -8,6 +8,7 @@ import ./page/ledger { Ledger }
 import ./page/legend { Legend }
 import ./page/map { IslandMap }
 import ./page/session
+import ./page/starts { Starts }
 import ./page/timeline { Timeline }
 import ./page/toolbar { Toolbar }
 import ./page/tools
@@ -44,6 +45,7 @@ view Page() {
       <Inspector/>
       <Ledger/>
       <Legend/>
+      <Starts/>
     </aside>
     <ToastList/>
     <Tooltips/>

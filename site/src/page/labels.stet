@@ -7,6 +7,7 @@ import ../scene/palette
 import ../scene/tokens
 import ./selection
 import ./session
+import ./tools
 import ./words { dollars }
 
 // With less room than this the names would overlap, so only the prices are shown.
@@ -28,6 +29,10 @@ pub view Labels(camera: Camera) {
         gain={session.gains.junctions[j]}
         on.choose={selection.select(:site(j))}
       />
+    }
+    if tools.draft is some(draft) and tools.quote is some(quote) {
+      (from, to) = draft.ends(session.country)
+      <Pin camera={camera} at={(from + to) / 2}><span class="quote">{quote}</span></Pin>
     }
   </div>
 }

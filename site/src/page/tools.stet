@@ -1,10 +1,13 @@
 // What the pointer does on the map, which depends on the tool that's chosen.
 import shading { Vec2 }
-import ../land/country { Country, Refusal }
+import ../land/country { Country }
+import ../land/maps { Start }
 import ../land/names
 import ../land/sites { Kind, Site }
 import ../scene/marks { Marks }
-import ../scene/picking { Target, site_near, target_at }
+import ../scene/picking { target_at }
+import ./clock
+import ./draft { Draft }
 import ./selection
 import ./session
 
@@ -47,7 +50,7 @@ pub fn tap() {
     (:cut, some(:wire(k))) => _ = session.change((edit country) => country.cut(k))
     (:cut, some(:site(j))) => _ = session.change((edit country) => country.demolish(j))
     (:build(kind), _) => if @pointer is some(seen) {
-      build(new_site(session.country, kind, seen.at))
+      build(Site(names.unused(session.country, kind), kind, seen.at))
     }
     (:string, _) => selection.select(@hovered)
     (:cut, none) => {}
@@ -62,32 +65,15 @@ fn build(site: Site) {
   }
 }
 
-fn new_site(country: Country, kind: Kind, at: Vec2) -> Site {
-  Site(names.unused(country, kind), kind, at)
-}
-
-// ## A line that's being dragged
-
-// It ends at a site, or on open ground, where it gets a new pylon.
-pub type End = site(Size) | ground(Vec2)
-pub data Draft { from: Size, to: End }
-
 pub live draft = find_draft(session.country, @anchor, @pointer)
 
 fn find_draft(country: Country, start: Text?, seen: Pointer?) -> Draft? {
-  (from, at) = (try country.site_named(try start), try seen?.at)
-  to = site_near(country, at) else return Draft { from, to: :ground(at) }
-  if to == from { none } else { Draft { from, to: :site(to) } }
+  Draft.toward(country, try country.site_named(try start), try seen?.at)
 }
 
-pub fn Draft.add_to(self, edit country: Country) {
-  to = match @to {
-    :site(j) => j
-    :ground(at) => country.build(new_site(country, :pylon, at))
-  }
-
-  country.string(@from, to)
-}
+pub live quote = @draft.map(
+  dragged => dragged.quote(session.country, session.today, clock.day, clock.wind)
+) else none
 
 // ## What the map shows of all this
 
@@ -100,26 +86,38 @@ pub fn marks() -> Marks {
 
   highlights = [selection.selected, @hovered].filter_map(target => target)
   route = if highlights.last() is some(:site(j)) { session.market.route(j) else [] } else { [] }
-  Marks { highlights, route: route.map(j => country.sites[j].at) }
+  Marks {
+    highlights,
+    draft: @suggestion.map(line => line.ends(country)),
+    route: route.map(j => country.sites[j].at),
+  }
 }
 
 fn draft_marks(country: Country, dragged: Draft) -> Marks {
-  from = country.sites[dragged.from].at
+  var shown = Marks { highlights: [:site(dragged.from)], draft: dragged.ends(country) }
   match dragged.to {
-    :site(j) => Marks {
-      highlights: [:site(dragged.from), :site(j)],
-      draft: (from, country.sites[j].at),
-    }
-    :ground(at) => Marks {
-      highlights: [:site(dragged.from)],
-      draft: (from, at),
-      ghost: Site("", :pylon, at),
-    }
+    :site(j) => shown.highlights.push(:site(j))
+    :ground(at) => shown.ghost = Site("", :pylon, at)
   }
+
+  shown
+}
+
+// Until the first change, the map shows a line that's worth trying.
+live suggestion = if session.country == Start.island.country() and @tool == :string {
+  find_suggestion(session.country)
+} else {
+  none
+}
+
+fn find_suggestion(country: Country) -> Draft? {
+  Draft { from: try country.site_named("Tarn"), to: :site(try country.site_named("Southsea")) }
 }
 
 pub fn advice() -> Text {
   match @tool {
+    :string if @suggestion is not none =>
+      "Drag from Tarn to Southsea to string new copper, and see who gains."
     :string =>
       "Drag from one site to another to string copper. Click one to see why it has its price."
     :cut => "Click a line to take off a strand, or a site to demolish it."

@@ -21,6 +21,17 @@ test "new copper raises the west's price, and can be undone and redone" {
   expect tab.count(css(".full")) == 4
 }
 
+test "a line is quoted while it's dragged, and the quote comes true" {
+  tab = open_page()
+  expect tab.has_text(css(".advice"), "Drag from Tarn to Southsea")
+  hold_line(tab, place_of("Tarn"), place_of("Southsea"))
+  quotes = tab.texts(css(".quote"))
+  tab.pointer_up()
+  totals = tab.texts(css("dd"))
+  expect quotes == ["Saves {totals[0]} today, for $3,008"] and totals[1] == "$3,008"
+  expect tab.count(css(".quote")) == 0 and not tab.has_text(css(".advice"), "Tarn")
+}
+
 test "a line that ends on open ground gets a pylon, at the same price" {
   tab = open_page()
   drag(tab, place_of("Southsea"), vec2(70, 76))
