@@ -180,3 +180,15 @@ test "a chosen site is joined by gold arrows to the generator that sets its pric
   expect colors_along(tab, start, end, 24).any(is_gold)
   expect colors_along(tab, from + vec2(4, 0), from + vec2(5.5, 0), 8).any(is_gold)
 }
+
+test "a gale streaks the sea, and a calm leaves it smooth" {
+  set_time_limit(2m)
+  tab = open_map()
+  (top, bottom) = (vec2(3, 2), vec2(3, 56))
+  tab.click("Gale")
+  skip(tab, 400ms)
+  expect colors_along(tab, top, bottom, 150).any(color => color.r > 60)
+  tab.click("Calm")
+  skip(tab, 400ms)
+  expect colors_along(tab, top, bottom, 150).all(color => color.r < 60)
+}

@@ -20,7 +20,13 @@ pub fn Draft.toward(country: Country, from: Size, at: Vec2) -> Draft? {
 }
 
 pub fn Draft.ends(self, country: Country) -> (Vec2, Vec2) {
-  (country.sites[@from].at, match @to { :site(j) => country.sites[j].at; :ground(at) => at })
+  (
+    country.sites[@from].at,
+    match @to {
+      :site(j) => country.sites[j].at
+      :ground(at) => at
+    },
+  )
 }
 
 pub fn Draft.add_to(self, edit country: Country) {

@@ -6,6 +6,7 @@ import shading { black, rgb, smoothstep, white }
 import ../land/country { Country }
 import ../land/weather { Weather }
 import ../rules/market { Market }
+import ./breeze
 import ./camera { Camera }
 import ./contours { Field }
 import ./ground { Terrain }
@@ -16,12 +17,12 @@ import ./sketch { Sketch }
 import ./tokens
 import ./wires
 
-pub type Scene { survey: Texture, motion: Motion = Motion {} }
+pub type Scene { survey: Texture, streaks: gpu.Buffer<breeze.Streak>, motion: Motion = Motion {} }
 
 // What a frame is a picture of. The market is the country's own.
 pub data Subject { country: read Country, market: read Market, weather: Weather, marks: Marks }
 
-pub fn Scene.new() -> Scene { Scene { survey: ground.survey() } }
+pub fn Scene.new() -> Scene { Scene { survey: ground.survey(), streaks: breeze.new() } }
 
 // Moves everything on by the seconds since the last frame, and draws it.
 pub fn Scene.draw(
@@ -32,6 +33,7 @@ pub fn Scene.draw(
   seconds: F32,
 ) {
   @motion.step(subject.country, subject.market, seconds)
+  breeze.step(edit @streaks, subject.weather, seconds)
 
   var frame = Frame.new(canvas)
   shown = camera.shown()
@@ -40,6 +42,7 @@ pub fn Scene.draw(
   frame.render_to_screen(black, (edit pass) => {
     pass.camera = shown
     @draw_ground(edit pass, prices, subject, pixel_size)
+    @draw_breeze(edit pass, subject.weather.darkness(), pixel_size)
     draw_sketch(edit pass, @sketch_under_wires(subject), pixel_size)
     @draw_wires(edit pass, subject, pixel_size)
     draw_sketch(edit pass, @sketch_over_wires(subject), pixel_size)
@@ -65,6 +68,15 @@ fn Scene.draw_ground(
     strength = smoothstep(-0.36, 0.05, terrain.height) * 0.75
     surface.mix(tint.mix(white, 0.2), field.contour(pixel_size) * strength)
   })
+}
+
+fn Scene.draw_breeze(self, edit pass: RenderPass, darkness: F32, pixel_size: F32) {
+  pass.draw_quads(
+    @streaks,
+    :alpha,
+    streak => streak.quad(),
+    (pixel, streak) => streak.color_at(pixel, darkness, pixel_size),
+  )
 }
 
 fn Scene.draw_wires(self, edit pass: RenderPass, subject: Subject, pixel_size: F32) {
