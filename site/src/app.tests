@@ -145,6 +145,9 @@ test "night falls, the contours move, and a town that goes short is ringed in re
   expect 60 < brightness(west) < brightness(west_by_day) * 2 / 3
   expect min(east.r, east.b) > east.g + 30
   expect streaks(colors_along(tab, vec2(36, 18), vec2(36, 36), 70)) >= 3
+
+  // Its streetlights.
+  expect color_on(tab, "Westhaven", -5, 0).r > color_of(tab, vec2(28, 82)).r + 50
   alarm = color_on(tab, "Kingsmouth", 0, -ring)
   expect alarm.r > 240 and alarm.g < 130
 }
@@ -191,4 +194,20 @@ test "a gale streaks the sea, and a calm leaves it smooth" {
   tab.click("Calm")
   skip(tab, 400ms)
   expect colors_along(tab, top, bottom, 150).all(color => color.r < 60)
+}
+
+test "the map comes back after the GPU is lost, with the student's changes" {
+  set_time_limit(2m)
+  tab = open_map()
+  tab.click("Pause")
+  tab.click("No lines yet")
+
+  // This can't skip frames, since the island's texture has to be drawn again.
+  tab.set_frame_rate(1)
+  tab.lose_gpu(missing_for: 1s)
+  wait(5s)
+
+  // The land south of Westhaven has the color of a blackout.
+  land = color_of(tab, vec2(21, 80))
+  expect min(land.r, land.b) > land.g + 50
 }

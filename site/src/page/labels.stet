@@ -31,8 +31,9 @@ pub view Labels(camera: Camera) {
       />
     }
     if tools.draft is some(draft) and tools.quote is some(quote) {
-      (from, to) = draft.ends(session.country)
-      <Pin camera={camera} at={(from + to) / 2}><span class="quote">{quote}</span></Pin>
+      <Pin camera={camera} at={draft.ends(session.country).1 - vec2(0, 5)}>
+        <span class="quote">{quote}</span>
+      </Pin>
     }
   </div>
 }

@@ -14,7 +14,7 @@ live upkeep = session.country.upkeep() - session.as_it_began.upkeep()
 
 // Those whom the change touches.
 fn parties(country: Country, found: Gains) -> List<Party> {
-  var all: List<Party> = [Party { name: "The lines", role: "before upkeep", gain: found.lines }]
+  var all: List<Party> = [Party { name: "The lines", role: "rent", gain: found.lines }]
   for j, site in country.sites {
     all.push(Party { name: site.name, role: site.kind.name, gain: found.junctions[j] })
   }

@@ -12,6 +12,8 @@ pub view Legend() {
     <p>
       "A price is what one more unit would cost there, for an hour. It's $300 where no more can be had."
     </p>
-    <p>"Each strand of a line carries 10 units. A ring shows how hard a site is working."</p>
+    <p>
+      "Each strand of a line carries 10 units. A ring shows how hard a site is working, and + or − whether it gains from your copper."
+    </p>
   </section>
 }

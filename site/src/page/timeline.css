@@ -9,3 +9,4 @@ input::-webkit-slider-runnable-track { height: 100%; background: none; }
 input::-webkit-slider-thumb { width: 3px; height: 100%; margin: 0; appearance: none; border: none; border-radius: 2px; background: white; box-shadow: 0 0 0 1.5px #0b1120; }
 input::-moz-range-track { background: none; }
 input::-moz-range-thumb { width: 3px; height: 100%; border: none; border-radius: 2px; background: white; }
+.segmented > span { align-self: center; padding: 0 0.5rem; color: var(--muted-foreground); font-style: italic; }

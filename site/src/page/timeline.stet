@@ -30,8 +30,8 @@ pub view Timeline() {
           </button>
         }
       </div>
-      <span class="muted">"Wind"</span>
       <div class="segmented" role="group" aria-label="Wind">
+        <span>"Wind"</span>
         for wind in Wind.all {
           <button class="small" aria-pressed={clock.wind == wind} on.click={clock.set_wind(wind)}>
             {wind.label}

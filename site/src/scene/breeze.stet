@@ -46,7 +46,11 @@ pub fn step(edit streaks: gpu.Buffer<Streak>, weather: Weather, seconds: F32) {
 const half_width: F32 = 0.9
 
 pub fn Streak.quad(self) -> Quad {
-  Quad { center: @at, across: @wind * 5, down: @wind.normalize_or_zero().perpendicular() * half_width }
+  Quad {
+    center: @at,
+    across: @wind * 5,
+    down: @wind.normalize_or_zero().perpendicular() * half_width,
+  }
 }
 
 // A streak snakes along a wave that stands still in the air, and so doesn't look like rain.

@@ -192,6 +192,6 @@ fn plume(edit sketch: Sketch, from: Vec2, color: Rgb, width: F32, pose: Pose) {
     wobble = vec2(random(k) - 0.5, random(k + 30) - 0.5) * 1.5
     at = from + (vec2(0, -4.5) + wobble + pose.wind * (age * 7)) * age
     opacity = smoothstep(0, 0.08, age) * (1 - age) * saturate(pose.busy * 1.5).sqrt() * 0.8
-    sketch.glow(at, width * (0.7 + age * 1.6), color * opacity, opacity)
+    sketch.glow(at, width * (0.9 + age * 2), color * opacity, opacity)
   }
 }

@@ -42,7 +42,7 @@ pub fn Terrain.at(survey: Texture, at: Vec2) -> Terrain {
 // The color of the light that falls on everything: white by day, rose at dusk and blue at night.
 pub fn daylight(weather: Weather) -> Rgb {
   twilight = exp(-(weather.sun_height() * 3.5).powi(2))
-  rgb(1, 1, 1).mix(rgb(0.2, 0.25, 0.42), weather.darkness()) + rgb(0.16, 0.01, -0.04) * twilight
+  rgb(1, 1, 1).mix(rgb(0.25, 0.24, 0.42), weather.darkness()) + rgb(0.16, 0.01, -0.04) * twilight
 }
 
 // `paint` is the land's own color, and `pixel_size` is in miles.

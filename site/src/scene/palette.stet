@@ -10,9 +10,9 @@ pub fn color(at: F32) -> Rgb {
   rgb(0.04, 0.48, 1)
     .mix(rgb(0.04, 0.68, 0.62), between(at, 0, 0.18))
     .mix(rgb(0.25, 0.76, 0.26), between(at, 0.18, 0.26))
-    .mix(rgb(0.92, 0.76, 0.13), between(at, 0.26, 0.34))
-    .mix(rgb(1, 0.4, 0.09), between(at, 0.34, 0.45))
-    .mix(rgb(0.95, 0.11, 0.12), between(at, 0.45, 0.63))
+    .mix(rgb(1.1, 0.78, 0.1), between(at, 0.26, 0.34))
+    .mix(rgb(1.1, 0.34, 0.05), between(at, 0.34, 0.45))
+    .mix(rgb(0.98, 0.09, 0.11), between(at, 0.45, 0.63))
     .mix(rgb(0.68, 0.1, 0.8), between(at, 0.63, 1))
 }
 

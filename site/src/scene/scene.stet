@@ -62,7 +62,7 @@ fn Scene.draw_ground(
     at = pixel.position_2d()
     (terrain, field) = (Terrain.at(@survey, at), Field.at(prices, pixel.uv))
     tint = if has_prices { palette.color(field.level) } else { rgb(0.3, 0.5, 0.25) }
-    surface = ground.color_at(at, terrain, tint * 0.5 + 0.02, weather, seconds, pixel_size)
+    surface = ground.color_at(at, terrain, tint * 0.56 + 0.015, weather, seconds, pixel_size)
 
     // The contours glow through the night, and trail off a little way out to sea.
     strength = smoothstep(-0.36, 0.05, terrain.height) * 0.75

@@ -1,6 +1,6 @@
 // Small pictures are put together on the CPU from a few plain shapes, which one shader draws.
 import math { tau }
-import shading { Quad, Rgb, Rgba, Vec2, abs, exp, fract, mix, saturate, smoothstep, vec2 }
+import shading { Quad, Rgb, Rgba, Vec2, abs, fract, mix, saturate, vec2 }
 
 pub type Form = stroke | block | arc | glow
 
@@ -95,8 +95,7 @@ pub fn Shape.quad(self, pixel_size: F32) -> Quad {
 pub fn Shape.color_at(self, at: Vec2, pixel_size: F32) -> Rgba {
   offset = at - @from
   if @form == :glow {
-    distance = offset.length() / @from_radius
-    return @color * (exp(distance * distance * -3.5) * smoothstep(1, 0.7, distance))
+    return @color * saturate(1 - offset.length_squared() / @from_radius.powi(2)).powi(5)
   }
 
   @color * saturate(0.5 - @distance_outside(offset) / pixel_size)

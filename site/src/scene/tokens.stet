@@ -51,10 +51,10 @@ pub fn draw_suburbs(edit sketch: Sketch, site: Site, motion: SiteMotion, weather
 
   light = buildings.lamplight * (weather.darkness() * motion.busy)
   sketch.move_to(site.at)
-  sketch.glow(Vec2.zero(), radius(site) * 3.2, light * 0.3)
+  sketch.glow(Vec2.zero(), radius(site) * 3.4, light * rgb(0.45, 0.32, 0.2))
   for k in 0..site.size * 3 {
     at = direction(random(k) * tau) * (radius(site) * (1.1 + random(k + 500).powi(2) * 1.7))
-    if island.is_land(site.at + at) { sketch.glow(at, 0.3, light * (0.5 + random(k + 900) * 1.5)) }
+    if island.is_land(site.at + at) { sketch.glow(at, 0.38, light * (0.5 + random(k + 900) * 1.5)) }
   }
 }
 

@@ -1,0 +1,42 @@
+import shading { vec2 }
+import test_tabs { css, open_blank_tab, wait }
+import ./steps { canvas, label, open_page, pixel_of, place_of, point_at }
+
+with test_tabs
+
+test "the wheel zooms in on the pointer, and the labels go along" {
+  tab = open_page()
+  (left, right) = (css(".site", showing: "West Gap"), css(".site", showing: "East Gap"))
+  before = tab.bounding_box(right).x - tab.bounding_box(left).x
+  point_at(tab, vec2(82, 45))
+  tab.scroll_by(canvas, 0, -300)
+  expect tab.bounding_box(right).x - tab.bounding_box(left).x > before * 1.2
+}
+
+test "on a phone the page fits, a finger strings a line, and a second finger drops it" {
+  tab = open_blank_tab()
+  tab.add_touch_screen()
+  tab.resize(390, 800)
+  tab.visit("/")
+  wait(100ms)
+  expect not tab.overflows_horizontally(css("html"))
+
+  (from, to) = (pixel_of(tab, place_of("Tarn")), pixel_of(tab, place_of("Southsea")))
+  tab.finger_down(canvas, from.0, from.1)
+  tab.finger_move(canvas, to.0, to.1)
+  tab.finger_down(canvas, 20, 20, finger: 2)
+  tab.finger_up(finger: 2)
+  tab.finger_up()
+  expect tab.is_disabled("Undo")
+
+  tab.finger_down(canvas, from.0, from.1)
+  tab.finger_move(canvas, to.0, to.1)
+  tab.finger_up()
+  expect tab.is_visible("$3,008")
+}
+
+test "with no GPU the page says so, and still shows the prices" {
+  tab = open_page()
+  expect tab.is_visible("The map needs a browser that has WebGPU.")
+  expect label(tab, "Kingsmouth") == "$60 Kingsmouth"
+}
