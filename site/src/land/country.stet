@@ -39,6 +39,14 @@ pub fn Country.new(take sites: List<Site>, wires: [Wire]) -> Country {
 
 // The market's junctions and lines have the same numbers as the sites and the wires.
 pub fn Country.market(self, weather: Weather) -> Market {
+  claim result.demands == @sites.map(site => site.demand(weather))
+  claim result.grid.junctions == @sites.map(site => site.junction(weather))
+  claim result.grid.lines.size == @wires.size
+  claim every k, wire in @wires {
+    line = result.grid.lines[k]
+    (line.from, line.to, line.limit) == (wire.from, wire.to, wire.strands * 10)
+  }
+
   junctions = @sites.map(site => site.junction(weather))
   lines = @wires.map(wire => Line {
     from: wire.from,

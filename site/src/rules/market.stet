@@ -74,10 +74,21 @@ pub fn Market.price(self, junction: Size) -> Price { @offers[junction].price }
 
 // The junctions from this one back to the generator that would make its next unit, if any could.
 pub fn Market.route(self, junction: Size) -> List<Size>? {
+  claim (result is none) == (@price(junction) == blackout_price)
+  claim if result is some(found) {
+    source = found[found.size - 1]
+    found[0] == junction
+      and @plan.outputs[source] < @grid.junctions[source].capacity
+      and @grid.junctions[source].cost == @price(junction)
+  }
+
   if @price(junction) == blackout_price { return none }
 
   var route: List<Size> = [junction], at = junction
   while @offers[at].via is some(k) {
+    invariant route.size > 0 and route[0] == junction and route[route.size - 1] == at
+    invariant at < @offers.size and @price(at) == @price(junction)
+
     at = @grid.lines[k].other_end(at)
     route.push(at)
   }

@@ -72,7 +72,7 @@ pub fn best_offers(grid: Grid, plan: Plan) -> List<Offer> {
 }
 
 // What a junction's next unit would cost if it had no lines.
-pub fn local_price(grid: Grid, plan: Plan, j: Size) -> Price {
+fn local_price(grid: Grid, plan: Plan, j: Size) -> Price {
   proved require j < grid.junctions.size and j < plan.outputs.size
 
   junction = grid.junctions[j]
@@ -102,7 +102,7 @@ fn pass_on(edit offers: List<Offer>, grid: Grid, plan: Plan, k: Size, toward: Si
   true
 }
 
-// Power favors short, lightly loaded lines, so that it spreads out as it would in a real grid. To
+// Power favors short, lightly loaded lines, so that it spreads out rather as in a real grid. To
 // cancel a flow that runs the other way takes almost no effort, which keeps it from going in
 // circles.
 fn effort(line: Line, flow: Int) -> Size {

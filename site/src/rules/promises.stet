@@ -1,7 +1,9 @@
 // What's true of every Market, whatever its grid and its demand.
 import ./balance { rent, surplus_at, money_balances }
-import ./grid { Plan, is_possible, total_cost }
+import ./grid { Line, Plan, brought, imports, is_possible, total_cost }
 import ./market { Market }
+
+part promises_lemmas
 
 // No possible plan meets the same demand for less.
 pub proof fn costs_least(market: Market, other: Plan) {
@@ -22,6 +24,35 @@ pub proof fn costs_least(market: Market, other: Plan) {
     k => rent(market, other, k),
     k => rent(market, market.plan, k),
   )
+}
+
+// More copper never makes the country as a whole worse off. `wider` has the same lines with limits
+// at least as high, and may have new ones after them.
+pub proof fn copper_never_costs_more(market: Market, wider: Market) {
+  require wider.grid.junctions == market.grid.junctions and wider.demands == market.demands
+  require wider.grid.lines.size >= market.grid.lines.size
+  require every k, line in market.grid.lines {
+    (wider.grid.lines[k].from, wider.grid.lines[k].to) == (line.from, line.to)
+      and wider.grid.lines[k].limit >= line.limit
+  }
+
+  claim total_cost(wider.grid, wider.plan) <= total_cost(market.grid, market.plan)
+
+  // The old plan is still possible, with the new lines left idle.
+  spec kept = Plan {
+    ..market.plan,
+    flows: List.filled_by(wider.grid.lines.size, k => market.plan.flows.get(k) else 0),
+  }
+
+  prove every j in 0..market.demands.size {
+    imports(wider.grid.lines, kept.flows, j) == imports(market.grid.lines, market.plan.flows, j)
+  } by {
+    idle_lines_bring_nothing(
+      market.grid.lines, market.plan.flows, wider.grid.lines, kept.flows, j, wider.grid.lines.size,
+    )
+  }
+
+  costs_least(wider, kept)
 }
 
 // Whether one more unit could travel along these junctions, from the first to the last.
@@ -45,13 +76,6 @@ pub proof fn uses_the_cheaper_first(market: Market, path: [Size], idle: Size, fa
   claim market.plan.unmet[far] == 0
 
   price_never_rises(market, path, path.size - 1)
-}
-
-proof fn price_never_rises(market: Market, path: [Size], step: Size) {
-  require could_deliver(market, path) and step < path.size
-  claim market.price(path[step]) <= market.price(path[0])
-
-  if step > 0 { price_never_rises(market, path, step - 1) }
 }
 
 // Prices only differ across a line that's full, and its power runs toward the dearer end.
