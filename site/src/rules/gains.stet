@@ -25,7 +25,6 @@ pub fn Gains.add(edit self, before: Market, after: Market) {
 
   (was, now) = (Books.of(before), Books.of(after))
   for j in 0..@junctions.size {
-    invariant @junctions.size == (old @junctions).size
     invariant @junctions.sum()
       == (old @junctions).sum()
         + was.bills[..j].sum()

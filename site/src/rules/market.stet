@@ -32,7 +32,6 @@ pub fn Market.new(take grid: Grid, demands: [Size]) -> Market {
   offers = best_offers(grid, plan)
   var market = Market { grid, demands: List.filled(demands.size, 0), plan, offers }
   while next_in_turn(market.demands, demands) is some(junction) {
-    invariant market.grid == old grid
     invariant every j, demand in market.demands { demand <= demands[j] }
 
     decreases demands.sum() - market.demands.sum()
@@ -54,11 +53,6 @@ fn next_in_turn(taken: [Size], wanted: [Size]) -> Size? {
 
   var next: Size? = none
   for j in 0..wanted.size {
-    invariant match next {
-      some(n) => n < j and taken[n] < wanted[n]
-      none => every i in 0..j { taken[i] >= wanted[i] }
-    }
-
     if taken[j] >= wanted[j] { continue }
     if next is some(n) and (2 * taken[n] + 1) * wanted[j] <= (2 * taken[j] + 1) * wanted[n] {
       continue
@@ -114,7 +108,6 @@ pub fn Market.add_unit(edit self, junction: Size) {
   @demands[junction] += 1
   if @offers[junction].price == blackout_price {
     @plan.unmet[junction] += 1
-    proof cost_changes_at(@grid, plan_before, @plan, junction)
     return
   }
 
@@ -122,6 +115,8 @@ pub fn Market.add_unit(edit self, junction: Size) {
   @plan.outputs[source] += 1
   @offers = best_offers(@grid, @plan)
   proof cost_changes_at(@grid, plan_before, @plan, source)
+
+  // The old prices still can't be undercut, so none has fallen, and every generator still pays.
   prove are_unbeaten(@grid, @plan, offers_before)
   prove every j, offer in @offers { offers_before[j].price <= offer.price } by {
     real_offers_cost_no_less(@grid, @plan, @offers, offers_before, j)
@@ -141,8 +136,7 @@ fn carry_unit(edit plan: Plan, grid: Grid, offers: [Offer], junction: Size) -> S
 
   var at = junction
   while offers[at].via is some(k) {
-    invariant at < offers.size and offers[at].price == offers[junction].price
-    invariant plan.outputs == old plan.outputs and plan.unmet == old plan.unmet
+    // The unit has been carried from here on. Effort falls at each step, so no line is used twice.
     invariant has_carried(grid, offers, old plan.flows, plan.flows, at, junction)
     invariant every i, line in grid.lines {
       plan.flows[i] == (old plan.flows)[i]

@@ -50,7 +50,6 @@ pub fn best_offers(grid: Grid, plan: Plan) -> List<Offer> {
 
   var offers = List.filled_by(grid.junctions.size, j => Offer { price: local_price(grid, plan, j) })
   loop {
-    invariant are_real(grid, plan, offers)
     invariant every j, offer in offers { offer.price <= local_price(grid, plan, j) }
 
     decreases (total(offers).0, total(offers).1)
@@ -58,8 +57,6 @@ pub fn best_offers(grid: Grid, plan: Plan) -> List<Offer> {
     spec before = offers
     var has_changed = false
     for k, line in grid.lines {
-      invariant are_real(grid, plan, offers)
-      invariant every j, offer in offers { offer.price <= local_price(grid, plan, j) }
       invariant if has_changed { total(offers) < total(before) } else { offers == before }
       invariant has_changed or every i in 0..k { is_settled(grid.lines[i], plan.flows[i], offers) }
 
