@@ -84,3 +84,27 @@ test "after any changes, every unit that's wanted is made or unmet" (
   market = country.market(Weather.new(F32(hour)))
   expect market.plan.outputs.sum() + market.plan.unmet.sum() == market.demands.sum()
 }
+
+// Drops the lines whose power doesn't go on along another, until only circles are left.
+fn has_circle(market: Market) -> Bool {
+  var arrows = List<(Size, Size)>()
+  for k, line in market.grid.lines {
+    if market.plan.flows[k] > 0 { arrows.push((line.from, line.to)) }
+    if market.plan.flows[k] < 0 { arrows.push((line.to, line.from)) }
+  }
+
+  for _ in market.grid.lines {
+    arrows = arrows.filter(arrow => arrows.any(next => next.0 == arrow.1))
+  }
+
+  not arrows.is_empty()
+}
+
+test "power doesn't go round in circles" (changes: List<Change>, hour: u8) {
+  var country = Start.island.country()
+  for change in changes {
+    apply(edit country, change) catch Refusal(_) {}
+  }
+
+  expect not has_circle(country.market(Weather.new(F32(hour))))
+}

@@ -48,3 +48,18 @@ test "a line can be strung from the keyboard" {
   tab.press_in("Demolish", "enter")
   expect label(tab, "Tarn") is none and tab.count(css(".inspector")) == 0
 }
+
+test "the card goes when its site is undone, and stays on its site when another is demolished" {
+  tab = open_page()
+  tab.click("Gas station")
+  click_at(tab, vec2(26, 82))
+  expect tab.has_text(css(".inspector h2"), "Fox Hill")
+  tab.click("Undo")
+  expect tab.count(css(".inspector")) == 0
+
+  tab.press_in("Holm Diesel, $60", "enter")
+  tab.click("Cut")
+  click_at(tab, place_of("Loch Dam"))
+  expect tab.texts(css(".doing")) == ["It's making 0 of the 5 units that it could."]
+  expect tab.browser_messages().all(message => not message.contains("panic"))
+}

@@ -25,7 +25,8 @@ pub fn Motion.step(edit self, country: Country, market: Market, seconds: F32) {
 fn catch_up(seconds: F32) -> F32 { 1 - exp(seconds * -3) }
 
 fn Motion.move_sites(edit self, country: Country, market: Market, seconds: F32) {
-  @sites.truncate(market.demands.size)
+  // A removal renumbers the rest, so then they start afresh.
+  if market.demands.size < @sites.size { @sites.clear() }
   for j in 0..market.demands.size {
     goal = site_goal(market, j, F32(max(country.sites[j].size, 1)))
     if j == @sites.size { @sites.push(goal) }
@@ -51,7 +52,7 @@ fn site_goal(market: Market, j: Size, size: F32) -> SiteMotion {
 }
 
 fn Motion.move_wires(edit self, market: Market, seconds: F32) {
-  @wires.truncate(market.plan.flows.size)
+  if market.plan.flows.size < @wires.size { @wires.clear() }
   for k, flow in market.plan.flows {
     goal = WireMotion { flow: F32(flow), strain: if market.is_bottleneck(k) { 1 } else { 0 } }
     if k == @wires.size { @wires.push(goal) }
