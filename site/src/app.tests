@@ -1,7 +1,7 @@
 import shading { Vec2, vec2 }
 import test_tabs { BrowserTab, TestColor, open_blank_tab, wait }
 import ./land/sites { Site }
-import ./page/steps { canvas, click_at, hold_line, pixel_of, place_of }
+import ./page/steps { canvas, click_at, hold_line, pixel_of, place_of, point_at }
 import ./scene/tokens
 
 with test_tabs
@@ -210,4 +210,34 @@ test "the map comes back after the GPU is lost, with the student's changes" {
   // The land south of Westhaven has the color of a blackout.
   land = color_of(tab, vec2(21, 80))
   expect min(land.r, land.b) > land.g + 50
+}
+
+test "working turbines turn, and a working station steams" {
+  set_time_limit(2m)
+  tab = open_map()
+  tab.click("Pause")
+  (blades, plume) =
+    (place_of("Gale Head") + vec2(-1.5, -3.2), place_of("Sealsand") + vec2(-0.7, -4.5))
+  blades_before = colors_along(tab, blades, blades + vec2(3, 0), 12).map(is_pale)
+  expect color_of(tab, plume).r < 100
+
+  // A third of a turn takes 0.6 seconds, and would look the same.
+  skip(tab, 600ms)
+  expect colors_along(tab, blades, blades + vec2(3, 0), 12).map(is_pale) != blades_before
+
+  // With no wind the nuclear station runs, and its steam rises straight up.
+  tab.click("Calm")
+  skip(tab, 2s)
+  expect is_pale(color_of(tab, plume))
+}
+
+test "a site that's about to be built follows the pointer" {
+  set_time_limit(2m)
+  tab = open_map()
+  tower = vec2(26, 82) + vec2(-0.7, 0.5)
+  tab.click("Nuclear station")
+  expect not is_pale(color_of(tab, tower))
+  point_at(tab, vec2(26, 82))
+  wait(34ms)
+  expect is_pale(color_of(tab, tower))
 }

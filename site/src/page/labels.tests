@@ -1,5 +1,5 @@
 import test_tabs { css, wait }
-import ./steps { open_page }
+import ./steps { canvas, open_page, pixel_of, place_of }
 
 with test_tabs
 
@@ -19,4 +19,11 @@ test "the evening's shortage is shown at the towns that have it, and in all" {
   // The east wants 118 units. It has 60 of fuel, 25 of wind and 30 from the west.
   expect tab.is_visible("Blackout: 3 of 178 units unmet")
   expect tab.texts(css(".labels .short")) == ["2 unmet", "1 unmet"]
+}
+
+test "a label hangs just under its site" {
+  tab = open_page()
+  (map, tag) = (tab.bounding_box(canvas), tab.bounding_box(css(".site", showing: "Southsea")))
+  (x, y) = pixel_of(tab, place_of("Southsea"))
+  expect (tag.x + tag.width / 2 - map.x - x).abs() < 2 and 15 < tag.y - map.y - y < 30
 }

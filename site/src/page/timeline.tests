@@ -35,3 +35,15 @@ test "the chart shows each hour's prices and shortage, and follows new copper" {
   for _ in 0..3 { drag(tab, place_of("Tarn"), place_of("Southsea")) }
   expect tab.count(css(".bar .part-unmet")) == 0
 }
+
+test "a bar's parts are in proportion to what each kind makes" {
+  tab = open_page()
+  tab.click("Two towns")
+  tab.click("Calm")
+
+  // At 19:30 the towns want 20 and 49. Coal makes Tarn's and a line's worth, and gas the rest.
+  wait(1s)
+  coal = tab.bounding_box(css(".hour:nth-child(20) .part-coal")).height
+  gas = tab.bounding_box(css(".hour:nth-child(20) .part-gas")).height
+  expect (coal / gas - 30.0 / 39.0).abs() < 0.02
+}
