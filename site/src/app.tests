@@ -241,3 +241,13 @@ test "a site that's about to be built follows the pointer" {
   wait(34ms)
   expect is_pale(color_of(tab, tower))
 }
+
+test "bare land has no prices, and is plain green" {
+  set_time_limit(2m)
+  tab = open_map()
+  tab.click("Bare land")
+  wait(34ms)
+  for land in [color_of(tab, vec2(28, 82)), color_of(tab, place_of("Kingsmouth"))] {
+    expect land.g > max(land.r, land.b) + 15
+  }
+}

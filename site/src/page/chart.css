@@ -1,4 +1,4 @@
-.chart { display: grid; grid-template-columns: repeat(24, minmax(0, 1fr)); gap: 1px; }
+.chart { height: 5.55rem; display: grid; grid-template-columns: repeat(24, minmax(0, 1fr)); gap: 1px; }
 .bar { display: flex; flex-direction: column-reverse; height: 3rem; margin-bottom: 2px; }
 .bar > * { flex: none; transition: height 0.4s; }
 .bar .part-unmet { min-height: 3px; }

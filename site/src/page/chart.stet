@@ -40,7 +40,7 @@ pub view DayChart() {
 view PriceRange(market: Market) {
   prices = market.offers.map(offer => offer.price)
 
-  for i, price in [prices.max() else 0, prices.min() else 0] key i {
+  for i, price in [prices.max(), prices.min()].filter_map(found => found) key i {
     color = price_color(price)
     <div class="price" style.background-color="rgb({color.r} {color.g} {color.b})">"${price}"</div>
   }

@@ -8,9 +8,9 @@
 
 .full, .short { padding: 0 0.45em; border-radius: 1em; font-weight: 700; }
 .full { translate: 0 -50%; color: #1a1205; background: #fff3d6; box-shadow: 0 0 0 1.5px #0b1120; }
-.short { translate: 0 -130%; color: white; background: #d60f2b; box-shadow: 0 0 0 1.5px white; }
+.short { z-index: 1; translate: 0 -130%; color: white; background: #d60f2b; box-shadow: 0 0 0 1.5px white; }
 
-.quote { padding: 0.15em 0.6em; translate: 0 -120%; border-radius: 0.4em; color: #1a1205; background: #ffb873; box-shadow: 0 2px 8px #000a; font-size: 0.85rem; font-weight: 700; }
+.quote { z-index: 2; padding: 0.15em 0.6em; translate: 0 -120%; border-radius: 0.4em; color: #1a1205; background: #ffb873; box-shadow: 0 2px 8px #000a; font-size: 0.85rem; font-weight: 700; }
 .outcome { width: 1.3em; translate: 0 -50%; border-radius: 50%; color: #06210f; background: #6ff0a5; box-shadow: 0 0 0 1.5px #0b1120; font-weight: 700; line-height: 1.3; text-align: center; }
 .outcome.loss { color: #2b050b; background: #ff9aa4; }
 

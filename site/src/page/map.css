@@ -1,4 +1,4 @@
-.map { grid-area: map; position: relative; overflow: clip; background: #12263e; user-select: none; }
+.map { grid-area: map; position: relative; overflow: clip; isolation: isolate; background: #12263e; user-select: none; }
 canvas { position: absolute; inset: 0; width: 100%; height: 100%; touch-action: none; }
 .no-gpu { position: absolute; inset: 40% 1rem auto; text-align: center; }
 canvas.pointing { cursor: pointer; }

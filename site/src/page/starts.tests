@@ -18,7 +18,8 @@ test "each map can be chosen, and the choice undone" {
 test "a grid can be built from nothing" {
   tab = open_page()
   tab.click("Bare land")
-  expect tab.count(css(".labels .site")) == 0
+  expect tab.count(css(".labels .site")) == 0 and tab.count(css(".chart .price")) == 0
+  expect tab.is_visible("No demand")
   tab.click("Town")
   click_at(tab, vec2(40, 50))
   tab.click("Coal station")

@@ -38,7 +38,8 @@ fn both_ends(country: Country, market: Market, k: Size) -> Text {
 
 pub fn supply(market: Market) -> Text {
   (wanted, unmet) = (market.demands.sum(), market.plan.unmet.sum())
-  if unmet > 0 { "Blackout: {unmet} of {wanted} units unmet" } else { "All {wanted} units met" }
+  if wanted == 0 { return "No demand" }
+  if unmet > 0 { "Blackout: {unmet} of {units(wanted)} unmet" } else { "All {units(wanted)} met" }
 }
 
 // ## One site
