@@ -13,6 +13,10 @@ pub fn Books.of(market: Market) -> Books {
   claim result.bills.size == market.demands.size and result.profits.size == market.demands.size
   claim result.rents.size == market.grid.lines.size
 
+  claim every j, amount in result.bills { amount == bill(market, j) }
+  claim every j, profit in result.profits { profit == surplus_at(market, market.plan, j) }
+  claim every k, earned in result.rents { earned == rent(market, market.plan, k) }
+
   // Every dollar that's paid is spent or earned, and no generator or line makes a loss.
   claim result.bills.sum() == result.cost + result.profits.sum() + result.rents.sum()
   claim (every profit in result.profits { profit >= 0 })
