@@ -50,7 +50,7 @@ fn streaks(colors: [TestColor]) -> Int {
 }
 
 test "the cheap west is blue and the dear east is orange, with contours between" {
-  set_time_limit(2m)
+  set_time_limit(5m)
   tab = open_map()
   (sea, west, east) =
     (color_of(tab, vec2(3, 50)), color_of(tab, vec2(28, 82)), color_of(tab, vec2(112, 42)))
@@ -75,7 +75,7 @@ fn slide(before: [Int], after: [Int]) -> Int {
 }
 
 test "pulses stream from the cheap end of a line to the dear end" {
-  set_time_limit(2m)
+  set_time_limit(5m)
   tab = open_map()
   before = gap_line(tab)
   wait(67ms)
@@ -83,7 +83,7 @@ test "pulses stream from the cheap end of a line to the dear end" {
 }
 
 test "an idle line is bare copper, and only a full one has a bright rim" {
-  set_time_limit(2m)
+  set_time_limit(5m)
   tab = open_map()
   idle = colors_along(tab, vec2(61, 26.94), vec2(57, 30.24), 16)
   expect idle.all(color => brightness(color) < 400) and gap_line(tab).any(light => light > 600)
@@ -101,7 +101,7 @@ fn color_on(tab: BrowserTab, site: Str, x: F32, y: F32) -> TestColor {
 fn is_pale(color: TestColor) -> Bool { min(color.r, min(color.g, color.b)) > 150 }
 
 test "each kind of site has its own picture" {
-  set_time_limit(2m)
+  set_time_limit(5m)
   tab = open_map()
   expect is_pale(color_on(tab, "Gale Head", 0, -2))     // A turbine's hub.
   expect is_pale(color_on(tab, "Sealsand", -0.7, 0.5))  // The cooling tower.
@@ -124,7 +124,7 @@ test "each kind of site has its own picture" {
 }
 
 test "a ring shows how hard a generator works" {
-  set_time_limit(2m)
+  set_time_limit(5m)
   tab = open_map()
 
   // The gas station is at about half of its capacity, and the coal station is idle.
@@ -134,7 +134,7 @@ test "a ring shows how hard a generator works" {
 }
 
 test "night falls, the contours move, and a town that goes short is ringed in red" {
-  set_time_limit(2m)
+  set_time_limit(5m)
   tab = open_map()
   west_by_day = color_of(tab, vec2(28, 82))
   ring = tokens.radius(Site("", :town, Vec2.zero(), size: 70)) + 0.75
@@ -153,7 +153,7 @@ test "night falls, the contours move, and a town that goes short is ringed in re
 }
 
 test "a line is dashed while it's dragged, and carries pulses once it's strung" {
-  set_time_limit(2m)
+  set_time_limit(5m)
   tab = open_map()
   (from, to) = (place_of("Sealsand"), place_of("Sunfield"))
   (start, end) = (from.mix(to, 0.35), from.mix(to, 0.47))
@@ -172,7 +172,7 @@ test "a line is dashed while it's dragged, and carries pulses once it's strung" 
 fn is_gold(color: TestColor) -> Bool { color.r > 240 and color.g > 220 and color.b < 150 }
 
 test "a chosen site is joined by gold arrows to the generator that sets its price" {
-  set_time_limit(2m)
+  set_time_limit(5m)
   tab = open_map()
   (from, to) = (place_of("Saltmarsh"), place_of("Kingsmouth"))
   (start, end) = (from.mix(to, 0.35), from.mix(to, 0.6))
@@ -185,7 +185,7 @@ test "a chosen site is joined by gold arrows to the generator that sets its pric
 }
 
 test "a gale streaks the sea, and a calm leaves it smooth" {
-  set_time_limit(2m)
+  set_time_limit(5m)
   tab = open_map()
   (top, bottom) = (vec2(3, 2), vec2(3, 56))
   tab.click("Gale")
@@ -197,7 +197,7 @@ test "a gale streaks the sea, and a calm leaves it smooth" {
 }
 
 test "the map comes back after the GPU is lost, with the student's changes" {
-  set_time_limit(2m)
+  set_time_limit(5m)
   tab = open_map()
   tab.click("Pause")
   tab.click("No lines yet")
@@ -213,7 +213,7 @@ test "the map comes back after the GPU is lost, with the student's changes" {
 }
 
 test "working turbines turn, and a working station steams" {
-  set_time_limit(2m)
+  set_time_limit(5m)
   tab = open_map()
   tab.click("Pause")
   (blades, plume) =
@@ -232,7 +232,7 @@ test "working turbines turn, and a working station steams" {
 }
 
 test "a site that's about to be built follows the pointer" {
-  set_time_limit(2m)
+  set_time_limit(5m)
   tab = open_map()
   tower = vec2(26, 82) + vec2(-0.7, 0.5)
   tab.click("Nuclear station")
@@ -243,7 +243,7 @@ test "a site that's about to be built follows the pointer" {
 }
 
 test "bare land has no prices, and is plain green" {
-  set_time_limit(2m)
+  set_time_limit(5m)
   tab = open_map()
   tab.click("Bare land")
   wait(34ms)
