@@ -1,5 +1,6 @@
 import shading { Vec2, vec2 }
 import test_tabs { BrowserTab, TestColor, open_blank_tab, wait }
+import ./land/maps { Start }
 import ./land/sites { Site }
 import ./page/steps { canvas, click_at, hold_line, pixel_of, place_of, point_at }
 import ./scene/tokens
@@ -150,6 +151,17 @@ test "night falls, the contours move, and a town that goes short is ringed in re
   expect color_on(tab, "Westhaven", -5, 0).r > color_of(tab, vec2(28, 82)).r + 50
   alarm = color_on(tab, "Kingsmouth", 0, -ring)
   expect alarm.r > 240 and alarm.g < 130
+}
+
+test "a town that lacks just one unit is ringed in red at once, and the others aren't" {
+  set_time_limit(5m)
+  tab = open_map()
+  tab.type("Time of day", "1110")
+  wait(34ms)
+  for site in Start.island.country().sites.filter(site => site.kind == :town) {
+    ring = color_on(tab, site.name, 0, -tokens.radius(site) - 0.75)
+    expect (ring.r > 240 and ring.g < 130 and ring.b < 130) == (site.name == "Kingsmouth")
+  }
 }
 
 test "a line is dashed while it's dragged, and carries pulses once it's strung" {

@@ -21,7 +21,7 @@ pub view DayChart() {
               style.height="{F64(day.made_by(kind, session.country, market)) * 100 / F64(@most)}%"
             ></div>
           }
-          if market.plan.unmet.sum() > 0 {
+          if market.has_shortage() {
             <div
               class="part-unmet"
               style.height="{F64(market.plan.unmet.sum()) * 100 / F64(@most)}%"

@@ -5,8 +5,6 @@ import ./words
 pub view Headline() {
   <header>
     <p class="headline">{words.headline(session.country, session.market)}</p>
-    <p class="supply" class.short={session.market.plan.unmet.sum() > 0}>
-      {words.supply(session.market)}
-    </p>
+    <p class="supply" class.short={session.market.has_shortage()}>{words.supply(session.market)}</p>
   </header>
 }

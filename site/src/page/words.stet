@@ -37,9 +37,15 @@ fn both_ends(country: Country, market: Market, k: Size) -> Text {
 }
 
 pub fn supply(market: Market) -> Text {
+  // It tells of a blackout just when somebody goes without, and counts every unit that they lack.
+  claim result.starts_with("Blackout") == any unmet in market.plan.unmet { unmet > 0 }
+  claim if result.starts_with("Blackout") {
+    result.starts_with("Blackout: {market.plan.unmet.sum()} of ")
+  }
+
   (wanted, unmet) = (market.demands.sum(), market.plan.unmet.sum())
-  if wanted == 0 { return "No demand" }
-  if unmet > 0 { "Blackout: {unmet} of {units(wanted)} unmet" } else { "All {units(wanted)} met" }
+  if market.has_shortage() { return "Blackout: {unmet} of {units(wanted)} unmet" }
+  if wanted == 0 { "No demand" } else { "All {units(wanted)} met" }
 }
 
 // ## One site

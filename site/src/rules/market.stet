@@ -66,6 +66,12 @@ fn next_in_turn(taken: [Size], wanted: [Size]) -> Size? {
 
 pub fn Market.price(self, junction: Size) -> Price { @offers[junction].price }
 
+pub fn Market.has_shortage(self) -> Bool {
+  claim result == any unmet in @plan.unmet { unmet > 0 }
+
+  @plan.unmet.sum() > 0
+}
+
 // The junctions from this one back to the generator that would make its next unit, if any could.
 pub fn Market.route(self, junction: Size) -> List<Size>? {
   claim (result is none) == (@price(junction) == blackout_price)
