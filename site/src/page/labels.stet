@@ -25,11 +25,11 @@ pub view Labels(camera: Camera) {
         camera={camera}
         site={site}
         price={session.market.price(j)}
-        unmet={session.market.plan.unmet[j]}
         gain={session.gains.junctions[j]}
         on.choose={selection.select(:site(j))}
       />
     }
+    <Shortages camera={camera}/>
     if tools.draft is some(draft) and tools.quote is some(quote) {
       <Pin camera={camera} at={draft.ends(session.country).1 - vec2(0, 5)}>
         <span class="quote">{quote}</span>
@@ -45,7 +45,7 @@ fn beside(from: Vec2, to: Vec2) -> Vec2 {
 }
 
 // The pointer goes through a label to the map, but the keyboard can press it.
-view SiteLabel(camera: Camera, site: Site, price: Int, unmet: Int, gain: Int, on.choose) {
+view SiteLabel(camera: Camera, site: Site, price: Int, gain: Int, on.choose) {
   edge = vec2(0, tokens.radius(site) + 0.3)
 
   <Pin camera={camera} at={site.at + edge}>
@@ -60,8 +60,26 @@ view SiteLabel(camera: Camera, site: Site, price: Int, unmet: Int, gain: Int, on
       </span>
     </Pin>
   }
-  if unmet > 0 {
-    <Pin camera={camera} at={site.at - edge}><strong class="short">"{unmet} unmet"</strong></Pin>
+}
+
+// A tag over each town in sight that's going short, kept clear of the map's edges. They go from
+// west to east, so that where two overlap, the one below still shows its number.
+view Shortages(camera: Camera) {
+  sites = session.country.sites
+  west_to_east = List.filled_by(sites.size, j => Size(j)).sorted_by(j => sites[j].at.x)
+
+  for j in west_to_east {
+    (site, unmet) = (sites[j], session.market.plan.unmet[j])
+    if unmet > 0 and camera.shows(site.at, tokens.radius(site)) {
+      (x, y) = camera.to_screen(site.at - vec2(0, tokens.radius(site) + 0.3))
+      <div
+        class="pin"
+        style.left="clamp(2.9em, {x.round()}px, 100% - 2.9em)"
+        style.top="max(2em, {y.round()}px)"
+      >
+        <strong class="short">"{unmet} unmet"</strong>
+      </div>
+    }
   }
 }
 

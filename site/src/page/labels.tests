@@ -1,5 +1,6 @@
-import test_tabs { css, wait }
-import ./steps { canvas, click_at, open_page, pixel_of, place_of }
+import shading { Vec2, vec2 }
+import test_tabs { BoundingBox, BrowserTab, css, wait }
+import ./steps { canvas, click_at, drag, open_page, pixel_of, place_of }
 
 with test_tabs
 
@@ -36,6 +37,79 @@ test "a shortage of one unit shows in the bar, at its town, on its card and in t
   tab.type("Capacity", "46")
   expect tab.texts(css(".supply")) == ["All 175 units met"] and tab.count(css(".short")) == 0
   expect tab.count(css(".hour:nth-child(19) .part-unmet")) == 0
+}
+
+// A desktop's, two phones' held upright, two on their sides, and a wide and shallow one.
+const windows = [(1280, 780), (390, 800), (320, 568), (667, 375), (844, 390), (1280, 500)]
+
+fn is_inside(inner: BoundingBox, outer: BoundingBox) -> Bool {
+  outer.x <= inner.x <= outer.x + outer.width - inner.width
+    and outer.y <= inner.y <= outer.y + outer.height - inner.height
+}
+
+// The towns have no lines, so at 16:00 each lacks all of the 15 units that it wants.
+fn open_dark_towns(places: [Vec2]) -> BrowserTab {
+  tab = open_page()
+  tab.type("Time of day", "960")
+  tab.click("Bare land")
+  for at in places {
+    tab.click("Town")
+    click_at(tab, at)
+  }
+
+  tab
+}
+
+fn fit_window(tab: BrowserTab, width: Int, height: Int) {
+  tab.resize(width, height)
+  wait(200ms)
+}
+
+test "in any window, each town that goes short has its whole tag on the map, even on the coast" {
+  set_time_limit(2m)
+  places = [vec2(8.5, 65), vec2(50, 7.5), vec2(113, 58), vec2(150, 81)]
+  tab = open_dark_towns(places)
+  for (width, height) in windows {
+    fit_window(tab, width, height)
+    expect tab.texts(css(".labels .short")) == List<Text>.filled(4, "15 unmet")
+    map = tab.bounding_box(canvas)
+    for i, tag in tab.bounding_boxes(css(".labels .short")) {
+      (x, y) = pixel_of(tab, places[i])
+      expect is_inside(tag, map) and tag.height > 12
+      expect tag.x < map.x + x < tag.x + tag.width and 0 < map.y + y - tag.y < 50
+    }
+  }
+}
+
+test "on a phone, a tag doesn't hide its neighbor's number" {
+  tab = open_dark_towns([vec2(49.5, 50), vec2(40, 50)])
+  fit_window(tab, 320, 568)
+
+  // The second lies over the first, whose number is its first 15 pixels.
+  tags = tab.bounding_boxes(css(".labels .short"))
+  expect tags[0].overlaps(tags[1]) and tags[1].x > tags[0].x + 15
+}
+
+test "a town that's panned out of sight takes its tag along, and the bar still counts it" {
+  tab = open_dark_towns([vec2(20, 69), vec2(113, 58)])
+  drag(tab, vec2(70, 88), vec2(40, 88))
+  expect tab.bounding_box(css(".labels .short")).x > 400
+  expect tab.texts(css(".supply")) == ["Blackout: 30 of 30 units unmet"]
+}
+
+test "in any window, the bar's blackout stays in sight as the page is scrolled" {
+  set_time_limit(2m)
+  tab = open_page()
+  tab.type("Time of day", "1110")
+  for (width, height) in windows {
+    fit_window(tab, width, height)
+    window = BoundingBox { x: 0, y: 0, width: F64(width), height: F64(height) }
+    for distance in [-3000.0, 3000.0] {
+      tab.scroll_by(css("footer"), 0, distance)
+      wait(200ms)
+      expect is_inside(tab.bounding_box(css(".supply.short")), window)
+    }
+  }
 }
 
 test "a label hangs just under its site" {

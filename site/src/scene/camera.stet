@@ -35,6 +35,13 @@ pub fn Camera.to_screen(self, at: Vec2) -> (F64, F64) {
   (@placement.x + F64(at.x) * @placement.scale, @placement.y + F64(at.y) * @placement.scale)
 }
 
+// Whether the window has a place in it, or comes within this many miles of it each way.
+pub fn Camera.shows(self, at: Vec2, miles: F32) -> Bool {
+  (x, y) = @to_screen(at)
+  margin = F64(miles) * @placement.scale
+  -margin < x < @width + margin and -margin < y < @height + margin
+}
+
 pub fn Camera.shown(self) -> Camera2d {
   Camera2d { top_left: @to_map(0, 0), size: @to_map(@width, @height) - @to_map(0, 0) }
 }

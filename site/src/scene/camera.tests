@@ -17,3 +17,10 @@ test "the island can't be dragged out of sight" {
   camera.follow(Motion { x: 0, y: 0, dx: 5000, dy: -5000 })
   expect camera.to_map(400, 250) == vec2(0, 100)
 }
+
+test "a place is in sight until its whole radius has passed an edge" {
+  camera = Camera(800, 500)
+  expect [vec2(-3, 50), vec2(163, 50), vec2(80, -3), vec2(80, 103)].all(
+    at => camera.shows(at, 4) and not camera.shows(at, 2)
+  )
+}
