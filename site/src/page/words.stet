@@ -11,6 +11,11 @@ pub fn signed_dollars(amount: Int) -> Text {
 }
 
 pub fn bottlenecks(market: Market) -> List<Size> {
+  claim every k in result { k < market.grid.lines.size }
+  claim every k, line in market.grid.lines {
+    result.has(k) == (market.price(line.from) != market.price(line.to))
+  }
+
   List.filled_by(market.grid.lines.size, k => Size(k)).filter(k => market.is_bottleneck(k))
 }
 

@@ -1,6 +1,6 @@
 // Why the books balance. These take any plan for a market's grid, and value it at that market's
 // prices.
-import ./grid { Plan, blackout_price, brought, cost_at, fits, imports, is_possible, total_cost }
+import ./grid { Plan, blackout_price, brought, cost_at, fits, imports, is_balanced, total_cost }
 import ./market { Market }
 
 pub spec fn bill(market: Market, j: Int) -> Int {
@@ -25,7 +25,7 @@ pub spec fn rent(market: Market, plan: Plan, k: Int) -> Int {
 }
 
 pub proof fn money_balances(market: Market, plan: Plan) {
-  require is_possible(market.grid, market.demands, plan)
+  require is_balanced(market.grid, market.demands, plan)
 
   spec junctions = range_list(0, market.demands.size)
   claim junctions.sum(j => bill(market, j))
@@ -54,7 +54,7 @@ spec fn paid_to_line(market: Market, plan: Plan, j: Int, k: Int) -> Int {
 
 // Each of the first `count` junctions spends its bill on its costs, its surplus and its imports.
 proof fn bills_split(market: Market, plan: Plan, count: Size) {
-  require is_possible(market.grid, market.demands, plan) and count <= market.demands.size
+  require is_balanced(market.grid, market.demands, plan) and count <= market.demands.size
 
   spec junctions = range_list(0, count)
   claim junctions.sum(j => bill(market, j))

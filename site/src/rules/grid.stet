@@ -68,11 +68,15 @@ pub spec fn is_within_limits(grid: Grid, demands: [Size], plan: Plan) -> Bool {
     and (every j, demand in demands { 0 <= plan.unmet[j] <= demand })
 }
 
-// A possible plan keeps the limits, and at every junction the units in equal the units out.
-pub spec fn is_possible(grid: Grid, demands: [Size], plan: Plan) -> Bool {
-  is_within_limits(grid, demands, plan) and every j, demand in demands {
+// At every junction, the units in equal the units out.
+pub spec fn is_balanced(grid: Grid, demands: [Size], plan: Plan) -> Bool {
+  fits(grid, plan) and demands.size == grid.junctions.size and every j, demand in demands {
     plan.outputs[j] + imports(grid.lines, plan.flows, j) == demand - plan.unmet[j]
   }
+}
+
+pub spec fn is_possible(grid: Grid, demands: [Size], plan: Plan) -> Bool {
+  is_within_limits(grid, demands, plan) and is_balanced(grid, demands, plan)
 }
 
 // The cost of a junction's fuel and of its blackout.

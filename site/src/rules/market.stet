@@ -72,6 +72,14 @@ pub fn Market.has_shortage(self) -> Bool {
   @plan.unmet.sum() > 0
 }
 
+// Whether a line between two junctions has room for one more unit, from the first to the second.
+pub spec fn could_carry(market: Market, here: Size, next: Size) -> Bool {
+  any k, line in market.grid.lines {
+    (line.from == here and line.to == next and market.plan.flows[k] < line.limit)
+      or (line.to == here and line.from == next and market.plan.flows[k] > -line.limit)
+  }
+}
+
 // The junctions from this one back to the generator that would make its next unit, if any could.
 pub fn Market.route(self, junction: Size) -> List<Size>? {
   claim (result is none) == (@price(junction) == blackout_price)
@@ -82,12 +90,29 @@ pub fn Market.route(self, junction: Size) -> List<Size>? {
       and @grid.junctions[source].cost == @price(junction)
   }
 
+  // Each step follows a line that has room for the unit, and no junction is passed twice.
+  claim if result is some(found) {
+    every step in 1..found.size { could_carry(self, found[step], found[step - 1]) }
+  }
+
+  claim if result is some(found) {
+    every later in 0..found.size {
+      every earlier in 0..later { found[earlier] != found[later] }
+    }
+  }
+
+  claim terminates
+
   if @price(junction) == blackout_price { return none }
 
   var route: List<Size> = [junction], at = junction
   while @offers[at].via is some(k) {
     invariant route.size > 0 and route[0] == junction and route[route.size - 1] == at
     invariant at < @offers.size and @price(at) == @price(junction)
+    invariant every step in 1..route.size { could_carry(self, route[step], route[step - 1]) }
+    invariant every j in route { j < @offers.size and @offers[j].effort >= @offers[at].effort }
+
+    decreases @offers[at].effort
 
     at = @grid.lines[k].other_end(at)
     route.push(at)
@@ -98,6 +123,7 @@ pub fn Market.route(self, junction: Size) -> List<Size>? {
 
 // Whether a line has different prices at its two ends, which only a full one can.
 pub fn Market.is_bottleneck(self, k: Size) -> Bool {
+  claim result == (@price(@grid.lines[k].from) != @price(@grid.lines[k].to))
   claim if result { @plan.flows[k].abs() == @grid.lines[k].limit }
 
   @price(@grid.lines[k].from) != @price(@grid.lines[k].to)

@@ -52,6 +52,18 @@ test "a route leads back to the generator that sets the price" {
   expect wind_and_gas(20, 30).route(1) is none
 }
 
+test "a route goes round a full line, and a full line between equal prices is no bottleneck" {
+  junctions: List<Junction> = [Junction { capacity: 30 }, Junction {}, Junction {}]
+  lines: List<Line> = [
+    Line { from: 0, to: 2, limit: 1 },
+    Line { from: 1, to: 0, limit: 10 },
+    Line { from: 1, to: 2, limit: 10 },
+  ]
+  market = Market(Grid { junctions, lines }, [0, 0, 5])
+  expect market.plan.flows == [1, -4, 4] and market.route(2) == [2, 1, 0]
+  expect not market.is_bottleneck(0) and wind_and_gas(20, 25).is_bottleneck(0)
+}
+
 test "an empty grid has nothing to do" {
   expect prices(Market(Grid { junctions: [], lines: [] }, [])) == []
 }

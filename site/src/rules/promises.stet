@@ -1,7 +1,7 @@
 // What's true of every Market, whatever its grid and its demand.
 import ./balance { rent, surplus_at, money_balances }
 import ./grid { Line, Plan, brought, imports, is_possible, total_cost }
-import ./market { Market }
+import ./market { Market, could_carry }
 
 part promises_lemmas
 
@@ -55,25 +55,49 @@ pub proof fn copper_never_costs_more(market: Market, wider: Market) {
   costs_least(wider, kept)
 }
 
+// Only a bottleneck is worth widening. `wider` has the same lines, and whatever limits it gives to
+// those that aren't bottlenecks, it saves nothing.
+pub proof fn only_bottlenecks_cost_money(market: Market, wider: Market) {
+  require wider.grid.junctions == market.grid.junctions and wider.demands == market.demands
+  require wider.grid.lines.size == market.grid.lines.size
+  require every k, line in market.grid.lines {
+    (wider.grid.lines[k].from, wider.grid.lines[k].to) == (line.from, line.to)
+      and (wider.grid.lines[k].limit == line.limit or not market.is_bottleneck(k))
+  }
+
+  claim total_cost(market.grid, market.plan) <= total_cost(wider.grid, wider.plan)
+
+  // This goes as `costs_least` does, since a line with one price earns nothing whatever it carries.
+  money_balances(market, market.plan)
+  money_balances(market, wider.plan)
+  sum_le(
+    range_list(0, market.demands.size),
+    j => surplus_at(market, wider.plan, j),
+    j => surplus_at(market, market.plan, j),
+  )
+  sum_le(
+    range_list(0, market.grid.lines.size),
+    k => rent(market, wider.plan, k),
+    k => rent(market, market.plan, k),
+  )
+}
+
 // Whether one more unit could travel along these junctions, from the first to the last.
 pub spec fn could_deliver(market: Market, path: [Size]) -> Bool {
-  path.size > 0 and (every j in path { j < market.demands.size }) and every step in 1..path.size {
-    (here, next) = (path[step - 1], path[step])
-    any k, line in market.grid.lines {
-      (line.from == here and line.to == next and market.plan.flows[k] < line.limit)
-        or (line.to == here and line.from == next and market.plan.flows[k] > -line.limit)
-    }
-  }
+  path.size > 0
+    and (every j in path { j < market.demands.size })
+    and every step in 1..path.size { could_carry(market, path[step - 1], path[step]) }
 }
 
 // If a generator has a unit to spare and could deliver it, then no costlier one runs at the far
-// end, and nobody there goes without.
+// end, nobody there goes without, and the price there is no more than its cost.
 pub proof fn uses_the_cheaper_first(market: Market, path: [Size], idle: Size, far: Size) {
   require could_deliver(market, path) and path[0] == idle and path[path.size - 1] == far
   require market.plan.outputs[idle] < market.grid.junctions[idle].capacity
   claim market.plan.outputs[far] == 0
     or market.grid.junctions[far].cost <= market.grid.junctions[idle].cost
   claim market.plan.unmet[far] == 0
+  claim market.price(far) <= market.grid.junctions[idle].cost
 
   price_never_rises(market, path, path.size - 1)
 }
