@@ -3,7 +3,8 @@ import shading { Vec2 }
 import ../rules/grid { Grid, Line }
 import ../rules/market { Market }
 import ./island
-import ./sites { Site }
+import ./names
+import ./sites { Kind, Setting, Site }
 import ./weather { Weather }
 
 pub const units_per_strand = 10
@@ -19,6 +20,8 @@ pub type Strands = Int where 1 <= it <= most_strands
 pub data Wire { from: Size, to: Size, strands: Strands } where from != to
 
 pub fn Wire.joins(self, a: Size, b: Size) -> Bool {
+  claim result == (min(@from, @to) == min(a, b) and max(@from, @to) == max(a, b))
+
   (@from, @to) == (a, b) or (@from, @to) == (b, a)
 }
 
@@ -30,9 +33,26 @@ pub type Country {
   pub readonly wires: List<Wire>,
   pub readonly first_wires: List<Wire>,
 }
+  // The page finds a site by its name, and a line by its ends.
+  claim have_distinct_names(@sites)
+  claim are_sound(@wires, @sites.size) and are_sound(@first_wires, @sites.size)
+
+fn have_distinct_names(sites: [Site]) -> Bool {
+  every i, a in sites {
+    every j, b in sites { i == j or a.name != b.name }
+  }
+}
+
+// Every line's ends exist, and a pair of sites has one line at most.
+fn are_sound(wires: [Wire], site_count: Size) -> Bool {
+  if wires.any(wire => wire.from >= site_count or wire.to >= site_count) { return false }
+  every i, a in wires {
+    every j, b in wires { i == j or not a.joins(b.from, b.to) }
+  }
+}
 
 pub fn Country.new(take sites: List<Site>, wires: [Wire]) -> Country {
-  require wires.all(wire => wire.from < sites.size and wire.to < sites.size)
+  require have_distinct_names(sites) and are_sound(wires, sites.size)
 
   Country { sites, wires, first_wires: wires }
 }
@@ -71,10 +91,18 @@ pub fn Country.upkeep(self) -> Int {
 pub fn Country.as_it_began(self) -> Country { Country(@sites, @first_wires) }
 
 pub fn Country.wire_between(self, a: Size, b: Size) -> Size? {
+  claim every k, wire in @wires { wire.joins(a, b) == (result == k) }
+  claim if result is some(k) { k < @wires.size }
+
   @wires.find_where(wire => wire.joins(a, b))
 }
 
-pub fn Country.site_named(self, name: Str) -> Size? { @sites.find_where(site => site.name == name) }
+pub fn Country.site_named(self, name: Str) -> Size? {
+  claim every j, site in @sites { (site.name == name) == (result == j) }
+  claim if result is some(j) { j < @sites.size }
+
+  @sites.find_where(site => site.name == name)
+}
 
 // ## Changing it
 
@@ -108,16 +136,20 @@ pub fn Country.cut(edit self, k: Size) {
 }
 
 // Returns the new site's number.
-pub fn Country.build(edit self, take site: Site) -> Size {
-  at = site.at
+pub fn Country.build(edit self, kind: Kind, at: Vec2) -> Size {
   if at.max(Vec2.zero()).min(island.size) != at { fail Refusal.off_the_map }
-  if site.kind is not :wind | :pylon and not island.is_land(at) { fail Refusal.at_sea }
+  if kind is not :wind | :pylon and not island.is_land(at) { fail Refusal.at_sea }
   if @sites.any(other => (other.at - at).length() < site_spacing) { fail Refusal.too_close }
-  @sites.push(site)
+  @sites.push(Site(names.unused(@sites, kind), kind, at))
   @sites.size - 1
 }
 
-pub fn Country.adjust(edit self, j: Size, change: fn(edit Site)) { change(edit @sites[j]) }
+pub fn Country.adjust(edit self, j: Size, setting: Setting) {
+  match setting {
+    :size(size) => @sites[j].size = size
+    :cost(cost) => @sites[j].cost = cost
+  }
+}
 
 // Removes a site with its lines. The later sites' numbers each go down by one.
 pub fn Country.demolish(edit self, j: Size) {

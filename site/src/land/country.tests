@@ -1,6 +1,5 @@
 import shading { vec2 }
 import ./maps { Start }
-import ./sites { Kind }
 
 // At seven in the evening the towns want all of their size.
 const windy_evening = Weather.new(19, wind: :gale)
@@ -38,11 +37,11 @@ test "cutting a line's last strand removes it, and a town goes short" {
 
 test "a site needs room, and most need land" {
   var country = Start.two_towns.country()
-  expect country.build(Site("New", :town, vec2(58, 50))) fails Refusal.too_close
-  expect country.build(Site("New", :town, vec2(90, 8))) fails Refusal.at_sea
-  expect country.build(Site("New", :wind, vec2(90, -8))) fails Refusal.off_the_map
+  expect country.build(:town, vec2(58, 50)) fails Refusal.too_close
+  expect country.build(:town, vec2(90, 8)) fails Refusal.at_sea
+  expect country.build(:wind, vec2(90, -8)) fails Refusal.off_the_map
   expect country == Start.two_towns.country()
-  expect country.build(Site("New", :wind, vec2(90, 8))) == 5
+  expect country.build(:wind, vec2(90, 8)) == 5
 }
 
 test "demolishing a site leaves the other lines where they were" {
@@ -55,18 +54,19 @@ test "demolishing a site leaves the other lines where they were" {
 
 test "every map's sites stand where a student could have built them" {
   var country = Country([], [])
-  for site in each(Start.all).country().sites { expect country.build(site) succeeds }
+  for site in each(Start.all).country().sites { expect country.build(site.kind, site.at) succeeds }
 }
 
-type Change = string(u8, u8) | cut(u8) | build(Kind, u8, u8) | demolish(u8)
+type Change = string(u8, u8) | cut(u8) | build(Kind, u8, u8) | demolish(u8) | adjust(u8, Setting)
 
 fn apply(edit country: Country, change: Change) {
   (sites, wires) = (country.sites.size, country.wires.size)
   match change {
     :string(a, b) if sites > 0 and a % sites != b % sites => country.string(a % sites, b % sites)
     :cut(k) if wires > 0 => country.cut(k % wires)
-    :build(kind, x, y) => _ = country.build(Site("New", kind, vec2(F32(x) / 1.6, F32(y) / 2.6)))
+    :build(kind, x, y) => _ = country.build(kind, vec2(F32(x) / 1.6, F32(y) / 2.6))
     :demolish(j) if sites > 0 => country.demolish(j % sites)
+    :adjust(j, setting) if sites > 0 => country.adjust(j % sites, setting)
     else => {}
   }
 }

@@ -21,6 +21,9 @@ pub type Units = Int where 0 <= it <= 80
 // `size` is a town's peak demand or a generator's full capacity, and `cost` is for each unit made.
 pub data Site { name: Text, kind: Kind, at: Vec2, size: Units, cost: Cost }
 
+// What a student can change about a site once it's built.
+pub type Setting = size(Units) | cost(Cost)
+
 pub fn Site.new(name: Str, kind: Kind, at: Vec2, size: Units? = none) -> Site {
   Site { name, kind, at, size: size else kind.size, cost: kind.cost }
 }

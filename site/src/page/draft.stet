@@ -2,8 +2,6 @@
 import shading { Vec2 }
 import ../land/country { Country, explain }
 import ../land/day
-import ../land/names
-import ../land/sites { Site }
 import ../land/weather { Wind }
 import ../rules/market { Market }
 import ../scene/picking { site_near }
@@ -32,7 +30,7 @@ pub fn Draft.ends(self, country: Country) -> (Vec2, Vec2) {
 pub fn Draft.add_to(self, edit country: Country) {
   to = match @to {
     :site(j) => j
-    :ground(at) => country.build(Site(names.unused(country, :pylon), :pylon, at))
+    :ground(at) => country.build(:pylon, at)
   }
 
   country.string(@from, to)

@@ -1,6 +1,6 @@
 // Describes what's selected, and has the controls that change it.
 import icons { Icon }
-import ../land/sites { Site, Units }
+import ../land/sites { Units }
 import ../rules/grid { Cost }
 import ./labels { PriceTag }
 import ./selection
@@ -30,12 +30,12 @@ view Title(children: view()) {
 view SiteCard(j: Size) {
   fn resize(size: Int) {
     units = Units.of(size) else return
-    session.adjust(j, "size", (edit site) => site.size = units)
+    session.adjust(j, :size(units))
   }
 
   fn set_cost(amount: Int) {
     cost = Cost.of(amount) else return
-    session.adjust(j, "cost", (edit site) => site.cost = cost)
+    session.adjust(j, :cost(cost))
   }
 
   site = session.country.sites.get(j) else return

@@ -39,6 +39,16 @@ test "a slider changes the price, and a whole slide is one step to undo" {
   expect label(tab, "Kingsmouth") == "$60 Kingsmouth" and tab.is_disabled("Undo")
 }
 
+test "the same slider at another site is another step to undo" {
+  tab = open_page()
+  click_at(tab, place_of("Saltmarsh"))
+  tab.type("Cost of a unit", "70")
+  click_at(tab, place_of("Blackpit"))
+  tab.type("Cost of a unit", "40")
+  tab.click("Undo")
+  expect tab.value("Cost of a unit") == "35" and label(tab, "Kingsmouth") == "$70 Kingsmouth"
+}
+
 test "a line can be strung from the keyboard" {
   tab = open_page()
   tab.press_in("Tarn, $0", "enter")

@@ -4,7 +4,7 @@ import widgets/toasts
 import ../land/country { Country, Refusal, explain }
 import ../land/day
 import ../land/maps { Start }
-import ../land/sites { Site }
+import ../land/sites { Setting }
 import ./clock
 
 pub var country = Start.island.country()
@@ -20,7 +20,7 @@ pub live gains = day.gains(@country, @today_as_it_began, @today)
 // ## Changing the country
 
 // The site and the setting that the latest step adjusted, if that's what it was.
-var adjusting: (Size, Text)? = none
+var adjusting: (Size, Setting)? = none
 
 pub live can_undo = @history.can_undo()
 pub live can_redo = @history.can_redo()
@@ -39,10 +39,13 @@ pub fn change(make: fn(edit Country) fails Refusal) -> Bool {
 }
 
 // A slider sends many small changes, and those in a row are undone as one.
-pub fn adjust(j: Size, setting: Str, make: fn(edit Site)) {
-  if @adjusting != (j, setting) { @history.record(@country) }
+pub fn adjust(j: Size, setting: Setting) {
+  is_same_slider = @adjusting is some((site, last))
+    and site == j
+    and (last, setting) is (:size(_), :size(_)) | (:cost(_), :cost(_))
+  if not is_same_slider { @history.record(@country) }
   @adjusting = (j, setting)
-  @country.adjust(j, make)
+  @country.adjust(j, setting)
 }
 
 pub fn undo() {

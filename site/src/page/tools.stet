@@ -2,7 +2,6 @@
 import shading { Vec2 }
 import ../land/country { Country }
 import ../land/maps { Start }
-import ../land/names
 import ../land/sites { Kind, Site }
 import ../scene/marks { Marks }
 import ../scene/picking { target_at }
@@ -49,17 +48,15 @@ pub fn tap() {
   match (@tool, @hovered) {
     (:cut, some(:wire(k))) => _ = session.change((edit country) => country.cut(k))
     (:cut, some(:site(j))) => _ = session.change((edit country) => country.demolish(j))
-    (:build(kind), _) => if @pointer is some(seen) {
-      build(Site(names.unused(session.country, kind), kind, seen.at))
-    }
+    (:build(kind), _) => if @pointer is some(seen) { build(kind, seen.at) }
     (:string, _) => selection.select(@hovered)
     (:cut, none) => {}
   }
 }
 
 // A new site needs a line next, so that tool comes back.
-fn build(site: Site) {
-  if session.change((edit country) => _ = country.build(site)) {
+fn build(kind: Kind, at: Vec2) {
+  if session.change((edit country) => _ = country.build(kind, at)) {
     @tool = :string
     selection.select(:site(session.country.sites.size - 1))
   }
