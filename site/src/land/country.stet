@@ -53,6 +53,7 @@ fn are_sound(wires: [Wire], site_count: Size) -> Bool {
 
 pub fn Country.new(take sites: List<Site>, wires: [Wire]) -> Country {
   require have_distinct_names(sites) and are_sound(wires, sites.size)
+  claim identical(result.sites, old sites) and result.wires == wires and result.first_wires == wires
 
   Country { sites, wires, first_wires: wires }
 }
@@ -66,6 +67,8 @@ pub fn Country.market(self, weather: Weather) -> Market {
     line = result.grid.lines[k]
     (line.from, line.to, line.limit) == (wire.from, wire.to, wire.strands * 10)
   }
+
+  claim terminates
 
   junctions = @sites.map(site => site.junction(weather))
   lines = @wires.map(wire => Line {
@@ -88,7 +91,11 @@ pub fn Country.upkeep(self) -> Int {
 }
 
 // The same sites, with the lines that the map began with.
-pub fn Country.as_it_began(self) -> Country { Country(@sites, @first_wires) }
+pub fn Country.as_it_began(self) -> Country {
+  claim identical(result.sites, @sites) and result.wires == @first_wires
+
+  Country(@sites, @first_wires)
+}
 
 pub fn Country.wire_between(self, a: Size, b: Size) -> Size? {
   claim every k, wire in @wires { wire.joins(a, b) == (result == k) }
@@ -115,9 +122,31 @@ pub table explain(refusal: Refusal) -> Str {
   :line_at_most => "That line has all the strands that its pylons can hold."
 }
 
+// The copper between two sites, which is 0 if they have no line.
+spec fn strands_between(wires: [Wire], a: Int, b: Int) -> Int {
+  wires.sum(wire => if is_pair(wire.from, wire.to, a, b) { Int(wire.strands) } else { 0 })
+}
+
+spec fn is_pair(from: Int, to: Int, a: Int, b: Int) -> Bool {
+  (from == a and to == b) or (from == b and to == a)
+}
+
+// One pair of sites has gained this many strands, and every other pair has what it had.
+spec fn has_gained(before: [Wire], after: [Wire], from: Size, to: Size, count: Int) -> Bool {
+  every a: Size {
+    every b: Size {
+      strands_between(after, a, b)
+        == strands_between(before, a, b) + (if is_pair(from, to, a, b) { count } else { 0 })
+    }
+  }
+}
+
 // Adds a strand between two sites, on a new line if they have none.
 pub fn Country.string(edit self, from: Size, to: Size) {
   require from != to and from < @sites.size and to < @sites.size
+  claim fails == (strands_between(old @wires, from, to) == 6)
+  claim if fails { @wires == old @wires } else { has_gained(old @wires, @wires, from, to, 1) }
+  claim identical(@sites, old @sites) and @first_wires == old @first_wires
 
   k = @wire_between(from, to) else {
     @wires.push(Wire { from, to, strands: 1 })
@@ -129,6 +158,10 @@ pub fn Country.string(edit self, from: Size, to: Size) {
 
 // Takes a strand off a line. The line goes with its last one.
 pub fn Country.cut(edit self, k: Size) {
+  require k < @wires.size
+  claim has_gained(old @wires, @wires, old @wires[k].from, old @wires[k].to, -1)
+  claim identical(@sites, old @sites) and @first_wires == old @first_wires
+
   match Strands.of(@wires[k].strands - 1) {
     some(fewer) => @wires[k].strands = fewer
     none => _ = @wires.remove(k)
@@ -137,6 +170,17 @@ pub fn Country.cut(edit self, k: Size) {
 
 // Returns the new site's number.
 pub fn Country.build(edit self, kind: Kind, at: Vec2) -> Size {
+  claim @wires == old @wires and @first_wires == old @first_wires
+  claim if fails {
+    identical(@sites, old @sites)
+  } else {
+    identical(@sites[..result], old @sites) and @sites.size == result + 1
+  }
+
+  claim if succeeds {
+    @sites[result].kind == kind and identical(@sites[result].at, at)
+  }
+
   if at.max(Vec2.zero()).min(island.size) != at { fail Refusal.off_the_map }
   if kind is not :wind | :pylon and not island.is_land(at) { fail Refusal.at_sea }
   if @sites.any(other => (other.at - at).length() < site_spacing) { fail Refusal.too_close }
@@ -145,6 +189,13 @@ pub fn Country.build(edit self, kind: Kind, at: Vec2) -> Size {
 }
 
 pub fn Country.adjust(edit self, j: Size, setting: Setting) {
+  require j < @sites.size
+  claim @wires == old @wires and @first_wires == old @first_wires
+  claim identical(@sites, (old @sites).with_item_at(j, match setting {
+    :size(size) => Site { ..old @sites[j], size }
+    :cost(cost) => Site { ..old @sites[j], cost }
+  }))
+
   match setting {
     :size(size) => @sites[j].size = size
     :cost(cost) => @sites[j].cost = cost
@@ -153,9 +204,26 @@ pub fn Country.adjust(edit self, j: Size, setting: Setting) {
 
 // Removes a site with its lines. The later sites' numbers each go down by one.
 pub fn Country.demolish(edit self, j: Size) {
+  require j < @sites.size
+  claim identical(@sites, (old @sites)[..j] + (old @sites)[j + 1..])
+  claim keeps_the_rest(old @wires, @wires, j) and keeps_the_rest(old @first_wires, @first_wires, j)
+
   _ = @sites.remove(j)
   @wires = without_site(@wires, j)
   @first_wires = without_site(@first_wires, j)
+}
+
+// Every pair of the sites that are left has the copper that it had under their old numbers.
+spec fn keeps_the_rest(before: [Wire], after: [Wire], gone: Size) -> Bool {
+  every a: Size {
+    every b: Size {
+      strands_between(after, a, b) == strands_between(
+        before,
+        if a < gone { a } else { a + 1 },
+        if b < gone { b } else { b + 1 },
+      )
+    }
+  }
 }
 
 fn without_site(wires: [Wire], gone: Size) -> List<Wire> {

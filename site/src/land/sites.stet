@@ -31,6 +31,12 @@ pub fn Site.new(name: Str, kind: Kind, at: Vec2, size: Units? = none) -> Site {
 pub fn Kind.is_generator(self) -> Bool { self is not :pylon | :town }
 
 pub fn Site.junction(self, weather: Weather) -> Junction {
+  // In any weather a site offers no more than its size, at its own cost. Only the wind and the sun
+  // come and go.
+  claim result.capacity <= @size and result.cost == @cost
+  claim if @kind is :pylon | :town { result.capacity == 0 }
+  claim if @kind is :nuclear | :hydro | :coal | :gas | :oil { result.capacity == @size }
+
   share: F32 = match @kind {
     :pylon | :town => 0
     :wind => smoothstep(0.08, 0.92, weather.wind(@at))
@@ -42,6 +48,8 @@ pub fn Site.junction(self, weather: Weather) -> Junction {
 }
 
 pub fn Site.demand(self, weather: Weather) -> Size {
+  claim result <= @size and (@kind == :town or result == 0)
+
   if @kind == :town { @whole_units(weather.appetite()) } else { 0 }
 }
 
