@@ -2,7 +2,7 @@ import ./maps { Start }
 
 test "a forecast follows the hours, and adds up each kind of generator" {
   country = Start.island.country()
-  hours = forecast(country, 3, :calm)
+  hours = forecast(country, 3, :calm).hours
   expect hours.size == 24 and hours[19] == country.market(Weather.new(91.5, wind: :calm))
   expect made_by(:solar, country, hours[2]) == 0 and made_by(:solar, country, hours[12]) > 15
   expect made_by(:wind, country, hours[19]) == 0
@@ -21,5 +21,5 @@ test "another strand never makes the day dearer for the island" (
   before = forecast(country, day, wind)
   if a % 5 == b % 5 { return }
   country.string(a % 5, b % 5) catch :line_at_most { return }
-  expect gains(country, before, forecast(country, day, wind)).saving >= 0
+  expect gains(before, forecast(country, day, wind)).saving >= 0
 }

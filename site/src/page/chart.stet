@@ -9,10 +9,10 @@ import ./session
 const generators = Kind.all.filter(kind => kind.is_generator())
 
 pub view DayChart() {
-  live most = max(session.today.map(market => market.demands.sum()).max() else 0, 1)
+  live most = max(session.today.hours.map(market => market.demands.sum()).max() else 0, 1)
 
   <div class="chart" role="img" aria-label="Today's supply and prices, hour by hour">
-    for hour, market in session.today key hour {
+    for hour, market in session.today.hours key hour {
       <div class="hour">
         <div class="bar">
           for kind in generators {

@@ -1,9 +1,7 @@
 // A line that's being dragged, and what it would be worth.
 import shading { Vec2 }
 import ../land/country { Country, explain }
-import ../land/day
-import ../land/weather { Wind }
-import ../rules/market { Market }
+import ../land/day { Forecast }
 import ../scene/picking { site_near }
 import ./words { dollars }
 
@@ -36,13 +34,12 @@ pub fn Draft.add_to(self, edit country: Country) {
   country.string(@from, to)
 }
 
-// `today` is the country's forecast for that day and wind. A line to a new pylon leads nowhere yet,
-// so it gets no quote.
-pub fn Draft.quote(self, country: Country, today: [Market], day_number: Int, wind: Wind) -> Text? {
+// A line to a new pylon leads nowhere yet, so it gets no quote.
+pub fn Draft.quote(self, today: Forecast) -> Text? {
   if @to is :ground(_) { return none }
 
-  var strung = copy country
+  var strung = copy today.country
   @add_to(edit strung) catch refusal { return explain(refusal) }
-  saving = day.gains(country, today, day.forecast(strung, day_number, wind)).saving
-  "Saves {dollars(saving)} today, for {dollars(strung.upkeep() - country.upkeep())}"
+  upkeep = strung.upkeep() - today.country.upkeep()
+  "Saves {dollars(today.saving_with(strung))} today, for {dollars(upkeep)}"
 }

@@ -15,7 +15,7 @@ pub live today = day.forecast(@country, clock.day, clock.wind)
 
 pub live as_it_began = @country.as_it_began()
 live today_as_it_began = day.forecast(@as_it_began, clock.day, clock.wind)
-pub live gains = day.gains(@country, @today_as_it_began, @today)
+pub live gains = day.gains(@today_as_it_began, @today)
 
 // ## Changing the country
 

@@ -5,7 +5,6 @@ import ../land/maps { Start }
 import ../land/sites { Kind, Site }
 import ../scene/marks { Marks }
 import ../scene/picking { target_at }
-import ./clock
 import ./draft { Draft }
 import ./selection
 import ./session
@@ -68,9 +67,7 @@ fn find_draft(country: Country, start: Text?, seen: Pointer?) -> Draft? {
   Draft.toward(country, try country.site_named(try start), try seen?.at)
 }
 
-pub live quote = @draft.map(
-  dragged => dragged.quote(session.country, session.today, clock.day, clock.wind)
-) else none
+pub live quote = @draft.map(dragged => dragged.quote(session.today)) else none
 
 // ## What the map shows of all this
 
