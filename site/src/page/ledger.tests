@@ -1,15 +1,13 @@
+import shading { vec2 }
 import test_tabs { BrowserTab, css }
-import ./steps { drag, open_page, place_of }
+import ../land/country { Country }
+import ../land/maps { Start }
+import ../land/weather { Wind }
+import ./steps {
+  amounts, click_at, drag, go_to_tomorrow, island_with, open_page, place_of, takings,
+}
 
 with test_tabs
-
-// Reads amounts such as "−$1,200".
-fn amounts(tab: BrowserTab, selector: Str) -> List<Int> {
-  tab.texts(css(selector)).map(
-    text => text.replace("−", "-").replace("$", "").replace(",", "").to_int()
-      else panic("not an amount")
-  )
-}
 
 test "the gains and losses add up to the saving, from the best to the worst" {
   tab = open_page()
@@ -33,4 +31,72 @@ test "a line that nobody needs is a loss" {
   drag(tab, place_of("Loch Dam"), place_of("Crow Cross"))
   expect amounts(tab, "dd") == [0, 2202, -2202]
   expect tab.is_visible("Nobody's bill or profit changes.")
+}
+
+// Reads back the saving, every row of the table, and the marks on the map.
+fn expect_gains(tab: BrowserTab, before: Country, after: Country, day: Int, wind: Wind) {
+  (was, now) = (takings(before, day, wind), takings(after, day, wind))
+  var rows: List<(Text, Int)> = [("The lines rent", now.lines - was.lines)]
+  for j, site in after.sites {
+    rows.push(("{site.name} {site.kind.name}", now.sites[j] - was.sites[j]))
+  }
+
+  expect amounts(tab, "dd")[0] == was.spent - now.spent
+  expect tab.texts(css("tbody tr")).sorted()
+    == rows.filter(row => row.1 != 0).map(((who, gain)) => "{who} {signed_dollars(gain)}").sorted()
+  expect tab.texts(css(".outcome")).map(mark => mark == "+")
+    == rows[1..].filter(row => row.1 != 0).map(row => row.1 > 0)
+}
+
+test "every party's gain is for the day and the wind that the clock shows" {
+  set_time_limit(2m)
+  tab = open_page()
+  drag(tab, place_of("Tarn"), place_of("Southsea"))
+  var seen = Set<List<Text>>()
+  for day in 0..3 {
+    for wind in Wind.all {
+      tab.click(wind.label)
+      expect tab.has_text(css(".time"), "Day {day + 1},")
+      expect_gains(tab, Start.island.country(), island_with("Tarn", "Southsea"), day, wind)
+      seen.add(tab.texts(css("tbody tr")))
+    }
+
+    go_to_tomorrow(tab)
+  }
+
+  // The wrong day or the wrong wind would have shown.
+  expect seen.size == 9
+}
+
+test "a site that's built, changed or demolished is so on both sides, and only the lines differ" {
+  tab = open_page()
+  tab.click("Town")
+  click_at(tab, vec2(26, 82))
+  click_at(tab, place_of("Saltmarsh"))
+  tab.type("Cost of a unit", "90")
+  tab.click("Cut")
+  click_at(tab, place_of("Loch Dam"))
+  expect tab.count(css("dd")) == 0
+
+  tab.click("String copper")
+  drag(tab, place_of("Tarn"), place_of("Southsea"))
+  var countries = [Start.island.country(), island_with("Tarn", "Southsea")]
+  for edit country in countries {
+    _ = country.build(:town, vec2(26, 82))
+    country.adjust(12, :cost(90))
+    country.demolish(4)
+  }
+
+  expect_gains(tab, countries[0], countries[1], 0, :changing)
+}
+
+test "cutting one of the map's own lines is a loss, less its upkeep" {
+  tab = open_page()
+  tab.click("Cut")
+  click_at(tab, vec2(82, 45.5))
+  var cut = Start.island.country()
+  cut.cut(12)
+  expect_gains(tab, Start.island.country(), cut, 0, :changing)
+  totals = amounts(tab, "dd")
+  expect totals[0] < 0 and totals[1..] == [-2419, totals[0] + 2419]
 }

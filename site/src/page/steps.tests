@@ -1,7 +1,9 @@
 // Steps that the page's tests share.
 import shading { Vec2 }
 import test_tabs { BrowserTab, css, open_blank_tab, wait }
+import ../land/country { Country }
 import ../land/maps { Start }
+import ../land/weather { Weather, Wind }
 import ../scene/camera { Camera }
 
 pub const canvas = css("canvas")
@@ -55,4 +57,49 @@ pub fn drag(tab: BrowserTab, from: Vec2, to: Vec2) {
 // The label on the map of the site with this name, such as "$60 Kingsmouth".
 pub fn label(tab: BrowserTab, name: Str) -> Text? {
   tab.texts(css(".labels .site")).first_where(text => text.ends_with(name))
+}
+
+// Lets midnight pass, and stops the clock early in the next day.
+pub fn go_to_tomorrow(tab: BrowserTab) {
+  tab.type("Time of day", "1435")
+  tab.click("Play")
+  wait(1s)
+  tab.click("Pause")
+}
+
+// The island with one more strand, between the sites of these names.
+pub fn island_with(from: Str, to: Str) -> Country {
+  var country = Start.island.country()
+  (some(a), some(b)) = (country.site_named(from), country.site_named(to)) else panic("no such site")
+  country.string(a, b)
+  country
+}
+
+// A day's takings, worked out without the books, the gains or the forecasts. `sites` has what each
+// is paid less what it pays, and `spent` is on fuel and blackouts.
+pub data Takings { sites: List<Int>, lines: Int = 0, spent: Int = 0 }
+
+pub fn takings(country: Country, day: Int, wind: Wind) -> Takings {
+  var total = Takings { sites: List.filled(country.sites.size, 0) }
+  for hour in 0..24 {
+    market = country.market(Weather.new(F32(24 * day + hour) + 0.5, wind: wind))
+    for j, site in country.sites {
+      (made, unmet) = (market.plan.outputs[j], market.plan.unmet[j])
+      sales = (made + unmet - market.demands[j]) * market.price(j)
+      spent = made * site.cost + unmet * 300
+      total.sites[j] += sales - spent
+      total.lines -= sales
+      total.spent += spent
+    }
+  }
+
+  total
+}
+
+// Reads amounts such as "−$1,200".
+pub fn amounts(tab: BrowserTab, selector: Str) -> List<Int> {
+  tab.texts(css(selector)).map(
+    text => text.replace("−", "-").replace("$", "").replace(",", "").to_int()
+      else panic("not an amount")
+  )
 }

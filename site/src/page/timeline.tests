@@ -1,5 +1,7 @@
 import test_tabs { css, wait }
-import ./steps { drag, label, open_page, place_of }
+import ../land/maps { Start }
+import ../land/weather { Weather, Wind }
+import ./steps { amounts, drag, go_to_tomorrow, label, open_page, place_of }
 
 with test_tabs
 
@@ -34,6 +36,25 @@ test "the chart shows each hour's prices and shortage, and follows new copper" {
   // At its worst the east is 28 units short, so it takes three strands.
   for _ in 0..3 { drag(tab, place_of("Tarn"), place_of("Southsea")) }
   expect tab.count(css(".bar .part-unmet")) == 0
+}
+
+test "on a later day the map and the chart both follow the clock's weather" {
+  set_time_limit(2m)
+  tab = open_page()
+  go_to_tomorrow(tab)
+  tab.type("Time of day", "1170")
+  expect tab.is_visible("Day 2, 19:30")
+  for wind in Wind.all {
+    tab.click(wind.label)
+    hours = List.filled_by(
+      24,
+      hour => Start.island.country().market(Weather.new(24.5 + F32(hour), wind: wind)),
+    )
+    prices = hours.map(market => market.offers.map(offer => Int(offer.price)).sorted())
+    expect amounts(tab, ".chart .price") == prices.flat_map(all => [all[19], all[0]])
+    expect tab.count(css(".bar .part-unmet")) == hours.count(market => market.plan.unmet.sum() > 0)
+    expect amounts(tab, ".labels .price") == hours[19].offers.map(offer => Int(offer.price))
+  }
 }
 
 test "a bar's parts are in proportion to what each kind makes" {

@@ -1,6 +1,11 @@
 import shading { vec2 }
 import test_tabs { css }
-import ./steps { click_at, drag, hold_line, label, open_page, place_of }
+import ../land/weather { Wind }
+import ./steps {
+  amounts, click_at, drag, go_to_tomorrow, hold_line, island_with, label, open_page, place_of,
+  takings,
+}
+import ./words { dollars }
 
 with test_tabs
 
@@ -30,6 +35,43 @@ test "a line is quoted while it's dragged, and the quote comes true" {
   totals = tab.texts(css("dd"))
   expect quotes == ["Saves {totals[0]} today, for $3,008"] and totals[1] == "$3,008"
   expect tab.count(css(".quote")) == 0 and not tab.has_text(css(".advice"), "Tarn")
+}
+
+test "a quote is for the clock's day and wind, on top of the copper that's there, and comes true" {
+  set_time_limit(2m)
+  tab = open_page()
+  drag(tab, place_of("West Gap"), place_of("East Gap"))
+  before = island_with("West Gap", "East Gap")
+  var after = copy before, seen = Set<Int>()
+  after.string(8, 16)  // From Tarn to Southsea.
+  for day in 0..2 {
+    for wind in Wind.all {
+      tab.click(wind.label)
+      worth = takings(before, day, wind).spent - takings(after, day, wind).spent
+      saved = amounts(tab, "dd")[0]
+      hold_line(tab, place_of("Tarn"), place_of("Southsea"))
+      expect tab.texts(css(".quote")) == ["Saves {dollars(worth)} today, for $3,008"]
+      tab.pointer_up()
+      expect amounts(tab, "dd")[0] == saved + worth
+      tab.click("Undo")
+      seen.add(worth)
+    }
+
+    go_to_tomorrow(tab)
+  }
+
+  // The wrong day or the wrong wind would have shown.
+  expect seen.size == 6
+}
+
+test "a line that can take no more strands says so in place of a quote, and isn't a step to undo" {
+  tab = open_page()
+  drag(tab, place_of("Saltmarsh"), place_of("Kingsmouth"))
+  hold_line(tab, place_of("Kingsmouth"), place_of("Saltmarsh"))
+  expect tab.texts(css(".quote")) == ["That line has all the strands that its pylons can hold."]
+  tab.pointer_up()
+  tab.click("Undo")
+  expect tab.is_disabled("Undo")
 }
 
 test "a line that ends on open ground gets a pylon, at the same price" {
