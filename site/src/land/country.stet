@@ -1,7 +1,8 @@
 // The sites and the lines between them, and the ways in which a student can change them.
 import shading { Vec2 }
-import ../rules/grid { Grid, Line }
+import ../rules/grid { Grid, Line, total_cost }
 import ../rules/market { Market }
+import ../rules/promises { copper_never_costs_more }
 import ./island
 import ./names
 import ./sites { Kind, Setting, Site }
@@ -146,6 +147,7 @@ pub fn Country.string(edit self, from: Size, to: Size) {
   require from != to and from < @sites.size and to < @sites.size
   claim fails == (strands_between(old @wires, from, to) == 6)
   claim if fails { @wires == old @wires } else { has_gained(old @wires, @wires, from, to, 1) }
+  claim only_widens(old @wires, @wires)
   claim identical(@sites, old @sites) and @first_wires == old @first_wires
 
   k = @wire_between(from, to) else {
@@ -154,6 +156,24 @@ pub fn Country.string(edit self, from: Size, to: Size) {
   }
 
   @wires[k].strands = Strands.of(@wires[k].strands + 1) else fail Refusal.line_at_most
+}
+
+// Each line is where it was, with at least its old copper, and any new ones come after.
+spec fn only_widens(before: [Wire], after: [Wire]) -> Bool {
+  before.size <= after.size and every k, wire in before {
+    (after[k].from, after[k].to) == (wire.from, wire.to) and after[k].strands >= wire.strands
+  }
+}
+
+// So whatever the weather, the strands that a student strings never make the hour dearer.
+pub proof fn strands_never_cost_more(country: Country, strung: Country, weather: Weather) {
+  require identical(strung.sites, country.sites) and only_widens(country.wires, strung.wires)
+  require country.market(weather) returns _ and strung.market(weather) returns _
+
+  spec (before, after) = (country.market(weather), strung.market(weather))
+  claim total_cost(after.grid, after.plan) <= total_cost(before.grid, before.plan)
+
+  copper_never_costs_more(before, after)
 }
 
 // Takes a strand off a line. The line goes with its last one.
