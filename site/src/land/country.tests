@@ -108,3 +108,13 @@ test "power doesn't go round in circles" (changes: List<Change>, hour: u8) {
 
   expect not has_circle(country.market(Weather.new(F32(hour))))
 }
+
+// Five sites with many lines among them, which makes far more rings than the island has.
+test "power doesn't go round in circles on a dense grid" (strands: [(u8, u8); 12], hour: u8) {
+  var country = Country(Start.two_towns.country().sites, [])
+  for (a, b) in strands {
+    apply(edit country, :string(a, b)) catch Refusal(_) {}
+  }
+
+  expect not has_circle(country.market(Weather.new(F32(hour))))
+}

@@ -25,6 +25,16 @@ test "a full line's card says what it earns, and adds and takes off strands" {
   expect tab.count(css(".inspector")) == 0
 }
 
+test "a line's card stays on its line when the lines and the sites are renumbered" {
+  tab = open_page()
+  click_at(tab, vec2(82, 45.5))
+  tab.click("Cut")
+  click_at(tab, place_of("Loch Dam"))
+  expect tab.texts(css(".inspector h2")) == ["West Gap – East Gap"]
+  tab.click("Add a strand")
+  expect tab.texts(css(".doing")) == ["It carries 40 of 40 units toward East Gap."]
+}
+
 test "a slider changes the price, and a whole slide is one step to undo" {
   tab = open_page()
   click_at(tab, place_of("Saltmarsh"))

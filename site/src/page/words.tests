@@ -23,3 +23,24 @@ test "unmet demand is counted" {
   country.cut(2)
   expect supply(country.market(calm_evening)) == "Blackout: 5 of 70 units unmet"
 }
+
+test "a line's words follow its power, whichever way it was strung" {
+  var country = Start.two_towns.country()
+  country.cut(2)
+  country.string(3, 2)
+  market = country.market(calm_evening)
+  expect carrying(country, market, 3) == "It carries 10 of 10 units toward Kingsmouth."
+  expect why_gap(market, 3)
+    == "It's full. It buys at $35 and sells at $60, and so earns $250 an hour."
+  expect headline_of(country) == "One full line splits the country: $35 at Tarn, $60 at Kingsmouth."
+  expect carrying(country, market, 0) == "It could carry 60 units, and is idle."
+  expect why_gap(market, 0) == "Both ends pay $35, so more copper here would save nothing just now."
+}
+
+test "a price is traced to the generator at the far end of its route" {
+  country = Start.two_towns.country()
+  market = country.market(calm_evening)
+  expect why_price(country, market, 0)
+    .starts_with("One more unit would come from Blackpit, for $35.")
+  expect why_price(country, market, 1) == "One more unit would be made right here, for $35."
+}

@@ -36,6 +36,19 @@ test "a shortage is shared in proportion to demand" {
   expect Market(Grid { junctions, lines }, [0, 40, 20]).plan.unmet == [0, 20, 10]
 }
 
+test "towns on one grid each bear their share of a shortage, to within a unit" (
+  supply: u8,
+  wants: [u8; 3],
+) {
+  junctions: List<Junction> = [Junction { capacity: supply }, Junction {}, Junction {}, Junction {}]
+  lines = List.filled_by(3, town => Line { from: 0, to: town + 1, limit: 255 })
+  market = Market(Grid { junctions, lines }, [0, wants[0], wants[1], wants[2]])
+  wanted = market.demands.sum()
+  for j, demand in market.demands {
+    expect (market.plan.unmet[j] * wanted - max(wanted - supply, 0) * demand).abs() <= wanted
+  }
+}
+
 test "two routes share the load, and the shorter takes more" {
   junctions: List<Junction> = [Junction { capacity: 30 }, Junction {}]
   lines: List<Line> = [

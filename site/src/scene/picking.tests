@@ -15,3 +15,12 @@ test "a line's end snaps to a site wherever there's no room for a pylon" {
   expect site_near(country, vec2(56, 39.1)) == 2
   expect site_near(country, vec2(56, 38.9)) is none
 }
+
+test "wherever sites are built, each is picked at its own place" (places: List<(u8, u8)>) {
+  var country = Start.two_towns.country()
+  for (x, y) in places {
+    _ = country.build(:pylon, vec2(F32(x), F32(y)) / 2) catch _ { continue }
+  }
+
+  for j, site in country.sites { expect target_at(country, site.at, 0) == :site(j) }
+}
