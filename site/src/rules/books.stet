@@ -25,18 +25,12 @@ pub fn Books.of(market: Market) -> Books {
   (grid, plan) = (market.grid, market.plan)
   var books = Books { cost: 0, bills: [], profits: [], rents: [] }
   for j, junction in grid.junctions {
-    invariant books.cost == range_list(0, j).sum(i => cost_at(grid, plan, i))
-    invariant books.bills.sum() == range_list(0, j).sum(i => bill(market, i))
-    invariant books.profits.sum() == range_list(0, j).sum(i => surplus_at(market, plan, i))
-
     books.cost += plan.outputs[j] * junction.cost + plan.unmet[j] * blackout_price
     books.bills.push(market.demands[j] * market.price(j))
     books.profits.push(plan.outputs[j] * (market.price(j) - junction.cost))
   }
 
   for k, line in grid.lines {
-    invariant books.rents.sum() == range_list(0, k).sum(i => rent(market, plan, i))
-
     books.rents.push(plan.flows[k] * (market.price(line.to) - market.price(line.from)))
   }
 

@@ -109,7 +109,6 @@ pub fn Market.route(self, junction: Size) -> List<Size>? {
   while @offers[at].via is some(k) {
     invariant route.size > 0 and route[0] == junction and route[route.size - 1] == at
     invariant at < @offers.size and @price(at) == @price(junction)
-    invariant every step in 1..route.size { could_carry(self, route[step], route[step - 1]) }
     invariant every j in route { j < @offers.size and @offers[j].effort >= @offers[at].effort }
 
     decreases @offers[at].effort

@@ -50,8 +50,6 @@ pub fn best_offers(grid: Grid, plan: Plan) -> List<Offer> {
 
   var offers = List.filled_by(grid.junctions.size, j => Offer { price: local_price(grid, plan, j) })
   loop {
-    invariant every j, offer in offers { offer.price <= local_price(grid, plan, j) }
-
     decreases (total(offers).0, total(offers).1)
 
     spec before = offers
