@@ -1,6 +1,6 @@
 import shading { vec2 }
 import test_tabs { css }
-import ./steps { click_at, label, open_page, place_of }
+import ./steps { click_at, drag, label, open_page, place_of }
 
 with test_tabs
 
@@ -57,6 +57,20 @@ test "the same slider at another site is another step to undo" {
   tab.type("Cost of a unit", "40")
   tab.click("Undo")
   expect tab.value("Cost of a unit") == "35" and label(tab, "Kingsmouth") == "$70 Kingsmouth"
+}
+
+test "a slide that follows an undo or another change is a step of its own" {
+  tab = open_page()
+  click_at(tab, place_of("Saltmarsh"))
+  tab.type("Cost of a unit", "70")
+  tab.click("Undo")
+  tab.type("Cost of a unit", "80")
+  expect tab.is_enabled("Undo") and tab.is_disabled("Redo")
+
+  drag(tab, place_of("Tarn"), place_of("Southsea"))
+  tab.type("Cost of a unit", "90")
+  tab.click("Undo")
+  expect tab.value("Cost of a unit") == "80" and tab.is_visible("Full · 10")
 }
 
 test "a line can be strung from the keyboard" {

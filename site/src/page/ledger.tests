@@ -18,6 +18,7 @@ test "the gains and losses add up to the saving, from the best to the worst" {
   (totals, each_gain) = (amounts(tab, "dd"), amounts(tab, ".gain"))
   expect totals == [each_gain.sum(), 2419, each_gain.sum() - 2419] and totals[2] > 0
   expect each_gain == each_gain.sorted().reversed()
+  expect tab.count(css("dd.loss")) == 0
 
   // The dear east pays less and the cheap west pays more.
   expect tab.has_text(css("tr", showing: "Kingsmouth"), "+$")
@@ -30,6 +31,7 @@ test "a line that nobody needs is a loss" {
   tab = open_page()
   drag(tab, place_of("Loch Dam"), place_of("Crow Cross"))
   expect amounts(tab, "dd") == [0, 2202, -2202]
+  expect tab.texts(css("dd.loss")) == ["−$2,202"]
   expect tab.is_visible("Nobody's bill or profit changes.")
 }
 

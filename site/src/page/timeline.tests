@@ -27,6 +27,23 @@ test "the chart sets the time, and a calm makes the evening's blackout worse" {
   expect tab.is_visible("Blackout: 28 of 178 units unmet") and label(tab, "Tarn") == "$35 Tarn"
 }
 
+test "the market is cleared every five minutes, and each one's shortage is shown" {
+  tab = open_page()
+  for minute in 1090..1140 by 5 {
+    tab.type("Time of day", "{minute}")
+    market = Start.island.country().market(Weather.new(F32(minute) / 60))
+    (wanted, unmet) = (market.demands.sum(), market.plan.unmet.sum())
+    expect tab.is_visible("Day 1, 18:{(minute % 60).zero_pad(2)}")
+    expect tab.is_visible(
+      if unmet == 0 {
+        "All {wanted} units met"
+      } else {
+        "Blackout: {unmet} of {wanted} units unmet"
+      }
+    )
+  }
+}
+
 test "the chart shows each hour's prices and shortage, and follows new copper" {
   tab = open_page()
   tab.click("Calm")
