@@ -11,8 +11,8 @@ by what one more unit would cost there, and the contours move as the wind and th
   then shows who gains and who loses today. Drag to open ground to plant a pylon.
 - **Click a site** to see which generator sets its price, and to change its size or its cost. Click
   a line to see what it carries and earns.
-- **Build** towns and generators, **cut** lines, and undo any of it. There are four maps to start
-  from, one of them bare.
+- **Build** towns and generators, **cut** lines, and undo up to 200 steps. There are four maps to
+  start from, one of them bare.
 - **Drag along the chart** to set the time, or hold the wind at a calm or a gale. The wheel or a
   pinch zooms the map, and dragging open ground pans it.
 
@@ -27,8 +27,8 @@ site takes its lines out of both. Copper's upkeep is $100 a day for each mile of
 doesn't affect the prices.
 
 ## The rules
-These are **proved** for every grid and every demand, by the claims in site/src/rules and on
-`Country.market`.
+### Proved
+**The market,** for every grid and every demand (site/src/rules):
 
 - At every junction, the whole units in equal the whole units out. What a town isn't given is
   counted as unmet.
@@ -37,22 +37,58 @@ These are **proved** for every grid and every demand, by the claims in site/src/
 - A costlier generator never runs while a cheaper one has a unit to spare and a route with room to
   deliver it. Nobody goes without while any generator has both.
 - A junction's price is exactly what one more unit of demand there would add to the cost.
-- Prices only differ across a line that's full, and its power runs toward the dearer end.
+- A price below $300 is traced to a generator that has a unit to spare at that cost, along lines
+  that have room for it, and through no junction twice.
+- Prices only differ across a line that's full, and its power runs toward the dearer end. Exactly
+  those lines are counted as bottlenecks, and widening any of the others saves nothing.
 - No generator or line makes a loss, leaving aside upkeep. The bills, with unmet units at $300, equal
   the costs plus the generators' profits plus the lines' rents.
 - Adding or widening lines never raises the total cost. It may well raise one town's price.
-- Everyone's gains and losses add up to what's saved.
-- Clearing a market always ends, and the market that's cleared has the map's own sites and lines.
+- Clearing a market always ends.
 
-The proofs don't rule out a panic, as on numbers far larger than the page allows.
+**The map** (land/country.stet and land/sites.stet):
 
-These are **only tested**:
+- No two sites have one name, a pair of sites has one line at most, and every line's ends exist. A
+  name finds its site, and two ends find their line.
+- Stringing adds one strand to that pair, and is refused only at six. Cutting takes one off. A slider
+  changes one setting of one site. Building adds one site, or is refused and changes nothing.
+  Demolishing removes one site and its lines. Each leaves the other sites and lines as they were,
+  and only demolishing touches the lines that the map began with.
+- The market that's cleared has the map's own sites and lines. Only towns want power, and never more
+  than their size. A generator offers no more than its size, at its own cost, and all of it unless
+  it's a wind or solar farm.
 
-- Unmet demand is always shown: in the bar above the map, and at each town that has it.
+**Who gains** (rules/gains.stet and land/day.stet):
+
+- Over the day's 24 markets, each site gains the rise in its profit and the fall in its bill, and
+  the lines together gain the rise in their rent. Those add up to what's saved.
+- In an hour, a site whose price doesn't change gains nothing, a town gains its demand times the fall
+  in its price, and a generator never loses by a rise or gains by a fall.
+- The saving that's quoted for other lines is exactly what they'd add to that day's saving.
+
+**The bar's words** (page/words.stet) tell of a blackout exactly when some demand is unmet, and give
+the total.
+
+The proofs stop at the values that the page is handed, and say nothing of what it draws. They're
+about calls that return, so they don't rule out a panic, as on numbers far larger than the page
+allows.
+
+### Checked as it runs
+- Two forecasts are only compared if they have the same day, wind and sites.
+- A starting map has distinct names, one line at most for a pair, and no line without its ends.
+
+### Only tested
+- Unmet demand is always shown, down to one unit: in the bar, in the chart, and by a tag and a red
+  ring at each town in sight that has it. The bar and the tags are tested in six sizes of window,
+  from 320 pixels wide. On a small map two tags may overlap, and the lower one's number stays clear
+  if their towns are side by side.
+- The gains, the quotes and the chart are for the clock's day and wind, and the gains are against
+  the map's first lines. The tests read them back on several days and in each wind.
 - Everything else that's drawn or written. site/src/app.tests looks in the picture for the regions,
   contours, pulses, sites, wind and alarms, and the tests in site/src/page read the words.
-- How the gains are split among the sites, and that the page compares the right two days.
-- The weather, and the capacity and demand that follow from it. Building, cutting and undoing.
+- The weather, the hours at which a forecast looks at it, and just how much a town wants or a farm
+  offers in it.
+- Where a site may be built, which site or line the pointer picks, upkeep, and undoing.
 - A shortage is shared in proportion to demand, and power doesn't go round in circles.
 
 The shaders have only been run on Chromium's software GPU.
