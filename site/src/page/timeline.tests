@@ -85,3 +85,11 @@ test "a bar's parts are in proportion to what each kind makes" {
   gas = tab.bounding_box(css(".hour:nth-child(20) .part-gas")).height
   expect (coal / gas - 30.0 / 39.0).abs() < 0.02
 }
+
+test "the chart shows a blackout that misses the half hour" {
+  tab = open_page()
+  tab.click("Calm")
+  tab.type("Time of day", "1075")
+  expect tab.is_visible("Day 1, 17:55") and tab.has_text(css(".supply"), "Blackout: 10 of")
+  expect tab.count(css(".hour:nth-child(18) .part-unmet")) == 1
+}
