@@ -1,4 +1,5 @@
 import test_tabs { css, wait }
+import ../land/country { Country }
 import ../land/maps { Start }
 import ../land/weather { Weather, Wind }
 import ./steps { amounts, drag, go_to_tomorrow, label, open_page, place_of }
@@ -92,4 +93,30 @@ test "the chart shows a blackout that misses the half hour" {
   tab.type("Time of day", "1075")
   expect tab.is_visible("Day 1, 17:55") and tab.has_text(css(".supply"), "Blackout: 10 of")
   expect tab.count(css(".hour:nth-child(18) .part-unmet")) == 1
+}
+
+// The most that goes unmet in any of an hour's twelve markets.
+fn worst_shortage(country: Country, hour: Int, wind: Wind) -> Int {
+  markets =
+    List.filled_by(12, k => country.market(Weather.new(F32(hour * 12 + k) / 12, wind: wind)))
+  markets.map(market => market.plan.unmet.sum()).max() else 0
+}
+
+// The gas goes from too little for most of the day to enough for all of it.
+test "an hour of the chart is red just when one of its markets goes short" {
+  set_time_limit(2m)
+  tab = open_page()
+  go_to_tomorrow(tab)
+  tab.press_in(css(".site", showing: "Saltmarsh"), "enter")
+  for gas in 0..=80 by 16 {
+    var country = Start.island.country()
+    country.adjust(12, :size(gas))
+    tab.type("Capacity", "{gas}")
+    for wind in Wind.all {
+      tab.click(wind.label)
+      worst = List.filled_by(24, hour => worst_shortage(country, 24 + hour, wind))
+      parts = List.filled_by(24, hour => css(".hour:nth-child({hour + 1}) .part-unmet"))
+      expect parts.map(part => tab.count(part) == 1) == worst.map(units => units > 0)
+    }
+  }
 }
