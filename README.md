@@ -21,10 +21,11 @@ Power can be steered, and lines lose none of it. A generator starts and stops at
 its true cost. A unit of unmet demand counts as costing $300, which is more than any generator, and
 that's the price wherever no more can be had. The market is cleared every five minutes of its day.
 
-The chart and "Who gains today" use 24 markets, one at half past each hour. Gains compare the
-student's lines with those that the map began with, for the same sites and weather, so demolishing a
-site takes its lines out of both. Copper's upkeep is $100 a day for each mile of each strand, and
-doesn't affect the prices.
+The chart, the quotes and "Who gains today" use 24 markets, one at half past each hour, but the red
+on the chart is the worst shortage in any of the hour's twelve. Gains compare the student's lines
+with those that the map began with, for the same sites and weather, so demolishing a site takes its
+lines out of both. Copper's upkeep is $100 a day for each mile of each strand, and doesn't affect
+the prices.
 
 ## The rules
 ### Proved
@@ -82,6 +83,8 @@ allows.
   ring at each town in sight that has it. The bar and the tags are tested in six sizes of window,
   from 320 pixels wide. On a small map two tags may overlap, and the lower one's number stays clear
   if their towns are side by side.
+- The chart's shortages come from a quicker search (rules/shortfall.stet), which is compared with
+  the market on generated grids.
 - The gains, the quotes and the chart are for the clock's day and wind, and the gains are against
   the map's first lines. The tests read them back on several days and in each wind.
 - Everything else that's drawn or written. site/src/app.tests looks in the picture for the regions,

@@ -3,6 +3,7 @@ import shading { Vec2 }
 import ../rules/grid { Grid, Line, total_cost }
 import ../rules/market { Market }
 import ../rules/promises { copper_never_costs_more }
+import ../rules/shortfall { shortfall }
 import ./island
 import ./names
 import ./sites { Kind, Setting, Site }
@@ -71,6 +72,19 @@ pub fn Country.market(self, weather: Weather) -> Market {
 
   claim terminates
 
+  Market(@grid(weather), @demands(weather))
+}
+
+// The units that the market would leave unmet.
+pub fn Country.shortage(self, weather: Weather) -> Int {
+  shortfall(@grid(weather), @demands(weather))
+}
+
+fn Country.demands(self, weather: Weather) -> List<Size> {
+  @sites.map(site => site.demand(weather))
+}
+
+fn Country.grid(self, weather: Weather) -> Grid {
   junctions = @sites.map(site => site.junction(weather))
   lines = @wires.map(wire => Line {
     from: wire.from,
@@ -79,7 +93,7 @@ pub fn Country.market(self, weather: Weather) -> Market {
     length: Size(@miles(wire).to_int_clamped(0, 1000)),
   })
 
-  Market(Grid { junctions, lines }, @sites.map(site => site.demand(weather)))
+  Grid { junctions, lines }
 }
 
 pub fn Country.miles(self, wire: Wire) -> F32 {

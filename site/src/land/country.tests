@@ -83,6 +83,7 @@ test "after any changes, every unit that's wanted is made or unmet" (
 
   market = country.market(Weather.new(F32(hour)))
   expect market.plan.outputs.sum() + market.plan.unmet.sum() == market.demands.sum()
+  expect country.shortage(Weather.new(F32(hour))) == market.plan.unmet.sum()
 }
 
 // Drops the lines whose power doesn't go on along another, until only circles are left.

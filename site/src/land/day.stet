@@ -6,6 +6,25 @@ import ./country { Country }
 import ./sites { Kind }
 import ./weather { Weather, Wind }
 
+// Like many real markets, this one is cleared every five minutes.
+pub const minutes_per_clearing = 5
+
+// The weather of the market that's cleared this many minutes after the first midnight.
+pub fn weather_at(minutes: Int, wind: Wind) -> Weather { Weather.new(F32(minutes) / 60, wind: wind) }
+
+// For each hour of a day, the most that goes unmet in any of its markets. A forecast has only one of
+// them, and so can miss a blackout.
+pub fn worst_shortages(country: Country, day: Int, wind: Wind) -> List<Int> {
+  List.filled_by(24, hour => {
+    var worst = 0
+    for minute in 0..60 by minutes_per_clearing {
+      worst = max(worst, country.shortage(weather_at((day * 24 + hour) * 60 + minute, wind)))
+    }
+
+    worst
+  })
+}
+
 // One market for each hour of a day, at half past. Days are counted from 0. It keeps what it's a
 // forecast of, so that it can't be compared with one of other weather.
 pub type Forecast {

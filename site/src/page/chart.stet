@@ -1,5 +1,5 @@
-// A bar for each hour of today, which shows what meets the demand, over that hour's dearest and
-// cheapest prices.
+// A bar for each hour of today, which shows what meets the demand at half past, over the dearest
+// and cheapest prices then. On top of it is the worst shortage at any time in the hour.
 import ../land/day
 import ../land/sites { Kind }
 import ../rules/market { Market }
@@ -9,7 +9,9 @@ import ./session
 const generators = Kind.all.filter(kind => kind.is_generator())
 
 pub view DayChart() {
-  live most = max(session.today.hours.map(market => market.demands.sum()).max() else 0, 1)
+  live heights =
+    List.filled_by(24, hour => session.today.hours[hour].plan.outputs.sum() + session.shortages[hour])
+  live most = max(@heights.max() else 0, 1)
 
   <div class="chart" role="img" aria-label="Today's supply and prices, hour by hour">
     for hour, market in session.today.hours key hour {
@@ -21,10 +23,10 @@ pub view DayChart() {
               style.height="{F64(day.made_by(kind, session.country, market)) * 100 / F64(@most)}%"
             ></div>
           }
-          if market.has_shortage() {
+          if session.shortages[hour] > 0 {
             <div
               class="part-unmet"
-              style.height="{F64(market.plan.unmet.sum()) * 100 / F64(@most)}%"
+              style.height="{F64(session.shortages[hour]) * 100 / F64(@most)}%"
             ></div>
           }
         </div>

@@ -1,10 +1,8 @@
 // The time of day, and the weather that goes with it.
+import ../land/day { minutes_per_clearing, weather_at }
 import ../land/weather { Weather, Wind }
 
 const seconds_per_hour = 5.0
-
-// Like many real markets, this one is cleared every five minutes.
-const minutes_per_clearing = 5
 
 pub table Speed | label: Str | rate: F64 {
   paused        | "Pause"    | 0.0
@@ -19,7 +17,7 @@ pub var wind = Wind.changing
 
 // The picture's weather moves smoothly, and the market's moves in steps.
 pub live weather = Weather.new(F32(@hours), wind: @wind)
-pub live market_weather = Weather.new(F32(@minutes) / 60, wind: @wind)
+pub live market_weather = weather_at(@minutes, @wind)
 
 live minutes = (@hours * 60).round().to_int_clamped() / minutes_per_clearing * minutes_per_clearing
 pub live day = @minutes / (24 * 60)

@@ -32,10 +32,12 @@ test "a shortage of one unit shows in the bar, at its town, on its card and in t
   click_at(tab, place_of("Kingsmouth"))
   expect tab.texts(css(".doing")) == ["It wants 68 units, and goes without 1."]
 
-  // One more unit of gas ends it.
+  // One more unit of gas ends it for now, and it takes three to last until seven.
   click_at(tab, place_of("Saltmarsh"))
   tab.type("Capacity", "46")
   expect tab.texts(css(".supply")) == ["All 175 units met"] and tab.count(css(".short")) == 0
+  expect tab.count(css(".hour:nth-child(19) .part-unmet")) == 1
+  tab.type("Capacity", "48")
   expect tab.count(css(".hour:nth-child(19) .part-unmet")) == 0
 }
 

@@ -12,6 +12,7 @@ var history = History<Country>.new(max_steps: 200)
 
 pub live market = @country.market(clock.market_weather)
 pub live today = day.forecast(@country, clock.day, clock.wind)
+pub live shortages = day.worst_shortages(@country, clock.day, clock.wind)
 
 pub live as_it_began = @country.as_it_began()
 live today_as_it_began = day.forecast(@as_it_began, clock.day, clock.wind)

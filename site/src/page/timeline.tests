@@ -49,7 +49,7 @@ test "the chart shows each hour's prices and shortage, and follows new copper" {
   tab = open_page()
   tab.click("Calm")
   expect tab.texts(css(".hour:nth-child(20) .price")) == ["$300", "$35"]
-  expect tab.count(css(".bar .part-unmet")) == 3
+  expect tab.count(css(".bar .part-unmet")) == 5
 
   // At its worst the east is 28 units short, so it takes three strands.
   for _ in 0..3 { drag(tab, place_of("Tarn"), place_of("Southsea")) }
@@ -70,7 +70,8 @@ test "on a later day the map and the chart both follow the clock's weather" {
     )
     prices = hours.map(market => market.offers.map(offer => Int(offer.price)).sorted())
     expect amounts(tab, ".chart .price") == prices.flat_map(all => [all[19], all[0]])
-    expect tab.count(css(".bar .part-unmet")) == hours.count(market => market.plan.unmet.sum() > 0)
+    worst = List.filled_by(24, hour => worst_shortage(Start.island.country(), 24 + hour, wind))
+    expect tab.count(css(".bar .part-unmet")) == worst.count(units => units > 0)
     expect amounts(tab, ".labels .price") == hours[19].offers.map(offer => Int(offer.price))
   }
 }
@@ -92,7 +93,12 @@ test "the chart shows a blackout that misses the half hour" {
   tab.click("Calm")
   tab.type("Time of day", "1075")
   expect tab.is_visible("Day 1, 17:55") and tab.has_text(css(".supply"), "Blackout: 10 of")
-  expect tab.count(css(".hour:nth-child(18) .part-unmet")) == 1
+
+  // At 19:00 it's 28 units.
+  wait(1s)
+  early = tab.bounding_box(css(".hour:nth-child(18) .part-unmet")).height
+  peak = tab.bounding_box(css(".hour:nth-child(20) .part-unmet")).height
+  expect 3 <= early < peak and (peak / 48 - 28.0 / 178.0).abs() < 0.01
 }
 
 // The most that goes unmet in any of an hour's twelve markets.
