@@ -92,6 +92,13 @@ test "on a phone, a tag doesn't hide its neighbor's number" {
   expect tags[0].overlaps(tags[1]) and tags[1].x > tags[0].x + 15
 }
 
+test "on a phone, two towns on the coast both show their numbers" {
+  tab = open_dark_towns([vec2(8.5, 65), vec2(17.6, 65)])
+  fit_window(tab, 320, 568)
+  tags = tab.bounding_boxes(css(".labels .short"))
+  expect tags.size == 2 and not tags[0].overlaps(tags[1])
+}
+
 test "a town that's panned out of sight takes its tag along, and the bar still counts it" {
   tab = open_dark_towns([vec2(20, 69), vec2(113, 58)])
   drag(tab, vec2(70, 88), vec2(40, 88))
