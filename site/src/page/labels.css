@@ -6,9 +6,9 @@
 .site { display: flex; gap: 0; width: auto; min-height: 0; padding: 0; font: inherit; border-radius: 0.3em; color: #eef3fb; background: #0b1120d9; }
 .name { padding: 0 0.4em; }
 
-.full, .short { padding: 0 0.45em; border-radius: 1em; font-weight: 700; }
-.full { translate: 0 -50%; color: #1a1205; background: #fff3d6; box-shadow: 0 0 0 1.5px #0b1120; }
-.short { z-index: 1; translate: 0 -130%; color: white; background: #d60f2b; box-shadow: 0 0 0 1.5px white; }
+.full, .short { border-radius: 1em; font-weight: 700; }
+.full { padding: 0 0.45em; translate: 0 -50%; color: #1a1205; background: #fff3d6; box-shadow: 0 0 0 1.5px #0b1120; }
+.short { position: absolute; z-index: 1; color: white; background: #d60f2b; box-shadow: 0 0 0 1.5px white; font-size: 11px; text-align: center; white-space: nowrap; }
 
 .quote { z-index: 2; padding: 0.15em 0.6em; translate: 0 -120%; border-radius: 0.4em; color: #1a1205; background: #ffb873; box-shadow: 0 2px 8px #000a; font-size: 0.85rem; font-weight: 700; }
 .outcome { width: 1.3em; translate: 0 -50%; border-radius: 50%; color: #06210f; background: #6ff0a5; box-shadow: 0 0 0 1.5px #0b1120; font-weight: 700; line-height: 1.3; text-align: center; }

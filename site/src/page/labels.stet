@@ -7,6 +7,7 @@ import ../scene/palette
 import ../scene/tokens
 import ./selection
 import ./session
+import ./tags { Room, Spot }
 import ./tools
 import ./words { dollars }
 
@@ -62,24 +63,35 @@ view SiteLabel(camera: Camera, site: Site, price: Int, gain: Int, on.choose) {
   }
 }
 
-// A tag over each town in sight that's going short, kept clear of the map's edges. They go from
-// west to east, so that where two overlap, the one below still shows its number.
+// A tag over each town in sight that's going short, from west to east.
 view Shortages(camera: Camera) {
-  sites = session.country.sites
-  west_to_east = List.filled_by(sites.size, j => Size(j)).sorted_by(j => sites[j].at.x)
+  (sites, unmet) = (session.country.sites, session.market.plan.unmet)
+  towns = List
+    .filled_by(sites.size, j => Size(j))
+    .filter(j => unmet[j] > 0 and camera.shows(sites[j].at, tokens.radius(sites[j])))
+    .sorted_by(j => sites[j].at.x)
+  room = Room { width: camera.width.to_int_clamped(), height: camera.height.to_int_clamped() }
+  spots = tags.place(towns.map(j => spot_over(sites[j], camera)), room)
 
-  for j in west_to_east {
-    (site, unmet) = (sites[j], session.market.plan.unmet[j])
-    if unmet > 0 and camera.shows(site.at, tokens.radius(site)) {
-      (x, y) = camera.to_screen(site.at - vec2(0, tokens.radius(site) + 0.3))
-      <div
-        class="pin"
-        style.left="clamp(2.9em, {x.round()}px, 100% - 2.9em)"
-        style.top="max(2em, {y.round()}px)"
-      >
-        <strong class="short">"{unmet} unmet"</strong>
-      </div>
-    }
+  for i, j in towns key j {
+    spot = spots[i] else continue
+    <strong
+      class="short"
+      style.left="{spot.x}px"
+      style.top="{spot.y}px"
+      style.width="{tags.width}px"
+      style.line-height="{tags.height}px"
+    >
+      "{unmet[j]} unmet"
+    </strong>
+  }
+}
+
+fn spot_over(site: Site, camera: Camera) -> Spot {
+  (x, y) = camera.to_screen(site.at - vec2(0, tokens.radius(site) + 1))
+  Spot {
+    x: x.round().to_int_clamped() - tags.width / 2,
+    y: y.round().to_int_clamped() - tags.height,
   }
 }
 
