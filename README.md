@@ -70,6 +70,9 @@ the prices.
 **The bar's words** (page/words.stet) tell of a blackout exactly when some demand is unmet, and give
 the total.
 
+**The "unmet" tags** (page/tags.stet) never overlap, and lie wholly on any map that has room for one.
+A tag is only left out if another is in its way.
+
 The proofs stop at the values that the page is handed, and say nothing of what it draws. They're
 about calls that return, so they don't rule out a panic, as on numbers far larger than the page
 allows.
@@ -81,8 +84,8 @@ allows.
 ### Only tested
 - Unmet demand is always shown, down to one unit: in the bar, in the chart, and by a tag and a red
   ring at each town in sight that has it. The bar and the tags are tested in six sizes of window,
-  from 320 pixels wide. On a small map two tags may overlap, and the lower one's number stays clear
-  if their towns are side by side.
+  from 320 pixels wide. A tag moves a little to keep clear of another. Where a small map is so
+  crowded that it can't, its town has only the ring until the map is zoomed in.
 - The chart's shortages come from a quicker search (rules/shortfall.stet), which is compared with
   the market on generated grids.
 - The gains, the quotes and the chart are for the clock's day and wind, and the gains are against

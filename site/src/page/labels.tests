@@ -87,9 +87,8 @@ test "on a phone, a tag doesn't hide its neighbor's number" {
   tab = open_dark_towns([vec2(49.5, 50), vec2(40, 50)])
   fit_window(tab, 320, 568)
 
-  // The second lies over the first, whose number is its first 15 pixels.
   tags = tab.bounding_boxes(css(".labels .short"))
-  expect tags[0].overlaps(tags[1]) and tags[1].x > tags[0].x + 15
+  expect tags.size == 2 and not tags[0].overlaps(tags[1])
 }
 
 test "on a phone, two towns on the coast both show their numbers" {
@@ -97,6 +96,18 @@ test "on a phone, two towns on the coast both show their numbers" {
   fit_window(tab, 320, 568)
   tags = tab.bounding_boxes(css(".labels .short"))
   expect tags.size == 2 and not tags[0].overlaps(tags[1])
+}
+
+test "in any window, each of the island's seven towns has a tag that holds its words" {
+  set_time_limit(2m)
+  tab = open_page()
+  tab.click("No lines yet")
+  for (width, height) in windows {
+    fit_window(tab, width, height)
+    tags = tab.bounding_boxes(css(".labels .short"))
+    expect tags.size == 7 and tags.all(tag => tags.count(other => other.overlaps(tag)) == 1)
+    expect not tab.overflows_horizontally(css(".labels .short"))
+  }
 }
 
 test "a town that's panned out of sight takes its tag along, and the bar still counts it" {

@@ -15,27 +15,66 @@ spec fn is_inside(spot: Spot, room: Room) -> Bool {
   0 <= spot.x <= room.width - width and 0 <= spot.y <= room.height - height
 }
 
-spec fn overlap(a: Spot, b: Spot) -> Bool {
-  (a.x - b.x).abs() < width and (a.y - b.y).abs() < height
+// Whether there's less than this much room between two tags.
+spec fn are_within(pixels: Int, a: Spot, b: Spot) -> Bool {
+  (a.x - b.x).abs() - width < pixels and (a.y - b.y).abs() - height < pixels
 }
 
-// Finds a spot for each tag, near the one that it wants.
+// The moves that a tag may make to get out of another's way, from the shortest to the longest. Any
+// further, and it wouldn't be clear whose it was.
+const nudges = List
+  .filled_by(11 * 17, k => ((k % 11 - 5) * 12, (k / 11 - 8) * 6))
+  .sorted_by(((across, down)) => across * across + down * down)
+
+// Finds a spot for each tag, as near as it can to the one that it wants. A tag gets none where the
+// others leave no room, and its town then has only its red ring until the map is zoomed in.
 pub fn place(wanted: [Spot], room: Room) -> List<Spot?> {
   claim result.size == wanted.size
 
   // Each is wholly on the map, if that has room for one.
   claim if room.width >= width + 2 * gap and room.height >= height + 2 * gap {
-    every found in result { if found is some(spot) { is_inside(spot, room) } }
+    every found in result {
+      if found is some(spot) { is_inside(spot, room) }
+    }
   }
 
   // No tag hides any part of another.
   claim every later in 0..result.size {
     every earlier in 0..later {
-      if result[earlier] is some(a) and result[later] is some(b) { not overlap(a, b) }
+      if result[earlier] is some(a) and result[later] is some(b) { not are_within(0, a, b) }
     }
   }
 
-  wanted.map(spot => some(pushed_inside(spot, room)))
+  // A tag is only left out if another is in its way.
+  claim every i, found in result {
+    found is not none or any other in result[..i] {
+      other is some(spot) and are_within(gap, pushed_inside(wanted[i], room), spot)
+    }
+  }
+
+  var placed = List<Spot?>()
+  for spot in wanted { placed.push(free_spot(spot, room, placed)) }
+
+  placed
+}
+
+fn free_spot(wanted: Spot, room: Room, placed: [Spot?]) -> Spot? {
+  own = pushed_inside(wanted, room)
+  if is_free(own, placed) { return own }
+  for (across, down) in nudges {
+    spot = pushed_inside(Spot { x: own.x + across, y: own.y + down }, room)
+    if is_free(spot, placed) { return spot }
+  }
+
+  none
+}
+
+fn is_free(spot: Spot, placed: [Spot?]) -> Bool {
+  not placed.any(
+    found => found is some(other)
+      and (spot.x - other.x).abs() < width + gap
+      and (spot.y - other.y).abs() < height + gap
+  )
 }
 
 fn pushed_inside(spot: Spot, room: Room) -> Spot {

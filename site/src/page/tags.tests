@@ -1,0 +1,19 @@
+const phone = Room { width: 320, height: 256 }
+
+test "a tag stays where it wants to be, and the next moves just clear of it" {
+  wanted = Spot { x: 100, y: 100 }
+  expect place([wanted, wanted], phone) == [some(wanted), some(Spot { x: 100, y: 82 })]
+}
+
+test "any three tags get spots near their own, even in a corner" (corners: [(u8, u8); 3]) {
+  wanted = corners.map(((x, y)) => Spot { x, y })
+  for i, found in place(wanted, phone) {
+    spot = found else panic("a tag was left out")
+    expect (spot.x - wanted[i].x).abs() <= 62 and (spot.y - wanted[i].y).abs() <= 64
+  }
+}
+
+test "a crowd fills the room around it, and the rest are left out" {
+  spots = place(List.filled(30, Spot { x: 100, y: 100 }), phone)
+  expect spots.count(spot => spot is not none) == 15
+}
