@@ -116,3 +116,11 @@ test "dragging open ground pans the map, and changes nothing" {
   drag(tab, vec2(70, 88), vec2(50, 88))
   expect tab.bounding_box(css(".full")).x < before.x - 100 and tab.is_disabled("Undo")
 }
+
+test "a line that's let go over the side panel isn't strung to a site that's hidden behind it" {
+  tab = open_page()
+  pan = vec2(60, 0)
+  drag(tab, vec2(70, 88), vec2(70, 88) + pan)
+  drag(tab, place_of("Tarn") + pan, place_of("Kingsmouth") + pan)
+  expect tab.is_disabled("Undo")
+}
