@@ -1,5 +1,6 @@
 import shading { vec2 }
 import test_tabs { css }
+import ../land/island
 import ../land/weather { Wind }
 import ./steps {
   amounts, click_at, drag, go_to_tomorrow, hold_line, island_with, label, open_page, place_of,
@@ -123,4 +124,17 @@ test "a line that's let go over the side panel isn't strung to a site that's hid
   drag(tab, vec2(70, 88), vec2(70, 88) + pan)
   drag(tab, place_of("Tarn") + pan, place_of("Kingsmouth") + pan)
   expect tab.is_disabled("Undo")
+}
+
+test "a line is strung if it's let go inside any edge of the map, and dropped if it's outside" {
+  outward = each(vec2(1, 0), vec2(-1, 0), vec2(0, 1), vec2(0, -1))
+  tab = open_page()
+  pan = outward * 25
+  drag(tab, vec2(70, 88), vec2(70, 88) + pan)
+
+  edge = island.size / 2 * (outward + 1)
+  drag(tab, place_of("West Gap") + pan, edge + outward * 4)
+  expect tab.is_disabled("Undo")
+  drag(tab, place_of("West Gap") + pan, edge - outward * 4)
+  expect tab.is_enabled("Undo")
 }
