@@ -8,7 +8,8 @@ by what one more unit would cost there, and the contours move as the wind and th
     stet prove --thorough && stet test --thorough --scripts
 
 - **Drag from one site to another** to string a strand of copper, which carries 10 units. The panel
-  then shows who gains and who loses today. Drag to open ground to plant a pylon.
+  then shows who gains and who loses today. Drag to open ground to plant a pylon, or off the map to
+  drop the line.
 - **Click a site** to see which generator sets its price, and to change its size or its cost. Click
   a line to see what it carries and earns.
 - **Build** towns and generators, **cut** lines, and undo up to 200 steps. There are four maps to

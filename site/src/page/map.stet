@@ -63,12 +63,12 @@ fn fit_to(canvas: HTMLCanvasElement) {
   if (width, height) != (@camera.width, @camera.height) { @camera = Camera(width, height) }
 }
 
+// A drag goes on past the canvas's edge, where nothing of the map can be seen to point at.
 fn follow(event: PointerEvent) {
+  at = @camera.to_map(event.x, event.y)
   slack_pixels: F32 = if event.touch { 12 } else { 6 }
-  tools.point(Pointer {
-    at: @camera.to_map(event.x, event.y),
-    slack: slack_pixels / @camera.pixels_per_mile(),
-  })
+  slack = slack_pixels / @camera.pixels_per_mile()
+  tools.point(if @camera.shows(at, slack) { Pointer { at, slack } } else { none })
 }
 
 // A second finger means a pinch, and not a line.
