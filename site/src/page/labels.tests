@@ -1,6 +1,6 @@
 import shading { Vec2, vec2 }
 import test_tabs { BoundingBox, BrowserTab, css, wait }
-import ./steps { canvas, click_at, drag, open_page, pixel_of, place_of }
+import ./steps { canvas, click_at, drag, hold_line, open_page, pixel_of, place_of }
 
 with test_tabs
 
@@ -137,4 +137,10 @@ test "a label hangs just under its site" {
   (map, tag) = (tab.bounding_box(canvas), tab.bounding_box(css(".site", showing: "Southsea")))
   (x, y) = pixel_of(tab, place_of("Southsea"))
   expect (tag.x + tag.width / 2 - map.x - x).abs() < 2 and 15 < tag.y - map.y - y < 30
+}
+
+test "the quote for a line to the east coast is wholly on the map" {
+  tab = open_page()
+  hold_line(tab, place_of("Tarn"), place_of("Dogger Shoal"))
+  expect is_inside(tab.bounding_box(css(".quote")), tab.bounding_box(canvas))
 }
