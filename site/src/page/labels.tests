@@ -1,6 +1,6 @@
 import shading { Vec2, vec2 }
 import test_tabs { BoundingBox, BrowserTab, css, wait }
-import ./steps { canvas, click_at, drag, hold_line, open_page, pixel_of, place_of }
+import ./steps { canvas, click_at, drag, hold_line, open_page, pixel_of, place_of, point_at }
 
 with test_tabs
 
@@ -143,4 +143,43 @@ test "the quote for a line to the east coast is wholly on the map" {
   tab = open_page()
   hold_line(tab, place_of("Tarn"), place_of("Dogger Shoal"))
   expect is_inside(tab.bounding_box(css(".quote")), tab.bounding_box(canvas))
+}
+
+test "in any window, a quote or a refusal is whole, wherever its line ends" {
+  set_time_limit(2m)
+  (width, height) = each(windows)
+  tab = open_page()
+  for _ in 0..2 { drag(tab, place_of("Gale Head"), place_of("Norwick")) }
+  fit_window(tab, width, height)
+
+  // The furthest sites each way, and the line that now has six strands.
+  hold_line(tab, place_of("Norwick"), place_of("Tarn"))
+  for end in ["Westhaven", "Skua Moor", "Dogger Shoal", "Little Holm", "Gale Head"] {
+    point_at(tab, place_of(end))
+    expect is_inside(tab.bounding_box(css(".quote")), tab.bounding_box(canvas))
+    expect not tab.overflows_horizontally(css(".quote"))
+  }
+}
+
+test "at any width, the headline fits in its bar and the chart's prices in their hours" {
+  set_time_limit(2m)
+  tab = open_page()
+  tab.type("Time of day", "1140")
+  tab.click("Calm")
+  for width in 330..1100 by 40 {
+    fit_window(tab, width, 600)
+    expect is_inside(tab.bounding_box(css(".headline")), tab.bounding_box(css("header")))
+    expect not tab.overflows_horizontally(css(".chart .price"))
+  }
+}
+
+test "in any window, the notice that there's no GPU is clear of the labels and the pointer" {
+  set_time_limit(2m)
+  tab = open_page()
+  for (width, height) in windows {
+    fit_window(tab, width, height)
+    (map, notice) = (tab.bounding_box(canvas), tab.bounding_box(css(".no-gpu")))
+    expect not tab.bounding_boxes(css(".pin > *")).any(label => label.overlaps(notice))
+    tab.point_at(canvas, map.width / 2, notice.y + notice.height / 2 - map.y)
+  }
 }
