@@ -17,6 +17,10 @@ small { display: block; height: 0.9rem; color: var(--muted-foreground); font-siz
 .part-oil { background: #96505c; }
 .part-unmet { background: #ff2442; }
 
+@media (max-width: 58rem) {
+  .price { font-size: 0.48rem; }
+}
+
 @media (max-width: 50rem) {
-  .price { height: 0.4rem; color: transparent; }
+  .price { height: 0.4rem; font-size: 0; }
 }

@@ -4,6 +4,10 @@ p { margin: 0; }
 .supply { padding: 0.15rem 0.7rem; border-radius: 1rem; color: #9fe6c0; background: #12352a; font-size: 0.85rem; font-variant-numeric: tabular-nums; white-space: nowrap; }
 .supply.short { color: white; background: #d60f2b; font-weight: 700; }
 
+@media (max-width: 58rem) {
+  .headline { font-size: 0.8rem; }
+}
+
 @media (max-width: 50rem) {
   header { position: sticky; top: 0; z-index: 1; flex-direction: column; align-items: start; justify-content: center; gap: 0.25rem; height: 4.75rem; background: var(--background); font-size: 0.85rem; }
   .headline { flex: none; }

@@ -32,11 +32,24 @@ pub view Labels(camera: Camera) {
     }
     <Shortages camera={camera}/>
     if tools.draft is some(draft) and tools.quote is some(quote) {
-      <Pin camera={camera} at={draft.ends(session.country).1 - vec2(0, 5)}>
-        <span class="quote">{quote}</span>
-      </Pin>
+      <Quote camera={camera} at={draft.ends(session.country).1 - vec2(0, 5)} words={quote}/>
     }
   </div>
+}
+
+// It's as far along its own width as its place is across the map, so that it stays on the map.
+view Quote(camera: Camera, at: Vec2, words: Str) {
+  (x, y) = camera.to_screen(at)
+  percent = (x / camera.width * 100).clamp(0, 100)
+
+  <span
+    class="quote"
+    style.left="{percent}%"
+    style.translate="{-percent}%"
+    style.bottom="clamp(0px, 100% - {y.round()}px, 100% - 3em)"
+  >
+    {words}
+  </span>
 }
 
 // A place halfway along a line and a little above it, where a tag won't hide the pulses.

@@ -1,6 +1,6 @@
 .map { grid-area: map; position: relative; overflow: clip; isolation: isolate; background: #12263e; user-select: none; }
 canvas { position: absolute; inset: 0; width: 100%; height: 100%; touch-action: none; }
-.no-gpu { position: absolute; inset: 40% 1rem auto; text-align: center; }
+.no-gpu { position: absolute; inset: 0 0 auto; margin: 0; background: #0b1120; font-size: 0.85rem; text-align: center; pointer-events: none; }
 canvas.pointing { cursor: pointer; }
 .advice { position: absolute; inset: auto 0 0.4rem; width: fit-content; margin: 0 auto; padding: 0.1rem 0.7rem; border-radius: 1rem; color: #ffd9b0; background: #0b1120b0; font-size: 0.85rem; pointer-events: none; }
 
