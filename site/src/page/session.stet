@@ -28,13 +28,11 @@ pub live can_redo = @history.can_redo()
 
 // Makes a change as one step that can be undone. If it's refused, this says why and returns false.
 pub fn change(make: fn(edit Country) fails Refusal) -> Bool {
-  var changed = copy @country
-  make(edit changed) catch refusal {
+  @history.change(edit @country, make) catch refusal {
     toasts.show(explain(refusal), kind: :warning)
     return false
   }
 
-  @history.record(replace(edit @country, changed))
   @adjusting = none
   true
 }
