@@ -1,4 +1,5 @@
 // The country that's being played with, and the markets that follow from it.
+import router
 import extra/undo { History }
 import widgets/toasts
 import ../land/country { Country, Refusal, explain }
@@ -25,6 +26,13 @@ var adjusting: (Size, Setting)? = none
 
 pub live can_undo = @history.can_undo()
 pub live can_redo = @history.can_redo()
+
+// Nothing is saved, so the map and its history go with the page.
+task guard_work {
+  run while @can_undo or @can_redo
+
+  await router.ask_before_leaving("Leave, and lose your changes to the map?")
+}
 
 // Makes a change as one step that can be undone. If it's refused, this says why and returns false.
 pub fn change(make: fn(edit Country) fails Refusal) -> Bool {
