@@ -97,3 +97,21 @@ test "the card goes when its site is undone, and stays on its site when another 
   expect tab.texts(css(".doing")) == ["It's making 0 of the 5 units that it could."]
   expect tab.browser_messages().all(message => not message.contains("panic"))
 }
+
+test "a line that two big towns cover can still be opened and cut" {
+  tab = open_page()
+  tab.click("Bare land")
+  for at in [vec2(40, 50), vec2(49.2, 50)] {
+    tab.click("Town")
+    click_at(tab, at)
+    tab.type("Peak demand", "80")
+  }
+
+  // A click on the very middle of the line gets one of the towns.
+  drag(tab, vec2(40, 50), vec2(49.2, 50))
+  click_at(tab, vec2(44.5, 50))
+  expect tab.texts(css(".inspector h2")) == ["$300 Ashby Town"]
+  tab.click("Line to Birkdale")
+  tab.click("Take one off")
+  expect tab.count(css(".inspector")) == 0 and tab.count(css("dd")) == 0
+}
