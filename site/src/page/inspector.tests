@@ -1,5 +1,6 @@
 import shading { vec2 }
-import test_tabs { css }
+import test_tabs { css, open_tab }
+import ../land/maps { Start }
 import ./steps { click_at, drag, label, open_page, place_of }
 
 with test_tabs
@@ -114,4 +115,23 @@ test "a line that two big towns cover can still be opened and cut" {
   tab.click("Line to Birkdale")
   tab.click("Take one off")
   expect tab.count(css(".inspector")) == 0 and tab.count(css("dd")) == 0
+}
+
+test "every line of every map can be opened from the keyboard, at both its ends and nowhere else" {
+  set_time_limit(2m)
+  start = each(Start.all)
+  (tab, country) = (open_tab("/"), start.country())
+  tab.press_in(start.label, "enter")
+  for j, site in country.sites {
+    own = country.wires.filter(wire => wire.from == j or wire.to == j)
+    for wire in own {
+      (from, to) = (country.sites[wire.from].name, country.sites[wire.to].name)
+      tab.press_in(css(".site[aria-label^='{site.name},']"), "enter")
+      expect tab.count(css(".inspector .lines button")) == own.size
+      tab.press_in("Line to {if wire.from == j { to } else { from }}", "enter")
+      expect tab.texts(css(".inspector h2")) == ["{from} – {to}"]
+    }
+  }
+
+  expect tab.count(css(".site")) == country.sites.size
 }
