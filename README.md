@@ -11,7 +11,7 @@ by what one more unit would cost there, and the contours move as the wind and th
   then shows who gains and who loses today. Drag to open ground to plant a pylon, or off the map to
   drop the line.
 - **Click a site** to see which generator sets its price, and to change its size or its cost. Click
-  a line to see what it carries and earns.
+  a line, on the map or on the card of either end, to see what it carries and earns.
 - **Build** towns and generators, **cut** lines, and undo up to 200 steps. There are four maps to
   start from, one of them bare. Nothing is saved, so the browser asks before a changed map is left.
 - **Drag along the chart** to set the time, or hold the wind at a calm or a gale. The wheel or a

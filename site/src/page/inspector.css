@@ -8,5 +8,7 @@ small { color: var(--muted-foreground); font-weight: 400; }
 .slider { display: grid; grid-template-columns: 6rem 1fr 2.4rem; align-items: center; gap: 0.4rem; }
 .slider input { min-width: 0; }
 .slider b { text-align: right; }
+.lines { display: flex; flex-wrap: wrap; gap: 0.4rem; }
+.lines:empty { display: none; }
 .buttons { display: flex; align-items: center; gap: 0.4rem; }
 .buttons select { flex: 1; min-width: 0; }

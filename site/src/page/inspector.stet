@@ -9,7 +9,7 @@ import ./words { dollars }
 
 pub view Inspector() {
   if selection.selected is some(target) {
-    <section class="inspector">
+    <section class="inspector" tabindex="-1">
       match target {
         :site(j) => <SiteCard key={session.country.sites[j].name} j={j}/>
         :wire(k) => <WireCard k={k}/>
@@ -63,7 +63,18 @@ view SiteCard(j: Size) {
       on.slide={set_cost(value)}
     />
   }
+  <Lines j={j}/>
   <Joiner j={j}/>
+}
+
+// This reaches a line from the keyboard, or one that's too short or too covered to click.
+view Lines(j: Size) {
+  <div class="lines">
+    for other, site in session.country.sites key site.name {
+      k = session.country.wire_between(j, other) else continue
+      <button class="small" on.click={selection.select(:wire(k))}>"Line to {site.name}"</button>
+    }
+  </div>
 }
 
 view Slider(label: Str, amount: Int, shown: Str, most: Int, on.slide: Int) {
@@ -93,7 +104,7 @@ view Joiner(j: Size) {
 
   <div class="buttons">
     <select aria-label="Other end" value={edit @other}>
-      <option value="">"Line to…"</option>
+      <option value="">"New line to…"</option>
       for i, site in session.country.sites key site.name {
         if i != j { <option value={site.name}>{site.name}</option> }
       }
