@@ -1,7 +1,7 @@
 import shading { vec2 }
 import test_tabs { css, open_tab }
 import ../land/maps { Start }
-import ./steps { click_at, drag, label, open_page, place_of }
+import ./steps { click_at, drag, hold_line, label, open_page, place_of }
 
 with test_tabs
 
@@ -134,4 +134,21 @@ test "every line of every map can be opened from the keyboard, at both its ends 
   }
 
   expect tab.count(css(".site")) == country.sites.size
+}
+
+test "a line that's chosen on a card is quoted as a dragged one is" {
+  tab = open_page()
+  for (from, to) in [
+    ("Tarn", "Southsea"), ("Loch Dam", "Crow Cross"), ("Little Holm", "Sunfield"),
+  ] {
+    hold_line(tab, place_of(from), place_of(to))
+    dragged = tab.texts(css(".quote"))
+    tab.press("escape")
+    tab.pointer_up()
+
+    tab.press_in(css(".site", showing: from), "enter")
+    tab.type("Other end", to)
+    expect dragged.size == 1 and tab.texts(css(".inspector .worth")) == dragged
+    tab.press_in("String", "enter")
+  }
 }

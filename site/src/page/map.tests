@@ -40,3 +40,22 @@ test "with no GPU the page says so, and still shows the prices" {
   expect tab.is_visible("The map needs a browser that has WebGPU.")
   expect label(tab, "Kingsmouth") == "$60 Kingsmouth"
 }
+
+const sight = "Aim at the map"
+
+test "a site can be built from the keyboard" {
+  tab = open_page()
+  tab.press_in("Bare land", "enter")
+  tab.press_in("Town", "enter")
+  tab.press_in(sight, "enter")
+  expect label(tab, "Ashby") == "$300 Ashby"
+}
+
+test "the keyboard can zoom in, which is how a small map shows its names" {
+  tab = open_page()
+  tab.resize(1280, 560)
+  wait(200ms)
+  expect not tab.is_visible(css(".name", text: "Tarn"))
+  tab.press_in(sight, "+")
+  expect tab.is_visible(css(".name", text: "Tarn"))
+}
