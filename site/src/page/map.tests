@@ -59,3 +59,37 @@ test "the keyboard can zoom in, which is how a small map shows its names" {
   tab.press_in(sight, "+")
   expect tab.is_visible(css(".name", text: "Tarn"))
 }
+
+// From the middle of the map, an arrow moves ten pixels. These lead to a site, a line, open ground
+// and the sea.
+const aims = [(-6, -3), (1, -3), (0, 4), (0, -15)]
+
+test "whatever a tool does at a click, it does at the same place from the keyboard" {
+  set_time_limit(5m)
+  (across, down) = each(aims)
+  (by_mouse, by_keys) = (open_page(), open_page())
+  for tab in [by_mouse, by_keys] { tab.type("Time of day", "960") }
+  by_keys.focus(sight)
+  for _ in 0..across.abs() {
+    by_keys.press(if across < 0 { "left" } else { "right" })
+  }
+
+  for _ in 0..down.abs() {
+    by_keys.press(if down < 0 { "up" } else { "down" })
+  }
+
+  map = by_mouse.bounding_box(canvas)
+  for tool in ["String copper", "Town", "Wind farm", "Cut"] {
+    by_mouse.click(tool)
+    by_mouse.point_at(canvas, map.width / 2 + F64(across * 10), map.height / 2 + F64(down * 10))
+    by_mouse.pointer_down()
+    by_mouse.pointer_up()
+    by_keys.press_in(tool, "enter")
+    by_keys.press_in(sight, "enter")
+    for part in [css(".site"), css("aside"), css(".toast")] {
+      expect by_keys.texts(part) == by_mouse.texts(part)
+    }
+  }
+
+  expect by_keys.is_enabled("Undo")
+}
