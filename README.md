@@ -16,6 +16,8 @@ by what one more unit would cost there, and the contours move as the wind and th
   start from, one of them bare. Nothing is saved, so the browser asks before a changed map is left.
 - **Drag along the chart** to set the time, or hold the wind at a calm or a gale. The wheel or a
   pinch zooms the map, and dragging open ground pans it.
+- **From the keyboard,** Tab to a site's label to open its card, or to the ring in the middle of the
+  map. There the arrows pan, + and − zoom, and Enter uses the tool.
 
 ## How it's simplified
 Power can be steered, and lines lose none of it. A generator starts and stops at once, and offers

@@ -1,5 +1,5 @@
 // The map: a canvas that's drawn on every frame, and that passes the pointer on to the tools.
-// A drag that no tool wants pans it.
+// A drag that no tool wants pans it. The keyboard moves it under a sight, which does for a pointer.
 import browser
 import gpu
 import graphics
@@ -10,6 +10,13 @@ import ./clock
 import ./labels { Labels }
 import ./session
 import ./tools { Pointer }
+
+// How far a mouse or a finger may miss by, in pixels.
+const mouse_slack: F32 = 6
+const finger_slack: F32 = 12
+
+// An arrow key's step is less than twice the slack, so that the sight can't skip over a line.
+const key_step = 10.0
 
 var screen: HTMLCanvasElement? = none
 var has_gpu: Bool? = none
@@ -64,11 +71,13 @@ fn fit_to(canvas: HTMLCanvasElement) {
 }
 
 // A drag goes on past the canvas's edge, where nothing of the map can be seen to point at.
-fn follow(event: PointerEvent) {
-  at = @camera.to_map(event.x, event.y)
-  slack_pixels: F32 = if event.touch { 12 } else { 6 }
-  slack = slack_pixels / @camera.pixels_per_mile()
+fn point_to(x: F64, y: F64, slack_pixels: F32) {
+  (at, slack) = (@camera.to_map(x, y), slack_pixels / @camera.pixels_per_mile())
   tools.point(if @camera.shows(at, slack) { Pointer { at, slack } } else { none })
+}
+
+fn follow(event: PointerEvent) {
+  point_to(event.x, event.y, if event.touch { finger_slack } else { mouse_slack })
 }
 
 // A second finger means a pinch, and not a line.
@@ -93,6 +102,31 @@ fn cancel(event: PointerEvent) {
   tools.drop_line()
 }
 
+fn aim() { point_to(@camera.width / 2, @camera.height / 2, mouse_slack) }
+
+fn steer(event: KeyEvent) {
+  motion = gestures.key(event, @camera.width, @camera.height) else return
+  event.prevent_default()
+  (dx, dy) = (motion.dx.clamp(-key_step, key_step), motion.dy.clamp(-key_step, key_step))
+  @camera.follow(gestures.Motion { ..motion, dx, dy })
+  aim()
+}
+
+// It only shows while it has the focus. A press on the map takes that away, and keeps its pointer.
+view Sight() {
+  <button
+    class="plain sight"
+    aria-label="Aim at the map"
+    on.focus={aim()}
+    on.blur={if @pointers.count() == 0 { tools.point(none) }}
+    on.keydown={steer(event)}
+    on.click={
+      aim()
+      tools.tap()
+    }
+  ></button>
+}
+
 pub view IslandMap() {
   <div class="map">
     <canvas
@@ -107,8 +141,12 @@ pub view IslandMap() {
       on.pointerleave={tools.point(none)}
       on.wheel.prevent={@camera.follow(gestures.wheel(event, always_zooms: true))}
     ></canvas>
+    <Sight/>
     <Labels camera={@camera}/>
     <p class="advice">{tools.advice()}</p>
+    <p class="advice keys">
+      "The arrows move the map, + and − zoom it, and Enter clicks in the ring."
+    </p>
     if @has_gpu == false {
       <p class="no-gpu" role="alert">"The map needs a browser that has WebGPU."</p>
     }

@@ -1,6 +1,6 @@
 import shading { vec2 }
 import test_tabs { css, open_blank_tab, wait }
-import ./steps { canvas, label, open_page, pixel_of, place_of, point_at }
+import ./steps { canvas, click_at, label, open_page, pixel_of, place_of, point_at }
 
 with test_tabs
 
@@ -92,4 +92,14 @@ test "whatever a tool does at a click, it does at the same place from the keyboa
   }
 
   expect by_keys.is_enabled("Undo")
+}
+
+test "the sight only shows for the keyboard, and doesn't get in the mouse's way" {
+  tab = open_page()
+  expect not tab.is_visible(css(".keys"))
+  tab.focus(sight)
+  expect tab.texts(css(".advice"))
+    == ["The arrows move the map, + and − zoom it, and Enter clicks in the ring."]
+  click_at(tab, place_of("Tarn"))
+  expect tab.has_text(css(".inspector h2"), "Tarn") and not tab.is_visible(css(".keys"))
 }
