@@ -4,6 +4,7 @@ small { color: var(--muted-foreground); font-weight: 400; }
 
 /* These sentences change with the market, and the controls below them shouldn't jump. */
 .why { min-height: 3lh; color: #ffd9b0; }
+.worth { color: #ffb873; font-weight: 700; }
 
 .slider { display: grid; grid-template-columns: 6rem 1fr 2.4rem; align-items: center; gap: 0.4rem; }
 .slider input { min-width: 0; }

@@ -2,6 +2,7 @@
 import icons { Icon }
 import ../land/sites { Units }
 import ../rules/grid { Cost }
+import ./draft { Draft }
 import ./labels { PriceTag }
 import ./selection
 import ./session
@@ -96,6 +97,7 @@ view Slider(label: Str, amount: Int, shown: Str, most: Int, on.slide: Int) {
 view Joiner(j: Size) {
   var other = ""
   live target = session.country.site_named(@other)
+  live quote = @target.map(to => Draft { from: j, to: :site(to) }.quote(session.today)) else none
 
   fn join() {
     to = @target else return
@@ -114,6 +116,7 @@ view Joiner(j: Size) {
       "Demolish"
     </button>
   </div>
+  if @quote is some(quote) { <p class="worth">{quote}</p> }
 }
 
 view WireCard(k: Size) {

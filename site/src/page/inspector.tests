@@ -152,3 +152,18 @@ test "a line that's chosen on a card is quoted as a dragged one is" {
     tab.press_in("String", "enter")
   }
 }
+
+test "a card's quote stays with its two sites as they're renumbered, and goes with either" {
+  tab = open_page()
+  tab.press_in("Southsea, $60", "enter")
+  tab.type("Other end", "Sunfield")
+  tab.click("Cut")
+  click_at(tab, place_of("Loch Dam"))
+  expect tab.has_text(css(".worth"), "today, for $2,062")
+  click_at(tab, place_of("Sunfield"))
+  expect tab.count(css(".worth")) == 0
+  for _ in 0..2 { tab.click("Undo") }
+  expect tab.has_text(css(".worth"), "today, for $2,062")
+  tab.click("Two towns")
+  expect tab.count(css(".inspector")) == 0 and tab.browser_messages().is_empty()
+}
