@@ -22,3 +22,12 @@ test "when a line is cut, the next doesn't take on its glow" {
   motion.step(country, country.market(windy), 0.1)
   expect motion.wires[2] == WireMotion { flow: 45, strain: 0 }
 }
+
+test "when a cut is undone, the line doesn't take on the next one's pulses" {
+  whole = Start.two_towns.country()
+  var cut = copy whole, motion = Motion {}
+  cut.cut(2)
+  motion.step(cut, cut.market(windy), 0.1)
+  motion.step(whole, whole.market(windy), 0.1)
+  expect motion.wires[2] == WireMotion { flow: 10, strain: 1 }
+}
