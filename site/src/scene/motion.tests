@@ -1,3 +1,4 @@
+import shading { Vec2 }
 import ../land/maps { Start }
 import ../land/weather { Weather }
 
@@ -30,4 +31,46 @@ test "when a cut is undone, the line doesn't take on the next one's pulses" {
   motion.step(cut, cut.market(windy), 0.1)
   motion.step(whole, whole.market(windy), 0.1)
   expect motion.wires[2] == WireMotion { flow: 10, strain: 1 }
+}
+
+// One of the maps, less some of its lines and sites.
+data Remains { start: Start, cuts: List<u8>, demolitions: List<u8> }
+
+fn Remains.country(self) -> Country {
+  var country = @start.country()
+  for k in @cuts {
+    if k < country.wires.size { country.cut(k) }
+  }
+
+  for j in @demolitions {
+    if j < country.sites.size { country.demolish(j) }
+  }
+
+  country
+}
+
+fn ends_of(country: Country) -> List<(Vec2, Vec2)> {
+  country.wires.map(wire => (country.sites[wire.from].at, country.sites[wire.to].at))
+}
+
+test "however the map changes, each site and line is drawn as it was or as it now is" (
+  first: Remains,
+  second: Remains,
+) {
+  (before, after) = (first.country(), second.country())
+  var was = Motion {}, now = Motion {}
+  was.step(before, before.market(windy), 0)
+  now.step(after, after.market(calm), 0)
+  var shown = copy was
+  shown.step(after, after.market(calm), 0)
+
+  for j, site in after.sites {
+    own = before.sites.find_where(other => other.at == site.at).map(i => was.sites[i].level)
+    expect shown.sites[j].level == now.sites[j].level or shown.sites[j].level == own
+  }
+
+  for k, ends in ends_of(after) {
+    own = ends_of(before).find(ends).map(i => was.wires[i])
+    expect shown.wires[k] == now.wires[k] or shown.wires[k] == own
+  }
 }
