@@ -1,6 +1,6 @@
 // The market jumps from one answer to the next. The picture follows it smoothly, so that contours
 // sweep across the map.
-import shading { exp, mix }
+import shading { Vec2, exp, mix }
 import ../land/country { Country }
 import ../rules/market { Market }
 import ./palette
@@ -12,21 +12,37 @@ pub data SiteMotion { level: F32, busy: F32, ready: F32, unmet: F32, turns: F32 
 // `strain` is 1 for a full line that splits the price, and 0 for any other.
 pub data WireMotion { flow: F32, strain: F32 }
 
-// `seconds` is real time, which goes on moving things while the day is paused.
-pub data Motion { sites: List<SiteMotion> = [], wires: List<WireMotion> = [], seconds: F32 = 0 }
+// `seconds` is real time, which goes on moving things while the day is paused. `places` and `ends`
+// say which sites and lines these are.
+pub data Motion {
+  sites: List<SiteMotion> = [],
+  wires: List<WireMotion> = [],
+  places: List<Vec2> = [],
+  ends: List<(Vec2, Vec2)> = [],
+  seconds: F32 = 0,
+}
 
 pub fn Motion.step(edit self, country: Country, market: Market, seconds: F32) {
   @seconds += seconds
+  @forget_the_renumbered(country)
   @move_sites(country, market, seconds)
   @move_wires(market, seconds)
+}
+
+// New sites and lines go at the end. Any other change to them, such as a removal or its undoing,
+// renumbers the rest, so then they start afresh.
+fn Motion.forget_the_renumbered(edit self, country: Country) {
+  places = country.sites.map(site => site.at)
+  ends = country.wires.map(wire => (places[wire.from], places[wire.to]))
+  if not places.starts_with(@places) { @sites.clear() }
+  if not ends.starts_with(@ends) { @wires.clear() }
+  (@places, @ends) = (places, ends)
 }
 
 // The share of the way to its goal that a value goes in this time.
 fn catch_up(seconds: F32) -> F32 { 1 - exp(seconds * -3) }
 
 fn Motion.move_sites(edit self, country: Country, market: Market, seconds: F32) {
-  // A removal renumbers the rest, so then they start afresh.
-  if market.demands.size < @sites.size { @sites.clear() }
   for j in 0..market.demands.size {
     goal = site_goal(market, j, F32(max(country.sites[j].size, 1)))
     if j == @sites.size { @sites.push(goal) }
@@ -52,7 +68,6 @@ fn site_goal(market: Market, j: Size, size: F32) -> SiteMotion {
 }
 
 fn Motion.move_wires(edit self, market: Market, seconds: F32) {
-  if market.plan.flows.size < @wires.size { @wires.clear() }
   for k, flow in market.plan.flows {
     goal = WireMotion { flow: F32(flow), strain: if market.is_bottleneck(k) { 1 } else { 0 } }
     if k == @wires.size { @wires.push(goal) }

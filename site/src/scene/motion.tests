@@ -1,4 +1,4 @@
-import shading { Vec2 }
+import shading { vec2 }
 import ../land/maps { Start }
 import ../land/weather { Weather }
 
@@ -73,4 +73,13 @@ test "however the map changes, each site and line is drawn as it was or as it no
     own = ends_of(before).find(ends).map(i => was.wires[i])
     expect shown.wires[k] == now.wires[k] or shown.wires[k] == own
   }
+}
+
+test "new copper doesn't interrupt the sweep" {
+  var country = Start.two_towns.country(), motion = Motion {}
+  motion.step(country, country.market(windy), 0.1)
+  before = copy motion
+  country.string(0, country.build(:pylon, vec2(70, 30)))
+  motion.step(country, country.market(calm), 0)
+  expect motion.sites[..5] == before.sites and motion.wires[..4] == before.wires
 }
