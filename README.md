@@ -19,6 +19,21 @@ by what one more unit would cost there, and the contours move as the wind and th
 - **From the keyboard,** Tab to a site's label to open its card, or to the ring in the middle of the
   map. There the arrows pan, + and − zoom, and Enter uses the tool.
 
+## Open questions
+The spec doesn't settle these.
+
+- **Should a map be saved?** It isn't, so each visit opens on the one full line. The browser asks
+  before a changed map is left, but a phone may close a tab without asking.
+- **Should demolishing count as a loss?** It takes a site's lines out of both sides of "Who gains".
+  So demolishing West Gap shows no loss, though it cuts the island in two, and one strand across
+  the gap then shows as a large gain. A pylon's lines could be kept on the first side.
+- **Should the gains count all 288 of a day's markets?** They count 24, so a line gets no credit
+  for ending a blackout that misses the half hour. All of them would take twelve times as long.
+- **Should each slide be a step to undo?** Slides of one slider are one step until something else
+  is changed, however far apart they are.
+- **Should the number of sites be limited?** Only their spacing does that. On a map packed with
+  towns and stations of the largest size, all joined, an edit takes about ten seconds.
+
 ## How it's simplified
 Power can be steered, and lines lose none of it. A generator starts and stops at once, and offers
 its true cost. A unit of unmet demand counts as costing $300, which is more than any generator, and
@@ -73,8 +88,8 @@ the prices.
 **The bar's words** (page/words.stet) tell of a blackout exactly when some demand is unmet, and give
 the total.
 
-**The "unmet" tags** (page/tags.stet) never overlap, and lie wholly on any map that has room for one.
-A tag is only left out if another is in its way.
+**The spots for the "unmet" tags** (page/tags.stet) never overlap, and lie wholly on any map that has
+room for one. A tag only goes without a spot if another is in its way.
 
 The proofs stop at the values that the page is handed, and say nothing of what it draws. They're
 about calls that return, so they don't rule out a panic, as on numbers far larger than the page
@@ -97,8 +112,11 @@ allows.
   contours, pulses, sites, wind and alarms, and the tests in site/src/page read the words.
 - The weather, the hours at which a forecast looks at it, and just how much a town wants or a farm
   offers in it.
-- Where a site may be built, which site or line the pointer picks, upkeep, and undoing.
-- A shortage is shared in proportion to demand, and power doesn't go round in circles.
+- Where a site may be built, which site or line the pointer picks, upkeep, undoing, and asking
+  before the page is left.
+- The keyboard can open every line, use the tools, and get the quotes that a drag does.
+- Towns share a shortage in proportion to their demand, as far as their lines have room. Power
+  doesn't go round in circles.
 
 The shaders have only been run on Chromium's software GPU.
 

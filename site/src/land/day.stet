@@ -10,10 +10,12 @@ import ./weather { Weather, Wind }
 pub const minutes_per_clearing = 5
 
 // The weather of the market that's cleared this many minutes after the first midnight.
-pub fn weather_at(minutes: Int, wind: Wind) -> Weather { Weather.new(F32(minutes) / 60, wind: wind) }
+pub fn weather_at(minutes: Int, wind: Wind) -> Weather {
+  Weather.new(F32(minutes) / 60, wind: wind)
+}
 
-// For each hour of a day, the most that goes unmet in any of its markets. A forecast has only one of
-// them, and so can miss a blackout.
+// For each hour of a day, the most that goes unmet in any of its markets. A forecast has only one
+// of them, and so can miss a blackout.
 pub fn worst_shortages(country: Country, day: Int, wind: Wind) -> List<Int> {
   List.filled_by(24, hour => {
     var worst = 0

@@ -9,8 +9,10 @@ import ./session
 const generators = Kind.all.filter(kind => kind.is_generator())
 
 pub view DayChart() {
-  live heights =
-    List.filled_by(24, hour => session.today.hours[hour].plan.outputs.sum() + session.shortages[hour])
+  live heights = List.filled_by(
+    24,
+    hour => session.today.hours[hour].plan.outputs.sum() + session.shortages[hour],
+  )
   live most = max(@heights.max() else 0, 1)
 
   <div class="chart" role="img" aria-label="Today's supply and prices, hour by hour">
