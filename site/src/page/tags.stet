@@ -20,10 +20,10 @@ spec fn are_within(pixels: Int, a: Spot, b: Spot) -> Bool {
   (a.x - b.x).abs() - width < pixels and (a.y - b.y).abs() - height < pixels
 }
 
-// The moves that a tag may make to get out of another's way, from the shortest to the longest. Any
-// further, and it wouldn't be clear whose it was.
+// The moves that a tag may make to get out of another's way, from the shortest to the longest. The
+// longest clears two others in a corner. Any further, and it wouldn't be clear whose it was.
 const nudges = List
-  .filled_by(11 * 17, k => ((k % 11 - 5) * 12, (k / 11 - 8) * 6))
+  .filled_by(11 * 25, k => ((k % 11 - 5) * 12, (k / 11 - 12) * 6))
   .sorted_by(((across, down)) => across * across + down * down)
 
 // Finds a spot for each tag, as near as it can to the one that it wants. A tag gets none where the

@@ -9,11 +9,19 @@ test "any three tags get spots near their own, even in a corner" (corners: [(u8,
   wanted = corners.map(((x, y)) => Spot { x, y })
   for i, found in place(wanted, phone) {
     spot = found else panic("a tag was left out")
-    expect (spot.x - wanted[i].x).abs() <= 62 and (spot.y - wanted[i].y).abs() <= 64
+    expect (spot.x - wanted[i].x).abs() <= 62 and (spot.y - wanted[i].y).abs() <= 88
   }
+}
+
+test "a tag in a corner gets past two others" {
+  corner = Spot { x: 0, y: 0 }
+  expect place([Spot { x: 3, y: 12 }, Spot { x: 3, y: 4 }, corner], phone)[2]
+    == Spot { x: 2, y: 56 }
+  expect place([Spot { x: 61, y: 18 }, Spot { x: 61, y: 51 }, corner], phone)[2]
+    == Spot { x: 2, y: 68 }
 }
 
 test "a crowd fills the room around it, and the rest are left out" {
   spots = place(List.filled(30, Spot { x: 100, y: 100 }), phone)
-  expect spots.count(spot => spot is not none) == 15
+  expect spots.count(spot => spot is not none) == 27
 }
