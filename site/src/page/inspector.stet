@@ -105,7 +105,11 @@ view Joiner(j: Size) {
   }
 
   <div class="buttons">
-    <select aria-label="Other end" value={edit @other}>
+    <select
+      aria-label="Other end"
+      value={if @target is none { "" } else { @other }}
+      on.input={@other = value}
+    >
       <option value="">"New line to…"</option>
       for i, site in session.country.sites key site.name {
         if i != j { <option value={site.name}>{site.name}</option> }
