@@ -19,20 +19,12 @@ by what one more unit would cost there, and the contours move as the wind and th
 - **From the keyboard,** Tab to a site's label to open its card, or to the ring in the middle of the
   map. There the arrows pan, + and − zoom, and Enter uses the tool.
 
-## Open questions
-The spec doesn't settle these.
-
-- **Should a map be saved?** It isn't, so each visit opens on the one full line. The browser asks
-  before a changed map is left, but a phone may close a tab without asking.
-- **Should demolishing count as a loss?** It takes a site's lines out of both sides of "Who gains".
-  So demolishing West Gap shows no loss, though it cuts the island in two, and one strand across
-  the gap then shows as a large gain. A pylon's lines could be kept on the first side.
-- **Should the gains count all 288 of a day's markets?** They count 24, so a line gets no credit
-  for ending a blackout that misses the half hour. All of them would take twelve times as long.
-- **Should each slide be a step to undo?** Slides of one slider are one step until something else
-  is changed, however far apart they are.
-- **Should the number of sites be limited?** Only their spacing does that. On a map packed with
-  towns and stations of the largest size, all joined, an edit takes about ten seconds.
+## What's been decided
+- **Gains and quotes count 24 markets,** one at half past each hour. So a line gets no credit for
+  ending a blackout that misses the half hour.
+- **Slides of one slider in a row are one step to undo,** however far apart they are.
+- **The number of sites has no limit** but their spacing. On a map packed with towns and stations
+  of the largest size, all joined, an edit takes about ten seconds.
 
 ## How it's simplified
 Power can be steered, and lines lose none of it. A generator starts and stops at once, and offers
