@@ -1,10 +1,11 @@
 import shading { vec2 }
-import test_tabs { BrowserTab, css }
+import test_tabs { BrowserTab, css, open_tab }
 import ../land/country { Country }
 import ../land/maps { Start }
 import ../land/weather { Wind }
 import ./steps {
-  amounts, click_at, drag, go_to_tomorrow, island_with, open_page, place_of, takings,
+  amounts, click_at, demolish, drag, go_to_tomorrow, island_with, open_page, place_of, string,
+  takings,
 }
 
 with test_tabs
@@ -101,4 +102,37 @@ test "cutting one of the map's own lines is a loss, less its upkeep" {
   expect_gains(tab, Start.island.country(), cut, 0, :changing)
   totals = amounts(tab, "dd")
   expect totals[0] < 0 and totals[1..] == [-2419, totals[0] + 2419]
+}
+
+fn rows(tab: BrowserTab) -> List<Text> { tab.texts(css("tbody tr")) }
+
+test "demolishing West Gap is a loss, and one strand across the gap only wins some of it back" {
+  tab = open_tab("/")
+  demolish(tab, "West Gap")
+  expect amounts(tab, "dd") == [-84_375, -23_118, -61_257]
+  for row in ["Kingsmouth town −$95,040", "Saltmarsh gas +$81,000", "The lines rent −$45,300"] {
+    expect rows(tab).has(row)
+  }
+
+  string(tab, "Tarn", "East Gap")
+  expect amounts(tab, "dd") == [-50_780, -19_407, -31_373]
+  for _ in 0..2 { tab.click("Undo") }
+  expect rows(tab).is_empty() and tab.count(css("dd")) == 0
+}
+
+test "a demolished generator is listed with its loss" {
+  tab = open_tab("/")
+  demolish(tab, "Saltmarsh")
+  expect amounts(tab, "dd") == [-95_880, -14_144, -81_736]
+  expect rows(tab).has("Kingsmouth town −$192,900") and rows(tab).has("The lines rent +$156,600")
+  expect rows(tab).filter(row => row.contains("demolished"))
+    == ["Saltmarsh gas, demolished −$32,400"]
+}
+
+test "a demolished town wants nothing on either side, and so isn't listed" {
+  tab = open_tab("/")
+  demolish(tab, "Kingsmouth")
+  expect amounts(tab, "dd") == [-34_985, -28_471, -6_514]
+  expect rows(tab).has("Little Holm town −$49,790") and rows(tab).has("Holm Diesel oil +$21,600")
+  expect not rows(tab).any(row => row.contains("Kingsmouth"))
 }

@@ -59,6 +59,22 @@ pub fn label(tab: BrowserTab, name: Str) -> Text? {
   tab.texts(css(".labels .site")).first_where(text => text.ends_with(name))
 }
 
+// These three use the keyboard, and so need no layout.
+pub fn open_card(tab: BrowserTab, name: Str) {
+  tab.press_in(css(".site[aria-label^='{name},']"), "enter")
+}
+
+pub fn demolish(tab: BrowserTab, name: Str) {
+  open_card(tab, name)
+  tab.click("Demolish")
+}
+
+pub fn string(tab: BrowserTab, from: Str, to: Str) {
+  open_card(tab, from)
+  tab.type("Other end", to)
+  tab.click("String")
+}
+
 // Lets midnight pass, and stops the clock early in the next day.
 pub fn go_to_tomorrow(tab: BrowserTab) {
   tab.type("Time of day", "1435")
