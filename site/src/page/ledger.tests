@@ -2,10 +2,11 @@ import shading { vec2 }
 import test_tabs { BrowserTab, css, open_tab }
 import ../land/country { Country }
 import ../land/maps { Start }
+import ../land/sites { Units }
 import ../land/weather { Wind }
 import ./steps {
-  amounts, click_at, demolish, drag, go_to_tomorrow, island_with, open_page, place_of, string,
-  takings,
+  amounts, click_at, demolish, drag, go_to_tomorrow, island_with, open_card, open_page, place_of,
+  string, takings,
 }
 
 with test_tabs
@@ -135,4 +136,83 @@ test "a demolished town wants nothing on either side, and so isn't listed" {
   expect amounts(tab, "dd") == [-34_985, -28_471, -6_514]
   expect rows(tab).has("Little Holm town −$49,790") and rows(tab).has("Holm Diesel oil +$21,600")
   expect not rows(tab).any(row => row.contains("Kingsmouth"))
+}
+
+// What a demolition has to read as: the site still stands, with no strands and no demand.
+fn cut_off(edit country: Country, j: Size) {
+  while country.wires.find_where(wire => wire.from == j or wire.to == j) is some(k) {
+    country.cut(k)
+  }
+
+  if country.sites[j].kind == :town { country.adjust(j, :size(0)) }
+}
+
+type Move = demolish(u8) | string(u8, u8) | cut(u8) | resize(u8, Units)
+
+// Makes a move on the page, and on a twin of its map in which nothing is ever demolished.
+fn play(tab: BrowserTab, edit twin: Country, edit gone: Set<Text>, move: Move) {
+  standing = twin.sites.filter(site => not gone.has(site.name)).map(site => site.name)
+  numbers = standing.filter_map(name => twin.site_named(name))
+  count = standing.size
+  match move {
+    :demolish(a) => {
+      demolish(tab, standing[a % count])
+      cut_off(edit twin, numbers[a % count])
+      gone.add(standing[a % count])
+    }
+    :string(a, b) if a % count != b % count => {
+      string(tab, standing[a % count], standing[b % count])
+      twin.string(numbers[a % count], numbers[b % count]) catch :line_at_most {}
+    }
+    :cut(k) if not twin.wires.is_empty() => {
+      wire = twin.wires[k % twin.wires.size]
+      open_card(tab, twin.sites[wire.from].name)
+      tab.click("Line to {twin.sites[wire.to].name}")
+      tab.click("Take one off")
+      twin.cut(k % twin.wires.size)
+    }
+    :resize(a, size) if twin.sites[numbers[a % count]].kind != :pylon => {
+      open_card(tab, standing[a % count])
+      tab.type(css(".slider:nth-of-type(1) input"), "{size}")
+      twin.adjust(numbers[a % count], :size(size))
+    }
+    else => {}
+  }
+}
+
+test "whatever is done before and after, a demolished site reads as one that's cut off" (
+  is_small: Bool,
+  before: Move,
+  victim: u8,
+  after: [Move; 2],
+) {
+  set_time_limit(5m)
+  start = if is_small { Start.two_towns } else { Start.island }
+  tab = open_tab("/")
+  tab.click(start.label)
+  var twin = start.country(), gone = Set<Text>()
+  for move in [before, :demolish(victim), after[0], after[1]] {
+    play(tab, edit twin, edit gone, move)
+  }
+
+  first = Country(twin.sites, start.country().wires)
+  (was, now) = (takings(first, 0, :changing), takings(twin, 0, :changing))
+  var all: List<(Text, Int)> = [("The lines rent", now.lines - was.lines)], marks = List<Text>()
+  for j, site in twin.sites {
+    (gain, is_gone) = (now.sites[j] - was.sites[j], gone.has(site.name))
+    all.push(("{site.name} {site.kind.name}{if is_gone { ", demolished" } else { "" }}", gain))
+    if gain != 0 and not is_gone {
+      marks.push(if gain > 0 { "+" } else { "−" })
+    }
+  }
+
+  (saving, copper) = (was.spent - now.spent, twin.upkeep() - first.upkeep())
+  expect amounts(tab, "dd")
+    == if twin.wires == first.wires { [] } else { [saving, copper, saving - copper] }
+  expect rows(tab) == all
+    .filter(row => row.1 != 0)
+    .sorted_by(row => -row.1)
+    .map(((who, gain)) => "{who} {signed_dollars(gain)}")
+  expect amounts(tab, ".gain").sum() == saving and tab.texts(css(".outcome")) == marks
+  expect tab.count(css(".labels .site")) == twin.sites.size - gone.size
 }
