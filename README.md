@@ -33,9 +33,10 @@ that's the price wherever no more can be had. The market is cleared every five m
 
 The chart, the quotes and "Who gains today" use 24 markets, one at half past each hour, but the red
 on the chart is the worst shortage in any of the hour's twelve. Gains compare the student's lines
-with those that the map began with, for the same sites and weather, so demolishing a site takes its
-lines out of both. Copper's upkeep is $100 a day for each mile of each strand, and doesn't affect
-the prices.
+with those that the map began with, for the same sites and weather. There a demolished site counts
+as if it still stood, with every strand to it cut and, if it's a town, no demand. A generator that
+loses by that is listed as "demolished". Copper's upkeep is $100 a day for each mile of each strand,
+and doesn't affect the prices.
 
 ## The rules
 ### Proved
@@ -64,7 +65,9 @@ the prices.
 - Stringing adds one strand to that pair, and is refused only at six. Cutting takes one off. A slider
   changes one setting of one site. Building adds one site, or is refused and changes nothing.
   Demolishing removes one site and its lines. Each leaves the other sites and lines as they were,
-  and only demolishing touches the lines that the map began with.
+  and none loses a line that the map began with.
+- A demolished site that had such a line stays on both sides of "Who gains", as it stood but for a
+  town's demand, which is 0. Today's side has just the lines that are on the map.
 - The market that's cleared has the map's own sites and lines. Only towns want power, and never more
   than their size. A generator offers no more than its size, at its own cost, and all of it unless
   it's a wind or solar farm.
@@ -72,7 +75,8 @@ the prices.
 **Who gains** (rules/gains.stet and land/day.stet):
 
 - Over the day's 24 markets, each site gains the rise in its profit and the fall in its bill, and
-  the lines together gain the rise in their rent. Those add up to what's saved.
+  the lines together gain the rise in their rent. Those add up to what's saved, and so do the rows
+  that the panel is given.
 - In an hour, a site whose price doesn't change gains nothing, a town gains its demand times the fall
   in its price, and a generator never loses by a rise or gains by a fall.
 - The saving that's quoted for other lines is exactly what they'd add to that day's saving.
@@ -100,6 +104,8 @@ allows.
   the market on generated grids.
 - The gains, the quotes and the chart are for the clock's day and wind, and the gains are against
   the map's first lines. The tests read them back on several days and in each wind.
+- The panel reads the same for a demolished site as for one that's cut off, through later changes.
+  That includes a site that had none of the first lines, which is left out of both sides.
 - Everything else that's drawn or written. site/src/app.tests looks in the picture for the regions,
   contours, pulses, sites, wind and alarms, and the tests in site/src/page read the words.
 - The weather, the hours at which a forecast looks at it, and just how much a town wants or a farm

@@ -29,15 +29,22 @@ pub fn Wire.joins(self, a: Size, b: Size) -> Bool {
 
 pub fn Wire.limit(self) -> Size { @strands * units_per_strand }
 
-// `first_wires` are those that the map began with, against which new copper is judged.
+// `first_wires` are those that the map began with, against which new copper is judged. They may
+// lead to a site that's been demolished, so their ends are numbers in `all_sites`. That has the
+// sites that stand, and among them the ruin of each demolished one that had such a line.
 pub type Country {
   pub readonly sites: List<Site>,
   pub readonly wires: List<Wire>,
+  pub readonly all_sites: List<Site>,
   pub readonly first_wires: List<Wire>,
 }
   // The page finds a site by its name, and a line by its ends.
-  claim have_distinct_names(@sites)
-  claim are_sound(@wires, @sites.size) and are_sound(@first_wires, @sites.size)
+  claim have_distinct_names(@sites) and have_distinct_names(@all_sites)
+  claim are_sound(@wires, @sites.size) and are_sound(@first_wires, @all_sites.size)
+  // A site that stands is the same on both sides of the comparison.
+  claim every site in @sites {
+    any other in @all_sites { identical(other, site) }
+  }
 
 fn have_distinct_names(sites: [Site]) -> Bool {
   every i, a in sites {
@@ -55,9 +62,10 @@ fn are_sound(wires: [Wire], site_count: Size) -> Bool {
 
 pub fn Country.new(take sites: List<Site>, wires: [Wire]) -> Country {
   require have_distinct_names(sites) and are_sound(wires, sites.size)
-  claim identical(result.sites, old sites) and result.wires == wires and result.first_wires == wires
+  claim identical(result.sites, old sites) and result.wires == wires
+  claim identical(result.all_sites, old sites) and result.first_wires == wires
 
-  Country { sites, wires, first_wires: wires }
+  Country { sites, wires, all_sites: sites, first_wires: wires }
 }
 
 // The market's junctions and lines have the same numbers as the sites and the wires.
@@ -105,11 +113,39 @@ pub fn Country.upkeep(self) -> Int {
   @wires.sum(wire => wire.strands * (@miles(wire) * upkeep_per_mile).round().to_int_clamped())
 }
 
-// The same sites, with the lines that the map began with.
+// The same sites and their ruins, with the lines that the map began with.
 pub fn Country.as_it_began(self) -> Country {
-  claim identical(result.sites, @sites) and result.wires == @first_wires
+  claim identical(result.sites, @all_sites) and result.wires == @first_wires
 
-  Country(@sites, @first_wires)
+  Country(@all_sites, @first_wires)
+}
+
+// The same sites and their ruins, with today's lines. It's what is judged against `as_it_began`.
+pub fn Country.with_ruins(self) -> Country {
+  claim identical(result.sites, @all_sites) and identical(result.all_sites, @all_sites)
+  claim result.first_wires == @first_wires and result.wires.size == @wires.size
+  claim every k, wire in @wires {
+    same = result.wires[k]
+    same.strands == wire.strands
+      and identical(@all_sites[same.from], @sites[wire.from])
+      and identical(@all_sites[same.to], @sites[wire.to])
+  }
+
+  wires = @wires.map(wire => Wire {
+    ..wire,
+    from: @number_among_all(wire.from),
+    to: @number_among_all(wire.to),
+  })
+
+  Country { ..self, sites: @all_sites, wires }
+}
+
+// The number in `all_sites` of a site that stands.
+pub fn Country.number_among_all(self, j: Size) -> Size {
+  require j < @sites.size
+  claim result < @all_sites.size and identical(@all_sites[result], @sites[j])
+
+  @all_sites.find_where(site => site.name == @sites[j].name) else panic("every site is listed")
 }
 
 pub fn Country.wire_between(self, a: Size, b: Size) -> Size? {
@@ -162,7 +198,7 @@ pub fn Country.string(edit self, from: Size, to: Size) {
   claim fails == (strands_between(old @wires, from, to) == 6)
   claim if fails { @wires == old @wires } else { has_gained(old @wires, @wires, from, to, 1) }
   claim only_widens(old @wires, @wires)
-  claim identical(@sites, old @sites) and @first_wires == old @first_wires
+  claim identical(self, Country { ..old self, wires: @wires })
 
   k = @wire_between(from, to) else {
     @wires.push(Wire { from, to, strands: 1 })
@@ -194,7 +230,7 @@ pub proof fn strands_never_cost_more(country: Country, strung: Country, weather:
 pub fn Country.cut(edit self, k: Size) {
   require k < @wires.size
   claim has_gained(old @wires, @wires, old @wires[k].from, old @wires[k].to, -1)
-  claim identical(@sites, old @sites) and @first_wires == old @first_wires
+  claim identical(self, Country { ..old self, wires: @wires })
 
   match Strands.of(@wires[k].strands - 1) {
     some(fewer) => @wires[k].strands = fewer
@@ -206,9 +242,11 @@ pub fn Country.cut(edit self, k: Size) {
 pub fn Country.build(edit self, kind: Kind, at: Vec2) -> Size {
   claim @wires == old @wires and @first_wires == old @first_wires
   claim if fails {
-    identical(@sites, old @sites)
+    identical(self, old self)
   } else {
-    identical(@sites[..result], old @sites) and @sites.size == result + 1
+    identical(@sites[..result], old @sites)
+      and @sites.size == result + 1
+      and identical(@all_sites, old @all_sites + [@sites[result]])
   }
 
   claim if succeeds {
@@ -218,7 +256,9 @@ pub fn Country.build(edit self, kind: Kind, at: Vec2) -> Size {
   if at.max(Vec2.zero()).min(island.size) != at { fail Refusal.off_the_map }
   if kind is not :wind | :pylon and not island.is_land(at) { fail Refusal.at_sea }
   if @sites.any(other => (other.at - at).length() < site_spacing) { fail Refusal.too_close }
-  @sites.push(Site(names.unused(@sites, kind), kind, at))
+  site = Site(names.unused(@all_sites, kind), kind, at)
+  @sites.push(site)
+  @all_sites.push(site)
   @sites.size - 1
 }
 
@@ -230,21 +270,51 @@ pub fn Country.adjust(edit self, j: Size, setting: Setting) {
     :cost(cost) => Site { ..old @sites[j], cost }
   }))
 
+  claim identical(@all_sites, (old @all_sites).with_item_at(old @number_among_all(j), @sites[j]))
+
+  n = @number_among_all(j)
   match setting {
     :size(size) => @sites[j].size = size
     :cost(cost) => @sites[j].cost = cost
   }
+
+  @all_sites[n] = @sites[j]
 }
 
 // Removes a site with its lines. The later sites' numbers each go down by one.
 pub fn Country.demolish(edit self, j: Size) {
   require j < @sites.size
   claim identical(@sites, (old @sites)[..j] + (old @sites)[j + 1..])
-  claim keeps_the_rest(old @wires, @wires, j) and keeps_the_rest(old @first_wires, @first_wires, j)
+  claim keeps_the_rest(old @wires, @wires, j)
 
+  // None of the lines that the map began with is forgotten. If the site had any, its ruin is the
+  // site as it stood, less a town's demand.
+  spec place = old @number_among_all(j)
+  spec stood = old @sites[j]
+  claim if any wire in old @first_wires { wire.from == place or wire.to == place } {
+    @first_wires == old @first_wires
+      and identical(
+        @all_sites,
+        (old @all_sites).with_item_at(
+          place,
+          if stood.kind == :town { Site { ..stood, size: 0 } } else { stood },
+        ),
+      )
+  } else {
+    keeps_the_rest(old @first_wires, @first_wires, place)
+      and identical(@all_sites, (old @all_sites)[..place] + (old @all_sites)[place + 1..])
+  }
+
+  n = @number_among_all(j)
   _ = @sites.remove(j)
   @wires = without_site(@wires, j)
-  @first_wires = without_site(@first_wires, j)
+  if @first_wires.any(wire => wire.from == n or wire.to == n) {
+    if @all_sites[n].kind == :town { @all_sites[n].size = 0 }
+  } else {
+    // With no line on either side, its ruin would count for nothing, and only slow the markets.
+    _ = @all_sites.remove(n)
+    @first_wires = without_site(@first_wires, n)
+  }
 }
 
 // Every pair of the sites that are left has the copper that it had under their old numbers.

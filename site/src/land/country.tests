@@ -1,5 +1,7 @@
 import shading { vec2 }
+import ./day { forecast, gains }
 import ./maps { Start }
+import ./weather { Wind }
 
 // At seven in the evening the towns want all of their size.
 const windy_evening = Weather.new(19, wind: :gale)
@@ -49,7 +51,7 @@ test "demolishing a site leaves the other lines where they were" {
   country.demolish(1)
   ends = country.wires.map(wire => "{country.sites[wire.from].name}-{country.sites[wire.to].name}")
   expect ends == ["Gale Head-Tarn", "Tarn-Kingsmouth", "Saltmarsh-Kingsmouth"]
-  expect country.first_wires == country.wires
+  expect country.as_it_began() == Start.two_towns.country()
 }
 
 test "every map's sites stand where a student could have built them" {
@@ -84,6 +86,46 @@ test "after any changes, every unit that's wanted is made or unmet" (
   market = country.market(Weather.new(F32(hour)))
   expect market.plan.outputs.sum() + market.plan.unmet.sum() == market.demands.sum()
   expect country.shortage(Weather.new(F32(hour))) == market.plan.unmet.sum()
+}
+
+// The saving, the upkeep and the lines' gain, and then each site that gains or loses.
+fn account(country: Country, wind: Wind) -> (Int, Int, Int, List<(Vec2, Int)>) {
+  (before, after) = (country.as_it_began(), country.with_ruins())
+  found = gains(forecast(before, 0, wind), forecast(after, 0, wind))
+  parties = List.filled_by(after.sites.size, j => (after.sites[j].at, found.junctions[j]))
+  (found.saving, after.upkeep() - before.upkeep(), found.lines, parties.filter(it => it.1 != 0))
+}
+
+// This also covers the sites that leave no ruin, since they had none of the first lines.
+test "demolishing any site of any map gives the same account as cutting it off" (
+  start: Start,
+  changes: List<Change>,
+  victim: u8,
+  wind: Wind,
+) {
+  set_time_limit(2m)
+  var country = start.country()
+  for change in changes {
+    apply(edit country, change) catch Refusal(_) {}
+  }
+
+  if country.sites.is_empty() { return }
+  j = victim % country.sites.size
+  var cut_off = copy country
+  while cut_off.wires.find_where(wire => wire.from == j or wire.to == j) is some(k) {
+    cut_off.cut(k)
+  }
+
+  if cut_off.sites[j].kind == :town { cut_off.adjust(j, :size(0)) }
+  country.demolish(j)
+  expect account(country, wind) == account(cut_off, wind)
+}
+
+test "a site that a student built leaves no ruin" {
+  var country = Start.two_towns.country()
+  country.string(tarn, country.build(:coal, vec2(40, 50)))
+  country.demolish(5)
+  expect country == Start.two_towns.country()
 }
 
 // Drops the lines whose power doesn't go on along another, until only circles are left.

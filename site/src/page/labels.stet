@@ -26,7 +26,7 @@ pub view Labels(camera: Camera) {
         camera={camera}
         site={site}
         price={session.market.price(j)}
-        gain={session.gains.junctions[j]}
+        gain={session.gains.junctions[session.country.number_among_all(j)]}
         on.choose={selection.select(:site(j))}
       />
     }

@@ -1,5 +1,5 @@
 // Who gains from the student's lines. Today is compared with the same sites and the same weather,
-// on the lines that the map began with.
+// on the lines that the map began with. A demolished site counts as one that's been cut off.
 import fields
 import extra/data_table { Table }
 import ../land/country { Country }
@@ -14,9 +14,15 @@ live upkeep = session.country.upkeep() - session.as_it_began.upkeep()
 
 // Those whom the change touches.
 fn parties(country: Country, found: Gains) -> List<Party> {
+  require found.junctions.size == country.all_sites.size
+  claim result.sum(party => party.gain) == found.saving
+
   var all: List<Party> = [Party { name: "The lines", role: "rent", gain: found.lines }]
-  for j, site in country.sites {
-    all.push(Party { name: site.name, role: site.kind.name, gain: found.junctions[j] })
+  for j, site in country.all_sites {
+    invariant all.sum(party => party.gain) == found.lines + found.junctions[..j].sum()
+
+    mark = if country.site_named(site.name) is none { ", demolished" } else { "" }
+    all.push(Party { name: site.name, role: "{site.kind.name}{mark}", gain: found.junctions[j] })
   }
 
   all.filter(party => party.gain != 0)
@@ -25,7 +31,7 @@ fn parties(country: Country, found: Gains) -> List<Party> {
 pub view Ledger() {
   <section>
     <h2>"Who gains today"</h2>
-    if session.country == session.as_it_began {
+    if session.with_ruins == session.as_it_began {
       <p class="empty-note">
         "String some copper, and see whose bills and profits change. Cheap power isn't good news for everyone."
       </p>

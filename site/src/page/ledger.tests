@@ -1,3 +1,4 @@
+import random { Rng }
 import shading { vec2 }
 import test_tabs { BrowserTab, css, open_tab }
 import ../land/country { Country }
@@ -72,23 +73,19 @@ test "every party's gain is for the day and the wind that the clock shows" {
   expect seen.size == 9
 }
 
-test "a site that's built, changed or demolished is so on both sides, and only the lines differ" {
+test "a site that's built or changed is so on both sides, and only the lines differ" {
   tab = open_page()
   tab.click("Town")
   click_at(tab, vec2(26, 82))
   click_at(tab, place_of("Saltmarsh"))
   tab.type("Cost of a unit", "90")
-  tab.click("Cut")
-  click_at(tab, place_of("Loch Dam"))
   expect tab.count(css("dd")) == 0
 
-  tab.click("String copper")
   drag(tab, place_of("Tarn"), place_of("Southsea"))
   var countries = [Start.island.country(), island_with("Tarn", "Southsea")]
   for edit country in countries {
     _ = country.build(:town, vec2(26, 82))
     country.adjust(12, :cost(90))
-    country.demolish(4)
   }
 
   expect_gains(tab, countries[0], countries[1], 0, :changing)
@@ -180,18 +177,30 @@ fn play(tab: BrowserTab, edit twin: Country, edit gone: Set<Text>, move: Move) {
   }
 }
 
-test "whatever is done before and after, a demolished site reads as one that's cut off" (
-  is_small: Bool,
-  before: Move,
-  victim: u8,
-  after: [Move; 2],
-) {
+fn any_move(edit dice: Rng) -> Move {
+  (a, b) = (u8(dice.below(256)), u8(dice.below(256)))
+  match dice.below(4) {
+    0 => :demolish(a)
+    1 => :string(a, b)
+    2 => :cut(a)
+    else => :resize(a, b % 81)
+  }
+}
+
+// A run takes seconds, so there's one for each site. country.tests draws far more maps.
+test "whatever is done before and after, a demolished site reads as one that's cut off" {
   set_time_limit(5m)
-  start = if is_small { Start.two_towns } else { Start.island }
-  tab = open_tab("/")
+  start = each(Start.island, Start.two_towns)
+  victim = each(0..start.country().sites.size)
+  tab = open_page()
   tab.click(start.label)
-  var twin = start.country(), gone = Set<Text>()
-  for move in [before, :demolish(victim), after[0], after[1]] {
+  var twin = start.country(), gone = Set<Text>(), dice = random.new(u64(victim))
+  for move in [
+    any_move(edit dice),
+    :demolish(u8(victim)),
+    any_move(edit dice),
+    any_move(edit dice),
+  ] {
     play(tab, edit twin, edit gone, move)
   }
 
@@ -215,4 +224,21 @@ test "whatever is done before and after, a demolished site reads as one that's c
     .map(((who, gain)) => "{who} {signed_dollars(gain)}")
   expect amounts(tab, ".gain").sum() == saving and tab.texts(css(".outcome")) == marks
   expect tab.count(css(".labels .site")) == twin.sites.size - gone.size
+}
+
+test "a ruin's ground can be built on, and its loss still counts" {
+  tab = open_page()
+  demolish(tab, "Saltmarsh")
+  tab.click("Gas station")
+  click_at(tab, place_of("Saltmarsh"))
+  tab.type("Capacity", "45")
+  for (town, strands) in [("Kingsmouth", 5), ("Eastleigh", 2)] {
+    for _ in 0..strands { string(tab, "Fox Hill", town) }
+  }
+
+  // The new station has taken the old one's place, to the nearest pixel, which is 0.18 miles.
+  totals = amounts(tab, "dd")
+  expect totals[0] == 0 and totals[1].abs() < 7 * 18
+  expect rows(tab) == ["Fox Hill gas +$32,400", "Saltmarsh gas, demolished −$32,400"]
+  expect tab.texts(css(".outcome")) == ["+"]
 }

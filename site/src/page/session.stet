@@ -15,9 +15,15 @@ pub live market = @country.market(clock.market_weather)
 pub live today = day.forecast(@country, clock.day, clock.wind)
 pub live shortages = day.worst_shortages(@country, clock.day, clock.wind)
 
+// The two sides of "Who gains". Both have the country's `all_sites`, by which the gains are numbered.
 pub live as_it_began = @country.as_it_began()
+pub live with_ruins = @country.with_ruins()
 live today_as_it_began = day.forecast(@as_it_began, clock.day, clock.wind)
-pub live gains = day.gains(@today_as_it_began, @today)
+pub live gains = if @with_ruins == @country {
+  day.gains(@today_as_it_began, @today)
+} else {
+  day.gains(@today_as_it_began, day.forecast(@with_ruins, clock.day, clock.wind))
+}
 
 // ## Changing the country
 
