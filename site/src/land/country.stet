@@ -1,4 +1,5 @@
 // The sites and the lines between them, and the ways in which a student can change them.
+import json { Json }
 import shading { Vec2 }
 import ../rules/grid { Grid, Line, total_cost }
 import ../rules/market { Market }
@@ -20,6 +21,7 @@ pub type Strands = Int where 1 <= it <= most_strands
 
 // A line of one or more strands of copper, between the sites with these numbers.
 pub data Wire { from: Size, to: Size, strands: Strands } where from != to
+pub Wire is Json
 
 pub fn Wire.joins(self, a: Size, b: Size) -> Bool {
   claim result == (min(@from, @to) == min(a, b) and max(@from, @to) == max(a, b))
@@ -238,8 +240,9 @@ pub fn Country.cut(edit self, k: Size) {
   }
 }
 
-// Returns the new site's number.
-pub fn Country.build(edit self, kind: Kind, at: Vec2) -> Size {
+// Returns the new site's number. Unless it's given a name, it gets the next that's free.
+pub fn Country.build(edit self, kind: Kind, at: Vec2, name: Text? = none) -> Size {
+  require @all_sites.all(site => site.name != name)
   claim @wires == old @wires and @first_wires == old @first_wires
   claim if fails {
     identical(self, old self)
@@ -256,7 +259,7 @@ pub fn Country.build(edit self, kind: Kind, at: Vec2) -> Size {
   if at.max(Vec2.zero()).min(island.size) != at { fail Refusal.off_the_map }
   if kind is not :wind | :pylon and not island.is_land(at) { fail Refusal.at_sea }
   if @sites.any(other => (other.at - at).length() < site_spacing) { fail Refusal.too_close }
-  site = Site(names.unused(@all_sites, kind), kind, at)
+  site = Site(name else names.unused(@all_sites, kind), kind, at)
   @sites.push(site)
   @all_sites.push(site)
   @sites.size - 1

@@ -10,15 +10,29 @@ const others: List<Text> = [
   "Lark Lea",
 ]
 
+// At their spacing, the map has no room for enough sites to use up more rounds than this.
+const most_rounds = 33
+
+fn names_of_round(round: Int, kind: Kind) -> List<Text> {
+  choices = if kind == :town { towns } else { others }
+  choices.map(choice => if round == 1 { choice } else { "{choice} {round}" })
+}
+
+pub fn could_be_given(name: Str, kind: Kind) -> Bool {
+  for round in 1..=most_rounds {
+    if names_of_round(round, kind).any(given => given == name) { return true }
+  }
+
+  false
+}
+
 // A name that no site has yet. Once they've all been used, they come round again with a number.
 pub fn unused(sites: [Site], kind: Kind) -> Text {
   claim every site in sites { site.name != result }
 
-  choices = if kind == :town { towns } else { others }
   var round = 1
   loop {
-    for choice in choices {
-      name: Text = if round == 1 { choice } else { "{choice} {round}" }
+    for name in names_of_round(round, kind) {
       if not sites.any(site => site.name == name) { return name }
     }
 

@@ -1,4 +1,5 @@
 // The things that stand on the map, and what each offers or asks of the market.
+import json { Json }
 import shading { Vec2, smoothstep }
 import ../rules/grid { Cost, Junction }
 import ./weather { Weather }
@@ -20,6 +21,10 @@ pub type Units = Int where 0 <= it <= 80
 
 // `size` is a town's peak demand or a generator's full capacity, and `cost` is for each unit made.
 pub data Site { name: Text, kind: Kind, at: Vec2, size: Units, cost: Cost }
+pub Site is Json
+
+// The dearest that a student can make a generator.
+pub const most_cost = 200
 
 // What a student can change about a site once it's built.
 pub type Setting = size(Units) | cost(Cost)

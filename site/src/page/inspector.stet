@@ -1,6 +1,6 @@
 // Describes what's selected, and has the controls that change it.
 import icons { Icon }
-import ../land/sites { Units }
+import ../land/sites { Units, most_cost }
 import ../rules/grid { Cost }
 import ./draft { Draft }
 import ./labels { PriceTag }
@@ -60,7 +60,7 @@ view SiteCard(j: Size) {
       label="Cost of a unit"
       amount={site.cost}
       shown={dollars(site.cost)}
-      most={200}
+      most={most_cost}
       on.slide={set_cost(value)}
     />
   }
