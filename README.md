@@ -13,11 +13,26 @@ by what one more unit would cost there, and the contours move as the wind and th
 - **Click a site** to see which generator sets its price, and to change its size or its cost. Click
   a line, on the map or on the card of either end, to see what it carries and earns.
 - **Build** towns and generators, **cut** lines, and undo up to 200 steps. There are four maps to
-  start from, one of them bare. Nothing is saved, so the browser asks before a changed map is left.
+  start from, one of them bare.
+- **Come back later,** and the page opens on the map that you left.
 - **Drag along the chart** to set the time, or hold the wind at a calm or a gale. The wheel or a
   pinch zooms the map, and dragging open ground pans it.
 - **From the keyboard,** Tab to a site's label to open its card, or to the ring in the middle of the
   map. There the arrows pan, + and − zoom, and Enter uses the tool.
+
+## Keeping a map
+The browser keeps one map, after each change, undo and redo. The next visit opens on it, with the
+same start to be judged against. The clock, the wind and the zoom begin afresh, with nothing to undo.
+
+- Open tabs don't change each other's maps. The map that was changed last is kept, and a click that
+  changes nothing doesn't count.
+- What's kept is only used if it can be made again from one of the four starts, by moves that a
+  student has. Otherwise the whole island opens, and the page says so. So if a starting map's sites
+  or lines are ever changed in the code, the maps that were kept from it will be refused.
+- The browser only asks before a tab is left if its map was changed there and isn't the one kept, as
+  when it couldn't be stored or another tab's came later. A starting map whose changes have all been
+  undone doesn't count as changed.
+- Closing a tab loses nothing, but a browser that crashes can lose its last minute of changes.
 
 ## What's been decided
 - **Gains and quotes count 24 markets,** one at half past each hour. So a line gets no credit for
@@ -81,6 +96,10 @@ and doesn't affect the prices.
   in its price, and a generator never loses by a rise or gains by a fall.
 - The saving that's quoted for other lines is exactly what they'd add to that day's saving.
 
+**A kept map** (land/kept.stet), if it's accepted, has exactly the sites, ruins, lines and first lines
+that were written down. That's checked on every reading, and the proof is that the check misses none
+of them. Like any map, it keeps the rules above.
+
 **The bar's words** (page/words.stet) tell of a blackout exactly when some demand is unmet, and give
 the total.
 
@@ -110,6 +129,9 @@ allows.
   contours, pulses, sites, wind and alarms, and the tests in site/src/page read the words.
 - The weather, the hours at which a forecast looks at it, and just how much a town wants or a farm
   offers in it.
+- Every map that a student makes is stored, and accepted again. One that they couldn't have made is
+  refused, but a name such as "Ashby 30" passes without a check that the land has room for all the
+  towns that would have come before it.
 - Where a site may be built, which site or line the pointer picks, upkeep, undoing, and asking
   before the page is left.
 - The keyboard can open every line, use the tools, and get the quotes that a drag does.
@@ -123,7 +145,7 @@ It's all in site/src. rules/ is the market, in whole numbers, and market.stet is
 land/ has the island, its weather and its sites, scene/ draws them, and page/ has the state and the
 controls.
 
-The page uses Stet's look, data table, gestures, undo, icons, shortcuts, toasts and tooltips. It
+The page uses Stet's look, data table, gestures, undo, storage slot, icons, shortcuts, toasts and tooltips. It
 leaves out zoomable, since the GPU draws the map again at each zoom and a drag may be a new line;
 combobox, since a plain select is enough for a few dozen sites; panes, since the side panel has no
 use for more room; and dialog, since every change can be undone.

@@ -7,18 +7,21 @@ import ../land/day
 import ../land/maps { Start }
 import ../land/sites { Setting }
 import ./clock
+import ./keeper
 
-pub var country = Start.island.country()
+pub var country = keeper.opening_map()
 var history = History<Country>.new(max_steps: 200)
 
 pub live market = @country.market(clock.market_weather)
 pub live today = day.forecast(@country, clock.day, clock.wind)
 pub live shortages = day.worst_shortages(@country, clock.day, clock.wind)
 
-// The two sides of "Who gains". Both have the country's `all_sites`, by which the gains are numbered.
+// The two sides of "Who gains". Both have the country's `all_sites`, by which the gains are
+// numbered.
 pub live as_it_began = @country.as_it_began()
 pub live with_ruins = @country.with_ruins()
 live today_as_it_began = day.forecast(@as_it_began, clock.day, clock.wind)
+
 pub live gains = if @with_ruins == @country {
   day.gains(@today_as_it_began, @today)
 } else {
@@ -33,21 +36,26 @@ var adjusting: (Size, Setting)? = none
 pub live can_undo = @history.can_undo()
 pub live can_redo = @history.can_redo()
 
-// Nothing is saved, so the map and its history go with the page.
+// A tab that has been undone all the way to a starting map has nothing of the student's.
+live is_changed = @can_undo or (@can_redo and Start.all.all(start => start.country() != @country))
+live would_be_lost = @is_changed and not keeper.is_kept(@country)
+
 task guard_work {
-  run while @can_undo or @can_redo
+  run while @would_be_lost
 
   await router.ask_before_leaving("Leave, and lose your changes to the map?")
 }
 
 // Makes a change as one step that can be undone. If it's refused, this says why and returns false.
 pub fn change(make: fn(edit Country) fails Refusal) -> Bool {
+  before = copy @country
   @history.change(edit @country, make) catch refusal {
     toasts.show(explain(refusal), kind: :warning)
     return false
   }
 
   @adjusting = none
+  if @country != before { keeper.keep(@country) }
   true
 }
 
@@ -59,14 +67,15 @@ pub fn adjust(j: Size, setting: Setting) {
   if not is_same_slider { @history.record(@country) }
   @adjusting = (j, setting)
   @country.adjust(j, setting)
+  keeper.keep(@country)
 }
 
 pub fn undo() {
-  @history.undo(edit @country)
+  if @history.undo(edit @country) { keeper.keep(@country) }
   @adjusting = none
 }
 
 pub fn redo() {
-  @history.redo(edit @country)
+  if @history.redo(edit @country) { keeper.keep(@country) }
   @adjusting = none
 }
