@@ -1,6 +1,9 @@
 import shading { Vec2, vec2 }
 import test_tabs { BoundingBox, BrowserTab, css, wait }
-import ./steps { canvas, click_at, drag, hold_line, open_page, pixel_of, place_of, point_at }
+import ./steps {
+  canvas, click_at, drag, fit_window, hold_line, is_inside, open_page, pixel_of, place_of, point_at,
+  windows,
+}
 
 with test_tabs
 
@@ -41,14 +44,6 @@ test "a shortage of one unit shows in the bar, at its town, on its card and in t
   expect tab.count(css(".hour:nth-child(19) .part-unmet")) == 0
 }
 
-// A desktop's, two phones' held upright, two on their sides, and a wide and shallow one.
-const windows = [(1280, 780), (390, 800), (320, 568), (667, 375), (844, 390), (1280, 500)]
-
-fn is_inside(inner: BoundingBox, outer: BoundingBox) -> Bool {
-  outer.x <= inner.x <= outer.x + outer.width - inner.width
-    and outer.y <= inner.y <= outer.y + outer.height - inner.height
-}
-
 // The towns have no lines, so at 16:00 each lacks all of the 15 units that it wants.
 fn open_dark_towns(places: [Vec2]) -> BrowserTab {
   tab = open_page()
@@ -60,11 +55,6 @@ fn open_dark_towns(places: [Vec2]) -> BrowserTab {
   }
 
   tab
-}
-
-fn fit_window(tab: BrowserTab, width: Int, height: Int) {
-  tab.resize(width, height)
-  wait(200ms)
 }
 
 test "in any window, each town that goes short has its whole tag on the map, even on the coast" {

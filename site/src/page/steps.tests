@@ -1,6 +1,6 @@
 // Steps that the page's tests share.
 import shading { Vec2 }
-import test_tabs { BrowserTab, css, open_blank_tab, wait }
+import test_tabs { BoundingBox, BrowserTab, css, open_blank_tab, wait }
 import ../land/country { Country }
 import ../land/maps { Start }
 import ../land/weather { Weather, Wind }
@@ -19,6 +19,22 @@ pub fn open_page() -> BrowserTab {
   // Asking for a size is what moves a test to a real browser.
   expect tab.bounding_box(canvas).width > 800
   tab
+}
+
+// A desktop's, a small laptop's, two phones' held upright, two on their sides, and a wide and
+// shallow one.
+pub const windows = [
+  (1280, 780), (1024, 600), (390, 800), (320, 568), (667, 375), (844, 390), (1280, 500),
+]
+
+pub fn is_inside(inner: BoundingBox, outer: BoundingBox) -> Bool {
+  outer.x <= inner.x <= outer.x + outer.width - inner.width
+    and outer.y <= inner.y <= outer.y + outer.height - inner.height
+}
+
+pub fn fit_window(tab: BrowserTab, width: Int, height: Int) {
+  tab.resize(width, height)
+  wait(200ms)
 }
 
 pub fn place_of(name: Str) -> Vec2 {
