@@ -2,7 +2,9 @@ import shading { Vec2, vec2 }
 import test_tabs { BrowserTab, css, open_blank_tab, wait }
 import ../scene/tokens
 import ../land/maps { Start }
-import ./steps { canvas, click_at, fit_window, label, open_page, pixel_of, place_of, point_at }
+import ./steps {
+  canvas, click_at, drag, fit_window, label, open_page, pixel_of, place_of, point_at, windows,
+}
 
 with test_tabs
 
@@ -130,4 +132,20 @@ test "resizing the window keeps a zoom on West Gap" {
   (later_middle, later_zoom) = view_of(tab)
   expect zoom > 1.2 and (later_zoom - zoom).abs() < 0.01
   expect (middle - vec2(80, 50)).length() > 2 and (later_middle - middle).length() < 0.2
+}
+
+test "through windows of every size, the map keeps its middle and its zoom" {
+  set_time_limit(2m)
+  tab = open_page()
+  drag(tab, vec2(70, 88), vec2(70, 88) + each(vec2(0, 0), vec2(60, -70)))
+  point_at(tab, vec2(30, 20))
+  for _ in 0..each(0, 2, 8) { tab.scroll_by(canvas, 0, -300) }
+  (middle, zoom) = view_of(tab)
+  for (width, height) in windows.reversed() {
+    fit_window(tab, width, height)
+
+    // A label is placed to the nearest pixel, and on the smallest map that's most of a mile.
+    (later_middle, later_zoom) = view_of(tab)
+    expect (later_middle - middle).length() < 1 and (later_zoom / zoom - 1).abs() < 0.01
+  }
 }
