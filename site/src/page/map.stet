@@ -67,7 +67,7 @@ task play {
 fn fit_to(canvas: HTMLCanvasElement) {
   graphics.resize_to_display(canvas)
   (width, height) = (F64(canvas.client_width), F64(canvas.client_height))
-  if (width, height) != (@camera.width, @camera.height) { @camera = Camera(width, height) }
+  if (width, height) != (@camera.width, @camera.height) { @camera.resize(width, height) }
 }
 
 // A drag goes on past the canvas's edge, where nothing of the map can be seen to point at.

@@ -125,20 +125,19 @@ fn view_of(tab: BrowserTab) -> (Vec2, F64) {
 
 test "resizing the window keeps a zoom on West Gap" {
   tab = open_page()
-  point_at(tab, place_of("West Gap"))
+  drag(tab, vec2(70, 88), vec2(70, 88) + vec2(80, 50) - place_of("West Gap"))
   tab.scroll_by(canvas, 0, -300)
   (middle, zoom) = view_of(tab)
   fit_window(tab, 1280, 700)
   (later_middle, later_zoom) = view_of(tab)
   expect zoom > 1.2 and (later_zoom - zoom).abs() < 0.01
-  expect (middle - vec2(80, 50)).length() > 2 and (later_middle - middle).length() < 0.2
+  expect (middle - place_of("West Gap")).length() < 0.5 and (later_middle - middle).length() < 0.2
 }
 
 test "through windows of every size, the map keeps its middle and its zoom" {
   set_time_limit(2m)
   tab = open_page()
   drag(tab, vec2(70, 88), vec2(70, 88) + each(vec2(0, 0), vec2(60, -70)))
-  point_at(tab, vec2(30, 20))
   for _ in 0..each(0, 2, 8) { tab.scroll_by(canvas, 0, -300) }
   (middle, zoom) = view_of(tab)
   for (width, height) in windows.reversed() {

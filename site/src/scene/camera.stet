@@ -7,17 +7,30 @@ const most_zoom = 4.0
 
 pub data Camera { width: F64, height: F64, placement: Placement }
 
+fn fitting_scale(width: F64, height: F64) -> F64 {
+  size = island.size.to_f64()
+  max(min(width / size.x, height / size.y), 0.1)
+}
+
 // Shows the whole island, in the middle of the window.
 pub fn Camera.new(width: F64, height: F64) -> Camera {
   size = island.size.to_f64()
-  scale = max(min(width / size.x, height / size.y), 0.1)
+  scale = fitting_scale(width, height)
   placement = Placement { x: (width - size.x * scale) / 2, y: (height - size.y * scale) / 2, scale }
   Camera { width, height, placement }
 }
 
+// Keeps the place that's in the middle, and the zoom as a multiple of the one that fits the island.
+pub fn Camera.resize(edit self, width: F64, height: F64) {
+  (east, south) = @placement.point_under(@width / 2, @height / 2)
+  scale = @placement.scale / fitting_scale(@width, @height) * fitting_scale(width, height)
+  @placement = Placement { x: width / 2 - east * scale, y: height / 2 - south * scale, scale }
+  (@width, @height) = (width, height)
+}
+
 // Pans and zooms, but keeps the middle of the window on the map, so that the island can't be lost.
 pub fn Camera.follow(edit self, motion: Motion) {
-  least = Camera(@width, @height).placement.scale
+  least = fitting_scale(@width, @height)
   @placement.follow(motion, min_scale: least, max_scale: least * most_zoom)
   size = island.size.to_f64() * @placement.scale
   @placement.x = @placement.x.clamp(@width / 2 - size.x, @width / 2)

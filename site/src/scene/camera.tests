@@ -24,3 +24,13 @@ test "a place is in sight until its whole radius has passed an edge" {
     at => camera.shows(at, 4) and not camera.shows(at, 2)
   )
 }
+
+test "a view comes back from any sizes of window, even one with no room" (sizes: List<(u16, u16)>) {
+  var camera = Camera(800, 500)
+  camera.follow(Motion { x: 200, y: 100, scale: 2 })
+  for (width, height) in sizes { camera.resize(F64(width), F64(height)) }
+  camera.resize(0, 0)
+  camera.resize(320, 600)
+  expect (camera.to_map(160, 300) - vec2(60, 35)).length() < 0.001
+  expect (camera.pixels_per_mile() - 4).abs() < 0.001
+}
