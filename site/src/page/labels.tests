@@ -173,3 +173,10 @@ test "in any window, the notice that there's no GPU is clear of the labels and t
     tab.point_at(canvas, map.width / 2, notice.y + notice.height / 2 - map.y)
   }
 }
+
+test "on a small laptop, the advice doesn't cover Little Holm's price" {
+  tab = open_page()
+  fit_window(tab, 1024, 600)
+  price = tab.bounding_box(css(".site[aria-label^='Little Holm,']"))
+  expect not tab.bounding_box(css(".advice")).overlaps(price)
+}
