@@ -1,5 +1,6 @@
 import shading { Vec2, vec2 }
 import test_tabs { BoundingBox, BrowserTab, css, wait }
+import ../land/maps { Start }
 import ./steps {
   canvas, click_at, drag, fit_window, hold_line, is_inside, open_page, pixel_of, place_of, point_at,
   windows,
@@ -179,4 +180,24 @@ test "on a small laptop, the advice doesn't cover Little Holm's price" {
   fit_window(tab, 1024, 600)
   price = tab.bounding_box(css(".site[aria-label^='Little Holm,']"))
   expect not tab.bounding_box(css(".advice")).overlaps(price)
+}
+
+test "in any window, any advice is whole, and leaves every label of a starting map in sight" {
+  set_time_limit(2m)
+  (width, height) = each(windows[..] + [(810, 600)])
+  tab = open_page()
+  fit_window(tab, width, height)
+  map = tab.bounding_box(canvas)
+  for start in [Start.island, Start.two_towns, Start.unwired] {
+    tab.click(start.label)
+    for tool in ["Cut", "Nuclear station", "Aim at the map", "String copper"] {
+      tab.press_in(tool, if tool == "Aim at the map" { "shift" } else { "enter" })
+      (advice, now) = (tab.bounding_box(css(".advice")), tab.bounding_box(canvas))
+      expect tab.bounding_boxes(css(".site"))
+        .all(label => not label.overlaps(advice) and is_inside(label, now))
+
+      // Nor does the map jump as the advice changes.
+      expect is_inside(advice, tab.bounding_box(css(".map"))) and now.height == map.height
+    }
+  }
 }
