@@ -1,14 +1,21 @@
-.map { grid-area: map; position: relative; overflow: clip; isolation: isolate; background: #12263e; user-select: none; }
+.map { grid-area: map; display: grid; grid-template-rows: minmax(0, 1fr) auto; container-type: inline-size; user-select: none; }
+.picture { position: relative; overflow: clip; isolation: isolate; background: #12263e; }
 canvas { position: absolute; inset: 0; width: 100%; height: 100%; touch-action: none; }
 .no-gpu { position: absolute; inset: 0 0 auto; margin: 0; background: #0b1120; font-size: 0.85rem; text-align: center; pointer-events: none; }
 canvas.pointing { cursor: pointer; }
-.advice { position: absolute; inset: auto 0 0.4rem; width: fit-content; margin: 0 auto; padding: 0.1rem 0.7rem; border-radius: 1rem; color: #ffd9b0; background: #0b1120b0; font-size: 0.85rem; pointer-events: none; }
+
+/* It has a strip of its own, with room for the longest advice so that the picture doesn't jump. */
+.advice { display: grid; place-items: center; box-sizing: content-box; min-height: 1lh; margin: 0; padding: 0.1rem 0.4rem; color: #ffd9b0; font-size: 0.85rem; line-height: 1rem; text-align: center; }
 
 .sight { position: absolute; inset: 0; z-index: 3; width: 16px; height: 16px; min-height: 0; margin: auto; padding: 0; border: 2px solid white; border-radius: 50%; box-shadow: 0 0 0 2px #0b1120; opacity: 0; pointer-events: none; }
 .sight:focus { opacity: 1; }
-.keys, .sight:focus ~ .advice { display: none; }
-.sight:focus ~ .advice.keys { display: block; }
+.keys, .map:has(.sight:focus) .advice { display: none; }
+.map:has(.sight:focus) .advice.keys { display: grid; }
 
-@media (max-width: 50rem) {
-  .advice { font-size: 0.7rem; }
+@container (max-width: 36rem) {
+  .advice { font-size: 0.7rem; line-height: 0.875rem; }
+}
+
+@container (max-width: 30rem) {
+  .advice { min-height: 2lh; padding-block: 0; }
 }

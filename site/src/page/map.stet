@@ -129,26 +129,28 @@ view Sight() {
 
 pub view IslandMap() {
   <div class="map">
-    <canvas
-      role="img"
-      class.pointing={tools.hovered is not none}
-      aria-label="A map of an island's power grid, colored by the price of electricity"
-      on.mount={@screen = element}
-      on.pointerdown={press(event)}
-      on.pointermove={move(event)}
-      on.pointerup={lift(event)}
-      on.pointercancel={cancel(event)}
-      on.pointerleave={tools.point(none)}
-      on.wheel.prevent={@camera.follow(gestures.wheel(event, always_zooms: true))}
-    ></canvas>
-    <Sight/>
-    <Labels camera={@camera}/>
+    <div class="picture">
+      <canvas
+        role="img"
+        class.pointing={tools.hovered is not none}
+        aria-label="A map of an island's power grid, colored by the price of electricity"
+        on.mount={@screen = element}
+        on.pointerdown={press(event)}
+        on.pointermove={move(event)}
+        on.pointerup={lift(event)}
+        on.pointercancel={cancel(event)}
+        on.pointerleave={tools.point(none)}
+        on.wheel.prevent={@camera.follow(gestures.wheel(event, always_zooms: true))}
+      ></canvas>
+      <Sight/>
+      <Labels camera={@camera}/>
+      if @has_gpu == false {
+        <p class="no-gpu" role="alert">"The map needs a browser that has WebGPU."</p>
+      }
+    </div>
     <p class="advice">{tools.advice()}</p>
     <p class="advice keys">
       "The arrows move the map, + and − zoom it, and Enter clicks in the ring."
     </p>
-    if @has_gpu == false {
-      <p class="no-gpu" role="alert">"The map needs a browser that has WebGPU."</p>
-    }
   </div>
 }
