@@ -1,5 +1,5 @@
-import test_tabs { css }
-import ./steps { fit_window, is_inside, open_page }
+import test_tabs { BoundingBox, css, open_blank_tab }
+import ./steps { fit_window, is_inside, open_page, windows }
 
 with test_tabs
 
@@ -9,4 +9,19 @@ test "on a small laptop, Undo, Redo and all the tools are in sight" {
   (bar, buttons) = (tab.bounding_box(css(".tools")), tab.bounding_boxes(css(".tools button")))
   expect buttons.size == 13 and buttons.all(button => is_inside(button, bar))
   expect buttons.all(button => buttons.count(other => other.overlaps(button)) == 1)
+}
+
+test "in any window, by mouse or by finger, Undo and Redo show without scrolling" {
+  set_time_limit(2m)
+  tab = open_blank_tab()
+  if each(true, false) { tab.add_touch_screen() }
+  tab.set_frame_rate(10)
+  tab.visit("/")
+  for (width, height) in windows[..] + List.filled_by(9, k => (900, 400 + k * 50)) {
+    fit_window(tab, width, height)
+    window = BoundingBox { x: 0, y: 0, width: F64(width), height: F64(height) }
+    for button in [tab.bounding_box("Undo"), tab.bounding_box("Redo")] {
+      expect is_inside(button, tab.bounding_box(css(".tools"))) and is_inside(button, window)
+    }
+  }
 }
