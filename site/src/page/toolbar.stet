@@ -26,25 +26,26 @@ pub view Toolbar() {
     for kind in Kind.all {
       <ToolButton tool={:build(kind)} icon={icon_of(kind)} label={kind.label}/>
     }
-    <hr/>
-    <button
-      class="ghost icon"
-      aria-label="Undo"
-      data-tip="Undo"
-      disabled={not session.can_undo}
-      on.click={session.undo()}
-    >
-      <Icon name={icons.undo_2}/>
-    </button>
-    <button
-      class="ghost icon"
-      aria-label="Redo"
-      data-tip="Redo"
-      disabled={not session.can_redo}
-      on.click={session.redo()}
-    >
-      <Icon name={icons.redo_2}/>
-    </button>
+    <div class="history">
+      <button
+        class="ghost icon"
+        aria-label="Undo"
+        data-tip="Undo"
+        disabled={not session.can_undo}
+        on.click={session.undo()}
+      >
+        <Icon name={icons.undo_2}/>
+      </button>
+      <button
+        class="ghost icon"
+        aria-label="Redo"
+        data-tip="Redo"
+        disabled={not session.can_redo}
+        on.click={session.redo()}
+      >
+        <Icon name={icons.redo_2}/>
+      </button>
+    </div>
   </div>
 }
 
