@@ -201,3 +201,12 @@ test "in any window, any advice is whole, and leaves every label of a starting m
     }
   }
 }
+
+test "on a small laptop and a phone, the two sites that the advice names have their names" {
+  tab = open_page()
+  for (width, height) in [(1024, 600), (390, 800)] {
+    fit_window(tab, width, height)
+    expect tab.has_text(css(".advice"), "Drag from Tarn to Southsea")
+    expect tab.texts(css(".name")) == ["Tarn", "Southsea"]
+  }
+}
