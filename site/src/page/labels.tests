@@ -210,3 +210,21 @@ test "on a small laptop and a phone, the two sites that the advice names have th
     expect tab.texts(css(".name")) == ["Tarn", "Southsea"]
   }
 }
+
+test "in any window, every site that the advice names is named on the map, and no more on a small one" {
+  set_time_limit(2m)
+  (width, height) = each(windows)
+  tab = open_page()
+  fit_window(tab, width, height)
+  everyone = Start.island.country().sites.map(site => site.name)
+  for step in ["String copper", "Cut", "String copper", "Two towns", "Undo"] {
+    tab.click(step)
+    advised = everyone.filter(name => tab.has_text(css(".advice"), name))
+    expect advised.size == if step is "Cut" | "Two towns" { 0 } else { 2 }
+    if width == 1280 and height == 780 {
+      expect advised.all(name => tab.texts(css(".name")).has(name))
+    } else {
+      expect tab.texts(css(".name")) == advised
+    }
+  }
+}
