@@ -11,7 +11,8 @@ import ./tags { Room, Spot }
 import ./tools
 import ./words { dollars }
 
-// With less room than this the names would overlap, so only the prices are shown.
+// With less room than this the names would overlap, so only the prices are shown, and any
+// names that are in the advice.
 const least_pixels_per_mile_for_names = 4.2
 
 pub view Labels(camera: Camera) {
@@ -27,6 +28,7 @@ pub view Labels(camera: Camera) {
         site={site}
         price={session.market.price(j)}
         gain={session.gains.junctions[session.country.number_among_all(j)]}
+        is_suggested={tools.is_suggested(j)}
         on.choose={selection.select(:site(j))}
       />
     }
@@ -59,12 +61,12 @@ fn beside(from: Vec2, to: Vec2) -> Vec2 {
 }
 
 // The pointer goes through a label to the map, but the keyboard can press it.
-view SiteLabel(camera: Camera, site: Site, price: Int, gain: Int, on.choose) {
+view SiteLabel(camera: Camera, site: Site, price: Int, gain: Int, is_suggested: Bool, on.choose) {
   edge = vec2(0, tokens.radius(site) + 0.3)
 
   <Pin camera={camera} at={site.at + edge}>
     <button class="plain site" aria-label="{site.name}, {dollars(price)}" on.click={on.choose()}>
-      <PriceTag price={price}/><span class="name">{site.name}</span>
+      <PriceTag price={price}/><span class="name" class.suggested={is_suggested}>{site.name}</span>
     </button>
   </Pin>
   if gain != 0 {

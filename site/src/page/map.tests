@@ -59,9 +59,9 @@ test "the keyboard can zoom in, which is how a small map shows its names" {
   tab = open_page()
   tab.resize(1280, 560)
   wait(200ms)
-  expect not tab.is_visible(css(".name", text: "Tarn"))
+  expect not tab.is_visible(css(".name", text: "Norwick"))
   tab.press_in(sight, "+")
-  expect tab.is_visible(css(".name", text: "Tarn"))
+  expect tab.is_visible(css(".name", text: "Norwick"))
 }
 
 // From the middle of the map, an arrow moves ten pixels. These lead to a site, a line, open ground

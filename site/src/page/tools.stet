@@ -108,6 +108,11 @@ fn find_suggestion(country: Country) -> Draft? {
   Draft { from: try country.site_named("Tarn"), to: :site(try country.site_named("Southsea")) }
 }
 
+// Whether the advice names this site.
+pub fn is_suggested(j: Size) -> Bool {
+  @suggestion is some(line) and (line.from == j or line.to == :site(j))
+}
+
 pub fn advice() -> Text {
   match @tool {
     :string if @suggestion is not none =>
