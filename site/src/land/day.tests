@@ -1,4 +1,5 @@
 import ./maps { Start }
+import ./sites { Units }
 
 test "a forecast follows the hours, and adds up each kind of generator" {
   country = Start.island.country()
@@ -22,4 +23,20 @@ test "another strand never makes the day dearer for the island" (
   if a % 5 == b % 5 { return }
   country.string(a % 5, b % 5) catch :line_at_most { return }
   expect gains(before, forecast(country, day, wind)).saving >= 0
+}
+
+test "an hour's worst shortage is the most that any of its twelve markets leaves unmet" (
+  gas: Units,
+  day: u8,
+  wind: Wind,
+) {
+  set_time_limit(2m)
+  var country = Start.two_towns.country()
+  country.adjust(4, :size(gas))
+  unmet = List.filled_by(288, k => {
+    country.market(Weather.new(F32(Int(day) * 288 + k) / 12, wind: wind)).plan.unmet.sum()
+  })
+
+  expect worst_shortages(country, day, wind)
+    == List.filled_by(24, hour => unmet[hour * 12..hour * 12 + 12].max() else 0)
 }

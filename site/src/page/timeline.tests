@@ -2,7 +2,7 @@ import test_tabs { css, wait }
 import ../land/country { Country }
 import ../land/maps { Start }
 import ../land/weather { Weather, Wind }
-import ./steps { amounts, drag, go_to_tomorrow, label, open_page, place_of }
+import ./steps { amounts, drag, go_to_tomorrow, label, open_card, open_page, place_of }
 
 with test_tabs
 
@@ -125,4 +125,21 @@ test "an hour of the chart is red just when one of its markets goes short" {
       expect parts.map(part => tab.count(part) == 1) == worst.map(units => units > 0)
     }
   }
+}
+
+test "the chart is red in an hour whose only shortage is on the hour" {
+  tab = open_page()
+  tab.click("Calm")
+  open_card(tab, "Saltmarsh")
+  tab.type("Capacity", "46")
+  tab.type("Time of day", "1260")
+  expect tab.is_visible("Day 1, 21:00") and tab.has_text(css(".supply"), "Blackout: 1 of")
+  for minute in 1265..1320 by 5 {
+    tab.type("Time of day", "{minute}")
+    expect tab.count(css(".supply.short")) == 0
+  }
+
+  hours = List.filled_by(24, hour => hour)
+  expect hours.filter(hour => tab.count(css(".hour:nth-child({hour + 1}) .part-unmet")) == 1)
+    == [17, 18, 19, 20, 21]
 }
