@@ -8,6 +8,7 @@ dt, dd { margin: 0; color: inherit; font: inherit; font-variant-numeric: tabular
 
 .parties :global(:is(div, table, tr, td, th)) { background: var(--background); }
 .parties :global(:is(td, th)) { height: auto; padding: 0.12rem 0.3rem; font-size: 0.8rem; }
+.parties :global(td) { white-space: normal; }
 
 /* The background is a bar, whose length is the size of the gain. */
 .gain { display: block; padding: 0 0.25rem; background: linear-gradient(#17603f, #17603f) right no-repeat; }

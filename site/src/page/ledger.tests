@@ -6,8 +6,8 @@ import ../land/maps { Start }
 import ../land/sites { Units }
 import ../land/weather { Wind }
 import ./steps {
-  amounts, click_at, demolish, drag, go_to_tomorrow, island_with, open_card, open_page, place_of,
-  string, takings,
+  amounts, click_at, demolish, drag, fit_window, go_to_tomorrow, island_with, open_card, open_page,
+  place_of, string, takings,
 }
 
 with test_tabs
@@ -241,4 +241,14 @@ test "a ruin's ground can be built on, and its loss still counts" {
   expect totals[0] == 0 and totals[1].abs() < 7 * 18
   expect rows(tab) == ["Fox Hill gas +$32,400", "Saltmarsh gas, demolished −$32,400"]
   expect tab.texts(css(".outcome")) == ["+"]
+}
+
+test "the mark on a demolished generator can be read in full" {
+  tab = open_page()
+  for name in ["Saltmarsh", "Dogger Shoal", "Sealsand"] { demolish(tab, name) }
+  expect rows(tab).count(row => row.contains("demolished")) == 3
+  for (width, height) in [(1280, 780), (320, 568)] {
+    fit_window(tab, width, height)
+    expect not tab.overflows_horizontally(css("td, td *"))
+  }
 }
