@@ -2,7 +2,6 @@
 // and cheapest prices then. On top of it is the worst shortage at any time in the hour.
 import ../land/day
 import ../land/sites { Kind }
-import ../rules/market { Market }
 import ./labels { price_color }
 import ./session
 
@@ -13,6 +12,10 @@ pub view DayChart() {
     24,
     hour => session.today.hours[hour].plan.outputs.sum() + session.shortages[hour],
   )
+
+  // The forecast has the ruins too, which make nothing and whose prices aren't the map's.
+  live standing =
+    List.filled_by(session.country.sites.size, j => session.country.number_among_all(j))
   live most = max(@heights.max() else 0, 1)
 
   <div class="chart" role="img" aria-label="Today's supply and prices, hour by hour">
@@ -22,7 +25,7 @@ pub view DayChart() {
           for kind in generators {
             <div
               class="part-{kind.name}"
-              style.height="{F64(day.made_by(kind, session.country, market)) * 100 / F64(@most)}%"
+              style.height="{F64(day.made_by(kind, session.today.country, market)) * 100 / F64(@most)}%"
             ></div>
           }
           if session.shortages[hour] > 0 {
@@ -32,7 +35,7 @@ pub view DayChart() {
             ></div>
           }
         </div>
-        <PriceRange market={market}/>
+        <PriceRange prices={@standing.map(j => Int(market.price(j)))}/>
         <small>
           if hour % 3 == 0 { "{hour.zero_pad(2)}:00" }
         </small>
@@ -41,9 +44,7 @@ pub view DayChart() {
   </div>
 }
 
-view PriceRange(market: Market) {
-  prices = market.offers.map(offer => offer.price)
-
+view PriceRange(prices: List<Int>) {
   for i, price in [prices.max(), prices.min()].filter_map(found => found) key i {
     color = price_color(price)
     <div class="price" style.background-color="rgb({color.r} {color.g} {color.b})">"${price}"</div>

@@ -97,7 +97,9 @@ view Slider(label: Str, amount: Int, shown: Str, most: Int, on.slide: Int) {
 view Joiner(j: Size) {
   var other = ""
   live target = session.country.site_named(@other)
-  live quote = @target.map(to => Draft { from: j, to: :site(to) }.quote(session.today)) else none
+  live quote = @target.map(
+    to => Draft { from: j, to: :site(to) }.quote(session.country, session.today)
+  ) else none
 
   fn join() {
     to = @target else return

@@ -13,20 +13,15 @@ pub var country = keeper.opening_map()
 var history = History<Country>.new(max_steps: 200)
 
 pub live market = @country.market(clock.market_weather)
-pub live today = day.forecast(@country, clock.day, clock.wind)
 pub live shortages = day.worst_shortages(@country, clock.day, clock.wind)
 
-// The two sides of "Who gains". Both have the country's `all_sites`, by which the gains are
-// numbered.
+// The two sides of "Who gains". Their sites, and so the forecasts' and the gains', are numbered as
+// in the country's `all_sites`.
 pub live as_it_began = @country.as_it_began()
 pub live with_ruins = @country.with_ruins()
+pub live today = day.forecast(@with_ruins, clock.day, clock.wind)
 live today_as_it_began = day.forecast(@as_it_began, clock.day, clock.wind)
-
-pub live gains = if @with_ruins == @country {
-  day.gains(@today_as_it_began, @today)
-} else {
-  day.gains(@today_as_it_began, day.forecast(@with_ruins, clock.day, clock.wind))
-}
+pub live gains = day.gains(@today_as_it_began, @today)
 
 // ## Changing the country
 

@@ -2,7 +2,7 @@ import test_tabs { css, wait }
 import ../land/country { Country }
 import ../land/maps { Start }
 import ../land/weather { Weather, Wind }
-import ./steps { amounts, drag, go_to_tomorrow, label, open_card, open_page, place_of }
+import ./steps { amounts, demolish, drag, go_to_tomorrow, label, open_card, open_page, place_of }
 
 with test_tabs
 
@@ -142,4 +142,25 @@ test "the chart is red in an hour whose only shortage is on the hour" {
   hours = List.filled_by(24, hour => hour)
   expect hours.filter(hour => tab.count(css(".hour:nth-child({hour + 1}) .part-unmet")) == 1)
     == [17, 18, 19, 20, 21]
+}
+
+// Cut off, the pylon's price would be $300 all day, and the wind farm's $0.
+test "the chart leaves out what's been demolished" {
+  tab = open_page()
+  tab.click("Gale")
+  var country = Start.island.country()
+  for name in ["Crow Cross", "Gale Head", "Skua Moor"] {
+    demolish(tab, name)
+    country.demolish(country.site_named(name) else panic("no such site"))
+  }
+
+  hours = List.filled_by(24, hour => country.market(Weather.new(0.5 + F32(hour), wind: :gale)))
+  prices = hours.map(market => market.offers.map(offer => Int(offer.price)).sorted())
+  expect amounts(tab, ".chart .price") == prices.flat_map(all => [all[16], all[0]])
+
+  // At 19:30 the nuclear station makes 35 and the gas station 45.
+  wait(1s)
+  nuclear = tab.bounding_box(css(".hour:nth-child(20) .part-nuclear")).height
+  gas = tab.bounding_box(css(".hour:nth-child(20) .part-gas")).height
+  expect (nuclear / gas - 35.0 / 45.0).abs() < 0.02
 }

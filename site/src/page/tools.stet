@@ -67,7 +67,7 @@ fn find_draft(country: Country, start: Text?, seen: Pointer?) -> Draft? {
   Draft.toward(country, try country.site_named(try start), try seen?.at)
 }
 
-pub live quote = @draft.map(dragged => dragged.quote(session.today)) else none
+pub live quote = @draft.map(dragged => dragged.quote(session.country, session.today)) else none
 
 // ## What the map shows of all this
 

@@ -3,8 +3,8 @@ import test_tabs { css }
 import ../land/island
 import ../land/weather { Wind }
 import ./steps {
-  amounts, click_at, drag, go_to_tomorrow, hold_line, island_with, label, open_page, place_of,
-  takings,
+  amounts, click_at, demolish, drag, go_to_tomorrow, hold_line, island_with, label, open_page,
+  place_of, takings,
 }
 import ./words { dollars }
 
@@ -137,4 +137,11 @@ test "a line is strung if it's let go inside any edge of the map, and dropped if
   expect tab.is_disabled("Undo")
   drag(tab, place_of("West Gap") + pan, edge - outward * 4)
   expect tab.is_enabled("Undo")
+}
+
+test "after a demolition, a quote is for just what the line wins back" {
+  tab = open_page()
+  demolish(tab, "West Gap")
+  hold_line(tab, place_of("Tarn"), place_of("East Gap"))
+  expect tab.texts(css(".quote")) == ["Saves {dollars(84_375 - 50_780)} today, for $3,711"]
 }
