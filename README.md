@@ -16,7 +16,8 @@ by what one more unit would cost there, and the contours move as the wind and th
   start from, one of them bare.
 - **Come back later,** and the page opens on the map that you left.
 - **Drag along the chart** to set the time, or hold the wind at a calm or a gale. The wheel or a
-  pinch zooms the map, and dragging open ground pans it.
+  pinch zooms the map, and dragging open ground pans it. A resized window keeps the place in the
+  middle, and the zoom as a multiple of the one that fits the island.
 - **From the keyboard,** Tab to a site's label to open its card, or to the ring in the middle of the
   map. There the arrows pan, + and − zoom, and Enter uses the tool.
 
@@ -39,19 +40,19 @@ same start to be judged against. The clock, the wind and the zoom begin afresh, 
   ending a blackout that misses the half hour.
 - **Slides of one slider in a row are one step to undo,** however far apart they are.
 - **The number of sites has no limit** but their spacing. On a map packed with towns and stations
-  of the largest size, all joined, an edit takes about ten seconds.
+  of the largest size, all joined, an edit takes about ten seconds, and so does opening the page on
+  it. With a line between every pair of its 182 sites, opening takes two minutes.
 
 ## How it's simplified
 Power can be steered, and lines lose none of it. A generator starts and stops at once, and offers
 its true cost. A unit of unmet demand counts as costing $300, which is more than any generator, and
 that's the price wherever no more can be had. The market is cleared every five minutes of its day.
 
-The chart, the quotes and "Who gains today" use 24 markets, one at half past each hour, but the red
-on the chart is the worst shortage in any of the hour's twelve. Gains compare the student's lines
-with those that the map began with, for the same sites and weather. There a demolished site counts
-as if it still stood, with every strand to it cut and, if it's a town, no demand. A generator that
-loses by that is listed as "demolished". Copper's upkeep is $100 a day for each mile of each strand,
-and doesn't affect the prices.
+The chart uses the same 24 markets as the gains, but its red is the worst shortage in any of the
+hour's twelve. Gains compare the student's lines with those that the map began with, for the same
+sites and weather. There a demolished site counts as a ruin: it still stands, with every strand to it
+cut and, if it's a town, no demand. A generator that loses by that is listed as "demolished".
+Copper's upkeep is $100 a day for each mile of each strand, and doesn't affect the prices.
 
 ## The rules
 ### Proved
@@ -116,11 +117,11 @@ allows.
 
 ### Only tested
 - Unmet demand is always shown, down to one unit: in the bar, in the chart, and by a tag and a red
-  ring at each town in sight that has it. The bar and the tags are tested in six sizes of window,
+  ring at each town in sight that has it. The bar and the tags are tested in seven sizes of window,
   from 320 pixels wide. A tag moves a little to keep clear of another. Where a small map is so
   crowded that it can't, its town has only the ring until the map is zoomed in.
 - The chart's shortages come from a quicker search (rules/shortfall.stet), which is compared with
-  the market on generated grids.
+  the market on generated grids, and each hour's with all twelve of its markets.
 - The gains, the quotes and the chart are for the clock's day and wind, and the gains are against
   the map's first lines. The tests read them back on several days and in each wind.
 - The panel reads the same for a demolished site as for one that's cut off, through later changes.
@@ -134,6 +135,8 @@ allows.
   towns that would have come before it.
 - Where a site may be built, which site or line the pointer picks, upkeep, undoing, and asking
   before the page is left.
+- In each of those windows, Undo and Redo show without scrolling, the advice covers no label, and a
+  resize keeps the view. A small map shows only prices, and the names of the sites in the advice.
 - The keyboard can open every line, use the tools, and get the quotes that a drag does.
 - Towns share a shortage in proportion to their demand, as far as their lines have room. Power
   doesn't go round in circles.
