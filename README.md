@@ -10,10 +10,13 @@ by what one more unit would cost there, and the contours move as the wind and th
 - **Drag from one site to another** to string a strand of copper, which carries 10 units. The panel
   then shows who gains and who loses today. Drag to open ground to plant a pylon, or off the map to
   drop the line.
-- **Click a site** to see which generator sets its price, and to change its size or its cost. Click
-  a line, on the map or on the card of either end, to see what it carries and earns.
+- **Click a site** to see which generator sets its price, and to change its size or its cost. Its
+  card draws the day's prices against the baseline's, and a generator's says whether it pays its way.
+  Click a line, on the map or on the card of either end, to see what it carries and earns.
 - **Build** towns and generators, **cut** lines, and undo up to 200 steps. There are four maps to
   start from, one of them bare.
+- **Judge from here** to compare the next plan with this one, and go **Back to baseline** to try
+  another.
 - **Come back later,** and the page opens on the map that you left.
 - **Drag along the chart** to set the time, or hold the wind at a calm or a gale. The wheel or a
   pinch zooms the map, and dragging open ground pans it. A resized window keeps the place in the
@@ -21,15 +24,39 @@ by what one more unit would cost there, and the contours move as the wind and th
 - **From the keyboard,** Tab to a site's label to open its card, or to the ring in the middle of the
   map. There the arrows pan, + and − zoom, and Enter uses the tool.
 
+## Judging a plan
+"Who gains today" compares the map with a baseline, which at first is its start. It depends only on
+those two maps, the day and the wind.
+
+- Each side has its own lines and generators, and both have today's towns and demand. A new town has
+  no lines on the baseline's side, and a demolished one wants nothing there.
+- Demolishing a site reads as cutting it off and sliding its size to 0. A generator that loses by
+  that is listed as "demolished". A new site never gets the name of one in the baseline.
+- The totals show whenever a line or a generator differs. "The island as a whole" is the saving less
+  the rise in both upkeeps. The rows, the map's + and −, and a line's quoted saving are before upkeep.
+- "Judge from here" makes the map the baseline, and "Back to baseline" puts that map back, with its
+  own towns. Each is one step to undo, and is disabled while the map is its baseline. Only the first,
+  starting again, undo and redo change the baseline.
+
+Upkeep is paid by the day, and affects no price. Copper's is $100 for each mile of each strand, and a
+station's is for each unit of capacity, running or not:
+
+| wind | solar | nuclear | hydro | coal | gas | oil |
+|-|-|-|-|-|-|-|
+| $400 | $200 | $1,200 | $900 | $600 | $300 | $100 |
+
 ## Keeping a map
-The browser keeps one map, after each change, undo and redo. The next visit opens on it, with the
-same start to be judged against. The clock, the wind and the zoom begin afresh, with nothing to undo.
+The browser keeps one map and its baseline, after each change, undo and redo. The next visit opens on
+them. The clock, the wind and the zoom begin afresh, with nothing to undo.
 
 - Open tabs don't change each other's maps. The map that was changed last is kept, and a click that
   changes nothing doesn't count.
-- What's kept is only used if it can be made again from one of the four starts, by moves that a
-  student has. Otherwise the whole island opens, and the page says so. So if a starting map's sites
-  or lines are ever changed in the code, the maps that were kept from it will be refused.
+- What's kept is only used if the baseline can be made again from one of the four starts, and the map
+  from the baseline, by moves that a student has. Otherwise the whole island opens, and the page says
+  so. So if a starting map's sites or lines are ever changed in the code, the maps that were kept from
+  it may be refused.
+- A map that was kept before there were baselines has its start as one. If it has no site left of
+  "No lines yet", it can't be told from one of "Bare land", and gets that.
 - The browser only asks before a tab is left if its map was changed there and isn't the one kept, as
   when it couldn't be stored or another tab's came later. A starting map whose changes have all been
   undone doesn't count as changed.
@@ -38,6 +65,10 @@ same start to be judged against. The clock, the wind and the zoom begin afresh, 
 ## What's been decided
 - **Gains and quotes count 24 markets,** one at half past each hour. So a line gets no credit for
   ending a blackout that misses the half hour.
+- **Maps are compared by what's on them.** A line that's cut and strung again, either way round, is
+  no change. A baseline that's the same as a start goes by that start's name, however it was reached.
+- **A generator with no capacity counts as none,** since it has to read as a demolished one does. So
+  building one and sliding it to 0 shows no totals.
 - **Slides of one slider in a row are one step to undo,** however far apart they are.
 - **The number of sites has no limit** but their spacing. On a map packed with towns and stations
   of the largest size, all joined, an edit takes about ten seconds, and so does opening the page on
@@ -49,10 +80,7 @@ its true cost. A unit of unmet demand counts as costing $300, which is more than
 that's the price wherever no more can be had. The market is cleared every five minutes of its day.
 
 The chart uses the same 24 markets as the gains, but its red is the worst shortage in any of the
-hour's twelve. Gains compare the student's lines with those that the map began with, for the same
-sites and weather. There a demolished site counts as a ruin: it still stands, with every strand to it
-cut and, if it's a town, no demand. A generator that loses by that is listed as "demolished".
-Copper's upkeep is $100 a day for each mile of each strand, and doesn't affect the prices.
+hour's twelve.
 
 ## The rules
 ### Proved
