@@ -92,7 +92,7 @@ test "after any changes, every unit that's wanted is made or unmet" (
 fn account(country: Country, wind: Wind) -> (Int, Int, Int, List<(Vec2, Int)>) {
   (before, after) = (country.as_it_began(), country.with_ruins())
   found = gains(forecast(before, 0, wind), forecast(after, 0, wind))
-  parties = List.filled_by(after.sites.size, j => (after.sites[j].at, found.junctions[j]))
+  parties = after.sites.map(site => (site.at, found.of_site(site.name)))
   (found.saving, after.upkeep() - before.upkeep(), found.lines, parties.filter(it => it.1 != 0))
 }
 

@@ -1,9 +1,9 @@
 // A whole day's markets, worked out in advance.
-import ../rules/gains { Gains, fortune, total_rent }
+import ../rules/gains { Tally, fortune, total_rent }
 import ../rules/grid { total_cost }
 import ../rules/market { Market }
 import ./country { Country }
-import ./sites { Kind }
+import ./sites { Kind, Site }
 import ./weather { Weather, Wind }
 
 // Like many real markets, this one is cleared every five minutes.
@@ -71,31 +71,73 @@ spec fn fortune_until(end: Int, today: Forecast, j: Int) -> Int {
   range_list(0, end).sum(hour => fortune(today.hours[hour], j))
 }
 
-// Who gains over a day from one set of lines in place of another.
+pub fn Forecast.tally(self) -> Tally {
+  claim result.spent == spending(@hours) and result.lines == @hours.sum(total_rent)
+  claim result.junctions.size == @country.sites.size
+  claim every j, total in result.junctions { total == fortune_until(24, self, j) }
+
+  var tally = Tally(@country.sites.size)
+  for hour, market in @hours {
+    invariant tally.spent == spending(@hours[..hour])
+    invariant tally.lines == @hours[..hour].sum(total_rent)
+    invariant tally.junctions.size == @country.sites.size
+    invariant every j, total in tally.junctions { total == fortune_until(hour, self, j) }
+
+    tally.add(market)
+  }
+
+  tally
+}
+
+// ## Comparing two maps
+
+// `saving` is how much less is spent on fuel and blackouts. `sites` has what each site of either
+// map gains by smaller bills or larger profits, by its name, and `lines` is the rise in the lines'
+// rent.
+pub type Gains {
+  pub readonly saving: Int,
+  pub readonly sites: Map<Text, Int>,
+  pub readonly lines: Int,
+}
+  // Whatever is saved goes to someone, and any other gain is someone else's loss.
+  claim @sites.values().sum() + @lines == @saving
+
+pub fn Gains.of_site(self, name: Str) -> Int { @sites.get(name) else 0 }
+
+// How the site of this name fares over the day. One that the map lacks makes and earns nothing.
+spec fn fortune_of(name: Str, today: Forecast) -> Int {
+  j = today.country.site_named(name) else return 0
+  fortune_until(24, today, j)
+}
+
+// The towns that want any power.
+fn customers(today: Forecast) -> List<Site> {
+  today.country.sites.filter(site => site.kind == :town and site.size > 0)
+}
+
+fn are_comparable(a: Forecast, b: Forecast) -> Bool {
+  (ours, theirs) = (customers(a), customers(b))
+  a.day == b.day
+    and a.wind == b.wind
+    and ours.all(town => theirs.has(town))
+    and theirs.all(town => ours.has(town))
+}
+
+// Who gains over a day from one map's lines and generators in place of another's.
 pub fn gains(before: Forecast, after: Forecast) -> Gains {
-  require before.day == after.day and before.wind == after.wind
-  require before.country.sites == after.country.sites
+  require are_comparable(before, after)
   claim result.saving == spending(before.hours) - spending(after.hours)
   claim result.lines == after.hours.sum(total_rent) - before.hours.sum(total_rent)
-  claim result.junctions.size == after.country.sites.size
-  claim every j, gain in result.junctions {
-    gain == fortune_until(24, after, j) - fortune_until(24, before, j)
+  claim every name: Text {
+    result.of_site(name) == fortune_of(name, after) - fortune_of(name, before)
   }
 
-  var total = Gains(after.country.sites.size)
-  for hour, market in after.hours {
-    invariant total.saving == spending(before.hours[..hour]) - spending(after.hours[..hour])
-    invariant total.lines
-      == after.hours[..hour].sum(total_rent) - before.hours[..hour].sum(total_rent)
-    invariant total.junctions.size == after.country.sites.size
-    invariant every j, gain in total.junctions {
-      gain == fortune_until(hour, after, j) - fortune_until(hour, before, j)
-    }
+  (was, now) = (before.tally(), after.tally())
+  var sites = Map<Text, Int>()
+  for j, site in before.country.sites { sites.get_or_insert(site.name, 0) -= was.junctions[j] }
+  for j, site in after.country.sites { sites.get_or_insert(site.name, 0) += now.junctions[j] }
 
-    total.add(before.hours[hour], market)
-  }
-
-  total
+  Gains { saving: was.spent - now.spent, sites, lines: now.lines - was.lines }
 }
 
 // What the same sites would save on the same day, with other lines.
@@ -107,8 +149,7 @@ pub fn Forecast.saving_with(self, rewired: Country) -> Int {
 
 // A quote comes true: once the lines are changed, the day's saving has risen by just that much.
 pub proof fn quotes_come_true(first: Forecast, today: Forecast, rewired: Country) {
-  require first.day == today.day and first.wind == today.wind
-  require first.country.sites == today.country.sites and rewired.sites == today.country.sites
+  require are_comparable(first, today) and rewired.sites == today.country.sites
   claim if gains(first, today) returns was {
     if today.saving_with(rewired) returns quoted {
       if gains(first, forecast(rewired, today.day, today.wind)) returns now {

@@ -40,3 +40,14 @@ test "an hour's worst shortage is the most that any of its twelve markets leaves
   expect worst_shortages(country, day, wind)
     == List.filled_by(24, hour => unmet[hour * 12..hour * 12 + 12].max() else 0)
 }
+
+test "a generator that one side lacks earns nothing there, however the rest are numbered" {
+  whole = Start.island.country()
+  var without = copy whole
+  without.demolish(12)
+  (before, after) = (forecast(whole, 0, :changing), forecast(without, 0, :changing))
+  (lost, won) = (gains(before, after), gains(after, before))
+  expect (lost.saving, lost.lines) == (-95_880, 156_600)
+  expect (lost.of_site("Saltmarsh"), lost.of_site("Kingsmouth")) == (-32_400, -192_900)
+  expect whole.sites.all(site => won.of_site(site.name) == -lost.of_site(site.name))
+}

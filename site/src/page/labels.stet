@@ -27,7 +27,7 @@ pub view Labels(camera: Camera) {
         camera={camera}
         site={site}
         price={session.market.price(j)}
-        gain={session.gains.junctions[session.country.number_among_all(j)]}
+        gain={session.gains.of_site(site.name)}
         is_suggested={tools.is_suggested(j)}
         on.choose={selection.select(:site(j))}
       />

@@ -3,7 +3,7 @@
 import fields
 import extra/data_table { Table }
 import ../land/country { Country }
-import ../rules/gains { Gains }
+import ../land/day { Gains }
 import ./session
 import ./words { dollars, signed_dollars }
 
@@ -14,18 +14,17 @@ live upkeep = session.country.upkeep() - session.as_it_began.upkeep()
 
 // Those whom the change touches.
 fn parties(country: Country, found: Gains) -> List<Party> {
-  require found.junctions.size == country.all_sites.size
   claim result.sum(party => party.gain) == found.saving
 
   var all: List<Party> = [Party { name: "The lines", role: "rent", gain: found.lines }]
-  for j, site in country.all_sites {
-    invariant all.sum(party => party.gain) == found.lines + found.junctions[..j].sum()
-
-    mark = if country.site_named(site.name) is none { ", demolished" } else { "" }
-    all.push(Party { name: site.name, role: "{site.kind.name}{mark}", gain: found.junctions[j] })
-  }
+  for name, gain in found.sites { all.push(Party { name, role: role_of(name, country), gain }) }
 
   all.filter(party => party.gain != 0)
+}
+
+fn role_of(name: Str, country: Country) -> Text {
+  site = country.all_sites.first_where(site => site.name == name) else panic("no such site")
+  "{site.kind.name}{if country.site_named(name) is none { ", demolished" } else { "" }}"
 }
 
 pub view Ledger() {

@@ -15,8 +15,8 @@ var history = History<Country>.new(max_steps: 200)
 pub live market = @country.market(clock.market_weather)
 pub live shortages = day.worst_shortages(@country, clock.day, clock.wind)
 
-// The two sides of "Who gains". Their sites, and so the forecasts' and the gains', are numbered as
-// in the country's `all_sites`.
+// The two sides of "Who gains". Their sites, and so the forecasts', are numbered as in the
+// country's `all_sites`.
 pub live as_it_began = @country.as_it_began()
 pub live with_ruins = @country.with_ruins()
 pub live today = day.forecast(@with_ruins, clock.day, clock.wind)

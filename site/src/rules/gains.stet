@@ -1,18 +1,18 @@
-// Who is better or worse off in one run of markets than in another.
+// How everyone fares over a run of markets, so that one run can be compared with another.
 import ./balance { rent }
 import ./books { Books }
 import ./grid { blackout_price, total_cost }
 import ./market { Market }
 
-// `saving` is how much less is spent on fuel and blackouts. `junctions` has what each gains by
-// smaller bills or larger profits, and `lines` is the rise in the rent of all the lines together.
-pub type Gains {
-  pub readonly saving: Int,
+// `spent` is on fuel and blackouts. `junctions` has each one's profit less its bill, and `lines` is
+// the rent of all the lines together.
+pub type Tally {
+  pub readonly spent: Int,
   pub readonly junctions: List<Int>,
   pub readonly lines: Int,
 }
-  // Whatever is saved goes to someone, and any other gain is someone else's loss.
-  claim @junctions.sum() + @lines == @saving
+  // Whatever is spent comes from someone, and anything else that's paid is someone else's income.
+  claim @junctions.sum() + @lines == -@spent
 
 // How a junction fares in an hour: what it's paid for the units that it makes, less its fuel, the
 // units that it buys, and the harm of those that it goes without.
@@ -31,38 +31,31 @@ pub spec fn total_rent(market: Market) -> Int {
   range_list(0, market.grid.lines.size).sum(k => rent(market, market.plan, k))
 }
 
-pub fn Gains.new(junction_count: Size) -> Gains {
-  claim result.saving == 0 and result.lines == 0
+pub fn Tally.new(junction_count: Size) -> Tally {
+  claim result.spent == 0 and result.lines == 0
   claim result.junctions == List.filled(junction_count, 0)
 
-  Gains { saving: 0, junctions: List.filled(junction_count, 0), lines: 0 }
+  Tally { spent: 0, junctions: List.filled(junction_count, 0), lines: 0 }
 }
 
-// Counts one more hour, as it would have been and as it is.
-pub fn Gains.add(edit self, before: Market, after: Market) {
-  require before.demands.size == @junctions.size and after.demands.size == @junctions.size
-  claim @saving
-    == old @saving + total_cost(before.grid, before.plan) - total_cost(after.grid, after.plan)
-  claim @lines == old @lines + total_rent(after) - total_rent(before)
+// Counts one more hour.
+pub fn Tally.add(edit self, market: Market) {
+  require market.demands.size == @junctions.size
+  claim @spent == old @spent + total_cost(market.grid, market.plan)
+  claim @lines == old @lines + total_rent(market)
   claim @junctions.size == old @junctions.size
-  claim every j, gain in @junctions {
-    gain == (old @junctions)[j] + fortune(after, j) - fortune(before, j)
-  }
+  claim every j, total in @junctions { total == (old @junctions)[j] + fortune(market, j) }
 
-  (was, now) = (Books.of(before), Books.of(after))
+  books = Books.of(market)
   for j in 0..@junctions.size {
     invariant @junctions.sum()
-      == (old @junctions).sum()
-        + was.bills[..j].sum()
-        - now.bills[..j].sum()
-        + now.profits[..j].sum()
-        - was.profits[..j].sum()
+      == (old @junctions).sum() + books.profits[..j].sum() - books.bills[..j].sum()
 
-    @junctions[j] += was.bills[j] - now.bills[j] + now.profits[j] - was.profits[j]
+    @junctions[j] += books.profits[j] - books.bills[j]
   }
 
-  @lines += now.rents.sum() - was.rents.sum()
-  @saving += was.cost - now.cost
+  @lines += books.rents.sum()
+  @spent += books.cost
 }
 
 // With the same generator and demand, a junction gains or loses only by its price. One that only

@@ -17,11 +17,14 @@ fn market_with(limit: Size) -> Market {
 }
 
 test "a wider line helps the wind farm and the city, and hurts the small town and the line's owner" {
-  var gains = Gains(4)
-  gains.add(market_with(10), market_with(50))
-  expect gains.junctions == [30 * 35, 0, -10 * 35, 40 * 25]
-  expect gains.lines == -10 * 60 and gains.saving == 30 * 60 - 20 * 35
+  var narrow = Tally(4), wide = Tally(4)
+  narrow.add(market_with(10))
+  wide.add(market_with(50))
+  expect List.filled_by(4, j => wide.junctions[j] - narrow.junctions[j])
+    == [30 * 35, 0, -10 * 35, 40 * 25]
+  expect wide.lines - narrow.lines == -10 * 60 and narrow.spent - wide.spent == 30 * 60 - 20 * 35
 
-  gains.add(market_with(50), market_with(10))
-  expect gains == Gains(4)
+  narrow.add(market_with(50))
+  wide.add(market_with(10))
+  expect narrow == wide
 }
