@@ -4,17 +4,17 @@ import shading { Vec2, smoothstep }
 import ../rules/grid { Cost, Junction }
 import ./weather { Weather }
 
-// `cost` and `size` are what a new one starts with.
-pub table Kind | label: Str        | cost: Cost | size: Units {
-  pylon        | "Pylon"           | 0          | 0
-  town         | "Town"            | 0          | 20
-  wind         | "Wind farm"       | 0          | 30
-  solar        | "Solar farm"      | 5          | 30
-  nuclear      | "Nuclear station" | 10         | 30
-  hydro        | "Hydro dam"       | 20         | 20
-  coal         | "Coal station"    | 35         | 40
-  gas          | "Gas station"     | 60         | 40
-  oil          | "Oil station"     | 120        | 10
+// `cost` and `size` are what a new one starts with. `upkeep` is a day's, for each unit of capacity.
+pub table Kind | label: Str        | cost: Cost | size: Units | upkeep: Size {
+  pylon        | "Pylon"           | 0          | 0           | 0
+  town         | "Town"            | 0          | 20          | 0
+  wind         | "Wind farm"       | 0          | 30          | 400
+  solar        | "Solar farm"      | 5          | 30          | 200
+  nuclear      | "Nuclear station" | 10         | 30          | 1200
+  hydro        | "Hydro dam"       | 20         | 20          | 900
+  coal         | "Coal station"    | 35         | 40          | 600
+  gas          | "Gas station"     | 60         | 40          | 300
+  oil          | "Oil station"     | 120        | 10          | 100
 }
 
 pub type Units = Int where 0 <= it <= 80
@@ -34,6 +34,13 @@ pub fn Site.new(name: Str, kind: Kind, at: Vec2, size: Units? = none) -> Site {
 }
 
 pub fn Kind.is_generator(self) -> Bool { self is not :pylon | :town }
+
+// In dollars a day, whether it runs or not. It plays no part in the prices.
+pub fn Site.upkeep(self) -> Int {
+  claim result >= 0 and (result > 0) == (@kind.is_generator() and @size > 0)
+
+  Int(@size) * @kind.upkeep
+}
 
 pub fn Site.junction(self, weather: Weather) -> Junction {
   // In any weather a site offers no more than its size, at its own cost. Only the wind and the sun

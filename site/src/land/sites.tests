@@ -12,3 +12,8 @@ test "a wind farm offers nothing in a calm, and nearly all of its size in a gale
   expect farm.junction(Weather.new(hours, wind: :calm)).capacity == 0
   expect farm.junction(Weather.new(hours, wind: :gale)).capacity >= 79
 }
+
+test "each kind has its own upkeep for a unit, and a town or a pylon has none" {
+  expect Kind.all.map(kind => Site("", kind, Vec2.zero(), size: 2).upkeep())
+    == [0, 0, 800, 400, 2400, 1800, 1200, 600, 200]
+}

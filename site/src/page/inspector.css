@@ -6,6 +6,10 @@ small { color: var(--muted-foreground); font-weight: 400; }
 .why { min-height: 3lh; color: #ffd9b0; }
 .worth { color: #ffb873; font-weight: 700; }
 
+.earnings p { display: flex; justify-content: space-between; font-variant-numeric: tabular-nums; }
+.paying { color: #8ff0b8; font-weight: 700; }
+.paying.loss { color: #ff9aa4; }
+
 .slider { display: grid; grid-template-columns: 6rem 1fr 2.4rem; align-items: center; gap: 0.4rem; }
 .slider input { min-width: 0; }
 .slider b { text-align: right; }

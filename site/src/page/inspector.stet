@@ -63,9 +63,21 @@ view SiteCard(j: Size) {
       most={most_cost}
       on.slide={set_cost(value)}
     />
+    <Earnings
+      profit={session.tally.junctions[session.country.number_among_all(j)]}
+      upkeep={site.upkeep()}
+    />
   }
   <Lines j={j}/>
   <Joiner j={j}/>
+}
+
+view Earnings(profit: Int, upkeep: Int) {
+  <div class="earnings">
+    <p><span>"Profit today (sales less fuel)"</span><span>{dollars(profit)}</span></p>
+    <p><span>"Upkeep"</span><span>{dollars(upkeep)}</span></p>
+    <p class="paying" class.loss={profit < upkeep}>{words.paying(profit, upkeep)}</p>
+  </div>
 }
 
 // This reaches a line from the keyboard, or one that's too short or too covered to click.

@@ -1,7 +1,9 @@
 import shading { vec2 }
 import test_tabs { css, open_tab }
 import ../land/maps { Start }
-import ./steps { click_at, drag, hold_line, label, open_page, place_of }
+import ./steps {
+  click_at, demolish, drag, earnings, hold_line, label, open_card, open_page, place_of, takings,
+}
 
 with test_tabs
 
@@ -166,4 +168,33 @@ test "a card's quote stays with its two sites as they're renumbered, and goes wi
   expect tab.has_text(css(".worth"), "today, for $2,062")
   tab.click("Two towns")
   expect tab.count(css(".inspector")) == 0 and tab.browser_messages().is_empty()
+}
+
+test "a generator's card says whether its profit covers its upkeep, and no other card does" {
+  tab = open_tab("/")
+  open_card(tab, "Saltmarsh")
+  expect earnings(tab) == ["$32,400", "$13,500", "It pays its way by $18,900."]
+  expect tab.count(css(".paying.loss")) == 0
+  tab.type("Capacity", "60")
+  expect earnings(tab) == ["$0", "$18,000", "It falls short by $18,000."]
+  expect tab.count(css(".paying.loss")) == 1
+  for name in ["Kingsmouth", "West Gap"] {
+    open_card(tab, name)
+    expect earnings(tab).is_empty()
+  }
+}
+
+test "each generator's profit is its own, in the clock's wind, after the sites are renumbered" {
+  set_time_limit(2m)
+  tab = open_tab("/")
+  demolish(tab, "Skua Moor")
+  tab.click("Gale")
+  var country = Start.island.country()
+  country.demolish(1)
+  profits = takings(country, 0, :gale).sites
+  for j, site in country.sites {
+    if not site.kind.is_generator() { continue }
+    open_card(tab, site.name)
+    expect earnings(tab)[0] == dollars(profits[j])
+  }
 }

@@ -20,6 +20,7 @@ pub live shortages = day.worst_shortages(@country, clock.day, clock.wind)
 pub live as_it_began = @country.as_it_began()
 pub live with_ruins = @country.with_ruins()
 pub live today = day.forecast(@with_ruins, clock.day, clock.wind)
+pub live tally = @today.tally()
 live today_as_it_began = day.forecast(@as_it_began, clock.day, clock.wind)
 pub live gains = day.gains(@today_as_it_began, @today)
 

@@ -135,3 +135,8 @@ pub fn amounts(tab: BrowserTab, selector: Str) -> List<Int> {
       else panic("not an amount")
   )
 }
+
+// What the open card says of a generator's day: its profit, its upkeep, and how those compare.
+pub fn earnings(tab: BrowserTab) -> List<Text> {
+  tab.texts(css(".earnings span:last-child, .paying"))
+}

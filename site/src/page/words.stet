@@ -77,6 +77,12 @@ pub fn why_price(country: Country, market: Market, j: Size) -> Text {
   "One more unit would come from {source.name}, for {price}. No cheaper one is both spare and able to get here."
 }
 
+// Whether a generator's profit for the day covers its upkeep.
+pub fn paying(profit: Int, upkeep: Int) -> Text {
+  if profit < upkeep { return "It falls short by {dollars(upkeep - profit)}." }
+  "It pays its way by {dollars(profit - upkeep)}."
+}
+
 fn units(count: Int) -> Text { count.with_noun("unit", "units") }
 
 // ## One line

@@ -6,6 +6,7 @@ const calm_evening = Weather.new(19, wind: :calm)
 fn headline_of(country: Country) -> Text { headline(country, country.market(calm_evening)) }
 
 expect dollars(12345) == "$12,345" and dollars(-5) == "−$5"
+expect paying(499, 500) == "It falls short by $1." and paying(500, 500) == "It pays its way by $0."
 
 test "the headline says what splits the country" {
   var country = Start.two_towns.country()
