@@ -7,7 +7,7 @@ import ../rules/promises { copper_never_costs_more }
 import ../rules/shortfall { shortfall }
 import ./island
 import ./names
-import ./sites { Kind, Setting, Site }
+import ./sites { Kind, Setting, Site, Units }
 import ./weather { Weather }
 
 pub const units_per_strand = 10
@@ -31,21 +31,24 @@ pub fn Wire.joins(self, a: Size, b: Size) -> Bool {
 
 pub fn Wire.limit(self) -> Size { @strands * units_per_strand }
 
-// `first_wires` are those that the map began with, against which new copper is judged. They may
-// lead to a site that's been demolished, so their ends are numbers in `all_sites`. That has the
-// sites that stand, and among them the ruin of each demolished one that had such a line.
+// A map, and the baseline that it's judged against.
 pub type Country {
   pub readonly sites: List<Site>,
   pub readonly wires: List<Wire>,
-  pub readonly all_sites: List<Site>,
-  pub readonly first_wires: List<Wire>,
+  pub readonly baseline_sites: List<Site>,
+  pub readonly baseline_wires: List<Wire>,
 }
   // The page finds a site by its name, and a line by its ends.
-  claim have_distinct_names(@sites) and have_distinct_names(@all_sites)
-  claim are_sound(@wires, @sites.size) and are_sound(@first_wires, @all_sites.size)
-  // A site that stands is the same on both sides of the comparison.
+  claim have_distinct_names(@sites) and have_distinct_names(@baseline_sites)
+  claim are_sound(@wires, @sites.size) and are_sound(@baseline_wires, @baseline_sites.size)
+  // A name that's on both maps means one site, which only its sliders have changed.
   claim every site in @sites {
-    any other in @all_sites { identical(other, site) }
+    every other in @baseline_sites {
+      site.name != other.name or (site.kind == other.kind and identical(site.at, other.at))
+    }
+  }
+  claim every method except [judge_from_here] {
+    identical(@baseline_sites, old @baseline_sites) and @baseline_wires == old @baseline_wires
   }
 
 fn have_distinct_names(sites: [Site]) -> Bool {
@@ -62,12 +65,13 @@ fn are_sound(wires: [Wire], site_count: Size) -> Bool {
   }
 }
 
+// A new map is its own baseline.
 pub fn Country.new(take sites: List<Site>, wires: [Wire]) -> Country {
   require have_distinct_names(sites) and are_sound(wires, sites.size)
   claim identical(result.sites, old sites) and result.wires == wires
-  claim identical(result.all_sites, old sites) and result.first_wires == wires
+  claim identical(result.baseline_sites, old sites) and result.baseline_wires == wires
 
-  Country { sites, wires, all_sites: sites, first_wires: wires }
+  Country { sites, wires, baseline_sites: sites, baseline_wires: wires }
 }
 
 // The market's junctions and lines have the same numbers as the sites and the wires.
@@ -111,44 +115,11 @@ pub fn Country.miles(self, wire: Wire) -> F32 {
 }
 
 // What the copper costs to keep up, in dollars a day. It plays no part in the prices.
-pub fn Country.upkeep(self) -> Int {
+pub fn Country.copper_upkeep(self) -> Int {
   @wires.sum(wire => wire.strands * (@miles(wire) * upkeep_per_mile).round().to_int_clamped())
 }
 
-// The same sites and their ruins, with the lines that the map began with.
-pub fn Country.as_it_began(self) -> Country {
-  claim identical(result.sites, @all_sites) and result.wires == @first_wires
-
-  Country(@all_sites, @first_wires)
-}
-
-// The same sites and their ruins, with today's lines. It's what is judged against `as_it_began`.
-pub fn Country.with_ruins(self) -> Country {
-  claim identical(result.sites, @all_sites) and identical(result.all_sites, @all_sites)
-  claim result.first_wires == @first_wires and result.wires.size == @wires.size
-  claim every k, wire in @wires {
-    same = result.wires[k]
-    same.strands == wire.strands
-      and identical(@all_sites[same.from], @sites[wire.from])
-      and identical(@all_sites[same.to], @sites[wire.to])
-  }
-
-  wires = @wires.map(wire => Wire {
-    ..wire,
-    from: @number_among_all(wire.from),
-    to: @number_among_all(wire.to),
-  })
-
-  Country { ..self, sites: @all_sites, wires }
-}
-
-// The number in `all_sites` of a site that stands.
-pub fn Country.number_among_all(self, j: Size) -> Size {
-  require j < @sites.size
-  claim result < @all_sites.size and identical(@all_sites[result], @sites[j])
-
-  @all_sites.find_where(site => site.name == @sites[j].name) else panic("every site is listed")
-}
+pub fn Country.station_upkeep(self) -> Int { @sites.sum(site => site.upkeep()) }
 
 pub fn Country.wire_between(self, a: Size, b: Size) -> Size? {
   claim every k, wire in @wires { wire.joins(a, b) == (result == k) }
@@ -162,6 +133,60 @@ pub fn Country.site_named(self, name: Str) -> Size? {
   claim if result is some(j) { j < @sites.size }
 
   @sites.find_where(site => site.name == name)
+}
+
+// ## Its baseline
+
+// The baseline as a map by itself, with its own towns.
+pub fn Country.baseline(self) -> Country {
+  claim identical(result, Country { ..self, sites: @baseline_sites, wires: @baseline_wires })
+
+  Country { ..self, sites: @baseline_sites, wires: @baseline_wires }
+}
+
+// What the map is judged against: the baseline's lines and generators, with today's towns. A
+// demolished town still joins its lines there, but wants nothing. New towns come last, with no
+// lines.
+pub fn Country.baseline_side(self) -> Country {
+  claim result.wires == @baseline_wires and result.sites.size >= @baseline_sites.size
+  claim every j, site in @baseline_sites {
+    if site.kind == :town {
+      identical(result.sites[j], Site { ..site, size: @size_of(site.name) })
+    } else {
+      identical(result.sites[j], site)
+    }
+  }
+
+  claim identical(
+    result.sites[@baseline_sites.size..],
+    @sites.filter(site => site.kind == :town and not is_among(site.name, @baseline_sites)),
+  )
+
+  sites = @baseline_sites.map(site => if site.kind == :town {
+    Site { ..site, size: @size_of(site.name) }
+  } else {
+    site
+  }) + @sites.filter(site => site.kind == :town and not is_among(site.name, @baseline_sites))
+
+  Country { sites, wires: @baseline_wires, baseline_sites: sites, baseline_wires: @baseline_wires }
+}
+
+// A site that the map lacks counts as having none.
+fn Country.size_of(self, name: Str) -> Units {
+  claim every site in @sites { site.name != name or result == site.size }
+  claim result == 0 or any site in @sites { site.name == name }
+
+  j = @site_named(name) else return 0
+  @sites[j].size
+}
+
+pub fn is_among(name: Str, sites: [Site]) -> Bool { sites.any(site => site.name == name) }
+
+pub fn Country.judge_from_here(edit self) {
+  claim identical(@sites, old @sites) and @wires == old @wires
+  claim identical(@baseline_sites, @sites) and @baseline_wires == @wires
+
+  (@baseline_sites, @baseline_wires) = (@sites, @wires)
 }
 
 // ## Changing it
@@ -240,16 +265,19 @@ pub fn Country.cut(edit self, k: Size) {
   }
 }
 
-// Returns the new site's number. Unless it's given a name, it gets the next that's free.
+// Returns the new site's number. Unless it's given a name, it gets the next that neither map has.
 pub fn Country.build(edit self, kind: Kind, at: Vec2, name: Text? = none) -> Size {
-  require @all_sites.all(site => site.name != name)
-  claim @wires == old @wires and @first_wires == old @first_wires
+  require @sites.all(site => site.name != name) and @baseline_sites.all(site => site.name != name)
+  claim @wires == old @wires
   claim if fails {
     identical(self, old self)
   } else {
-    identical(@sites[..result], old @sites)
-      and @sites.size == result + 1
-      and identical(@all_sites, old @all_sites + [@sites[result]])
+    identical(@sites[..result], old @sites) and @sites.size == result + 1
+  }
+
+  // It's never taken for a site that's been demolished, even one that stood on its ground.
+  claim if succeeds {
+    every site in @baseline_sites { site.name != @sites[result].name }
   }
 
   claim if succeeds {
@@ -259,29 +287,22 @@ pub fn Country.build(edit self, kind: Kind, at: Vec2, name: Text? = none) -> Siz
   if at.max(Vec2.zero()).min(island.size) != at { fail Refusal.off_the_map }
   if kind is not :wind | :pylon and not island.is_land(at) { fail Refusal.at_sea }
   if @sites.any(other => (other.at - at).length() < site_spacing) { fail Refusal.too_close }
-  site = Site(name else names.unused(@all_sites, kind), kind, at)
-  @sites.push(site)
-  @all_sites.push(site)
+  @sites.push(Site(name else names.unused(@sites + @baseline_sites, kind), kind, at))
   @sites.size - 1
 }
 
 pub fn Country.adjust(edit self, j: Size, setting: Setting) {
   require j < @sites.size
-  claim @wires == old @wires and @first_wires == old @first_wires
+  claim @wires == old @wires
   claim identical(@sites, (old @sites).with_item_at(j, match setting {
     :size(size) => Site { ..old @sites[j], size }
     :cost(cost) => Site { ..old @sites[j], cost }
   }))
 
-  claim identical(@all_sites, (old @all_sites).with_item_at(old @number_among_all(j), @sites[j]))
-
-  n = @number_among_all(j)
   match setting {
     :size(size) => @sites[j].size = size
     :cost(cost) => @sites[j].cost = cost
   }
-
-  @all_sites[n] = @sites[j]
 }
 
 // Removes a site with its lines. The later sites' numbers each go down by one.
@@ -290,34 +311,8 @@ pub fn Country.demolish(edit self, j: Size) {
   claim identical(@sites, (old @sites)[..j] + (old @sites)[j + 1..])
   claim keeps_the_rest(old @wires, @wires, j)
 
-  // None of the lines that the map began with is forgotten. If the site had any, its ruin is the
-  // site as it stood, less a town's demand.
-  spec place = old @number_among_all(j)
-  spec stood = old @sites[j]
-  claim if any wire in old @first_wires { wire.from == place or wire.to == place } {
-    @first_wires == old @first_wires
-      and identical(
-        @all_sites,
-        (old @all_sites).with_item_at(
-          place,
-          if stood.kind == :town { Site { ..stood, size: 0 } } else { stood },
-        ),
-      )
-  } else {
-    keeps_the_rest(old @first_wires, @first_wires, place)
-      and identical(@all_sites, (old @all_sites)[..place] + (old @all_sites)[place + 1..])
-  }
-
-  n = @number_among_all(j)
   _ = @sites.remove(j)
   @wires = without_site(@wires, j)
-  if @first_wires.any(wire => wire.from == n or wire.to == n) {
-    if @all_sites[n].kind == :town { @all_sites[n].size = 0 }
-  } else {
-    // With no line on either side, its ruin would count for nothing, and only slow the markets.
-    _ = @all_sites.remove(n)
-    @first_wires = without_site(@first_wires, n)
-  }
 }
 
 // Every pair of the sites that are left has the copper that it had under their old numbers.

@@ -1,5 +1,6 @@
 import shading { vec2 }
-import ./day { forecast, gains }
+import ./day { Gains, forecast, gains }
+import ./likeness { have_same_works }
 import ./maps { Start }
 import ./weather { Wind }
 
@@ -51,7 +52,7 @@ test "demolishing a site leaves the other lines where they were" {
   country.demolish(1)
   ends = country.wires.map(wire => "{country.sites[wire.from].name}-{country.sites[wire.to].name}")
   expect ends == ["Gale Head-Tarn", "Tarn-Kingsmouth", "Saltmarsh-Kingsmouth"]
-  expect country.as_it_began() == Start.two_towns.country()
+  expect country.baseline() == Start.two_towns.country()
 }
 
 test "every map's sites stand where a student could have built them" {
@@ -59,7 +60,13 @@ test "every map's sites stand where a student could have built them" {
   for site in each(Start.all).country().sites { expect country.build(site.kind, site.at) succeeds }
 }
 
-type Change = string(u8, u8) | cut(u8) | build(Kind, u8, u8) | demolish(u8) | adjust(u8, Setting)
+type Change =
+  | string(u8, u8)
+  | cut(u8)
+  | build(Kind, u8, u8)
+  | demolish(u8)
+  | adjust(u8, Setting)
+  | judge
 
 fn apply(edit country: Country, change: Change) {
   (sites, wires) = (country.sites.size, country.wires.size)
@@ -69,6 +76,7 @@ fn apply(edit country: Country, change: Change) {
     :build(kind, x, y) => _ = country.build(kind, vec2(F32(x) / 1.6, F32(y) / 2.6))
     :demolish(j) if sites > 0 => country.demolish(j % sites)
     :adjust(j, setting) if sites > 0 => country.adjust(j % sites, setting)
+    :judge => country.judge_from_here()
     else => {}
   }
 }
@@ -88,16 +96,21 @@ test "after any changes, every unit that's wanted is made or unmet" (
   expect country.shortage(Weather.new(F32(hour))) == market.plan.unmet.sum()
 }
 
-// The saving, the upkeep and the lines' gain, and then each site that gains or loses.
-fn account(country: Country, wind: Wind) -> (Int, Int, Int, List<(Vec2, Int)>) {
-  (before, after) = (country.as_it_began(), country.with_ruins())
-  found = gains(forecast(before, 0, wind), forecast(after, 0, wind))
-  parties = after.sites.map(site => (site.at, found.of_site(site.name)))
-  (found.saving, after.upkeep() - before.upkeep(), found.lines, parties.filter(it => it.1 != 0))
+fn gains_of(country: Country, wind: Wind) -> Gains {
+  gains(forecast(country.baseline_side(), 0, wind), forecast(country, 0, wind))
 }
 
-// This also covers the sites that leave no ruin, since they had none of the first lines.
-test "demolishing any site of any map gives the same account as cutting it off" (
+// Whether the totals are hidden, the totals and the lines' gain, and each site that gains or loses.
+fn account(country: Country, wind: Wind) -> (Bool, List<Int>, Map<Text, Int>) {
+  found = gains_of(country, wind)
+  (
+    have_same_works(country, country.baseline()),
+    [found.saving, found.copper_upkeep, found.station_upkeep, found.net(), found.lines],
+    found.sites.filter((_, gain) => gain != 0),
+  )
+}
+
+test "demolishing any site of any map gives the same account as cutting it off at size 0" (
   start: Start,
   changes: List<Change>,
   victim: u8,
@@ -116,7 +129,7 @@ test "demolishing any site of any map gives the same account as cutting it off" 
     cut_off.cut(k)
   }
 
-  if cut_off.sites[j].kind == :town { cut_off.adjust(j, :size(0)) }
+  cut_off.adjust(j, :size(0))
   country.demolish(j)
   expect account(country, wind) == account(cut_off, wind)
 }
@@ -126,6 +139,18 @@ test "a site that a student built leaves no ruin" {
   country.string(tarn, country.build(:coal, vec2(40, 50)))
   country.demolish(5)
   expect country == Start.two_towns.country()
+}
+
+test "a new site doesn't get the name of one in the baseline, until that's forgotten" {
+  var country = Start.bare.country()
+  _ = country.build(:gas, vec2(40, 50))
+  country.judge_from_here()
+  country.demolish(0)
+  _ = country.build(:gas, vec2(40, 50))
+  expect country.sites[0].name == "Long Acre" and not have_same_works(country, country.baseline())
+  country.judge_from_here()
+  _ = country.build(:gas, vec2(60, 50))
+  expect country.sites[1].name == "Fox Hill"
 }
 
 // Drops the lines whose power doesn't go on along another, until only circles are left.

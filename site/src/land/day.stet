@@ -3,7 +3,7 @@ import ../rules/gains { Tally, fortune, total_rent }
 import ../rules/grid { total_cost }
 import ../rules/market { Market }
 import ./country { Country }
-import ./sites { Kind, Site }
+import ./sites { Kind, Units }
 import ./weather { Weather, Wind }
 
 // Like many real markets, this one is cleared every five minutes.
@@ -92,17 +92,22 @@ pub fn Forecast.tally(self) -> Tally {
 // ## Comparing two maps
 
 // `saving` is how much less is spent on fuel and blackouts. `sites` has what each site of either
-// map gains by smaller bills or larger profits, by its name, and `lines` is the rise in the lines'
-// rent.
+// map gains by smaller bills or larger profits, and `lines` is the rise in the lines' rent. Those
+// are all before the rises in upkeep.
 pub type Gains {
   pub readonly saving: Int,
   pub readonly sites: Map<Text, Int>,
   pub readonly lines: Int,
+  pub readonly copper_upkeep: Int,
+  pub readonly station_upkeep: Int,
 }
   // Whatever is saved goes to someone, and any other gain is someone else's loss.
   claim @sites.values().sum() + @lines == @saving
 
 pub fn Gains.of_site(self, name: Str) -> Int { @sites.get(name) else 0 }
+
+// What the island as a whole gains.
+pub fn Gains.net(self) -> Int { @saving - @copper_upkeep - @station_upkeep }
 
 // How the site of this name fares over the day. One that the map lacks makes and earns nothing.
 spec fn fortune_of(name: Str, today: Forecast) -> Int {
@@ -110,9 +115,11 @@ spec fn fortune_of(name: Str, today: Forecast) -> Int {
   fortune_until(24, today, j)
 }
 
-// The towns that want any power.
-fn customers(today: Forecast) -> List<Site> {
-  today.country.sites.filter(site => site.kind == :town and site.size > 0)
+// The name and the size of each town that wants any power.
+fn customers(today: Forecast) -> List<(Text, Units)> {
+  today.country.sites
+    .filter(site => site.kind == :town and site.size > 0)
+    .map(town => (town.name, town.size))
 }
 
 fn are_comparable(a: Forecast, b: Forecast) -> Bool {
@@ -128,6 +135,8 @@ pub fn gains(before: Forecast, after: Forecast) -> Gains {
   require are_comparable(before, after)
   claim result.saving == spending(before.hours) - spending(after.hours)
   claim result.lines == after.hours.sum(total_rent) - before.hours.sum(total_rent)
+  claim result.copper_upkeep == after.country.copper_upkeep() - before.country.copper_upkeep()
+  claim result.station_upkeep == after.country.station_upkeep() - before.country.station_upkeep()
   claim every name: Text {
     result.of_site(name) == fortune_of(name, after) - fortune_of(name, before)
   }
@@ -137,7 +146,13 @@ pub fn gains(before: Forecast, after: Forecast) -> Gains {
   for j, site in before.country.sites { sites.get_or_insert(site.name, 0) -= was.junctions[j] }
   for j, site in after.country.sites { sites.get_or_insert(site.name, 0) += now.junctions[j] }
 
-  Gains { saving: was.spent - now.spent, sites, lines: now.lines - was.lines }
+  Gains {
+    saving: was.spent - now.spent,
+    sites,
+    lines: now.lines - was.lines,
+    copper_upkeep: after.country.copper_upkeep() - before.country.copper_upkeep(),
+    station_upkeep: after.country.station_upkeep() - before.country.station_upkeep(),
+  }
 }
 
 // What the same sites would save on the same day, with other lines.

@@ -1,5 +1,4 @@
 import ./maps { Start }
-import ./sites { Units }
 
 test "a forecast follows the hours, and adds up each kind of generator" {
   country = Start.island.country()

@@ -10,8 +10,8 @@ const others: List<Text> = [
   "Lark Lea",
 ]
 
-// At their spacing, the map has no room for enough sites to use up more rounds than this.
-const most_rounds = 33
+// At their spacing, a map and its baseline have no room for enough sites to use up more rounds.
+const most_rounds = 66
 
 fn names_of_round(round: Int, kind: Kind) -> List<Text> {
   choices = if kind == :town { towns } else { others }

@@ -12,10 +12,6 @@ pub view DayChart() {
     24,
     hour => session.today.hours[hour].plan.outputs.sum() + session.shortages[hour],
   )
-
-  // The forecast has the ruins too, which make nothing and whose prices aren't the map's.
-  live standing =
-    List.filled_by(session.country.sites.size, j => session.country.number_among_all(j))
   live most = max(@heights.max() else 0, 1)
 
   <div class="chart" role="img" aria-label="Today's supply and prices, hour by hour">
@@ -35,7 +31,7 @@ pub view DayChart() {
             ></div>
           }
         </div>
-        <PriceRange prices={@standing.map(j => Int(market.price(j)))}/>
+        <PriceRange prices={market.offers.map(offer => Int(offer.price))}/>
         <small>
           if hour % 3 == 0 { "{hour.zero_pad(2)}:00" }
         </small>

@@ -34,13 +34,12 @@ pub fn Draft.add_to(self, edit country: Country) {
   country.string(@from, to)
 }
 
-// A line to a new pylon leads nowhere yet, so it gets no quote. `today` is a forecast of the
-// country with its ruins, as the gains are.
+// A line to a new pylon leads nowhere yet, so it gets no quote.
 pub fn Draft.quote(self, country: Country, today: Forecast) -> Text? {
   if @to is :ground(_) { return none }
 
   var strung = copy country
   @add_to(edit strung) catch refusal { return explain(refusal) }
-  upkeep = strung.upkeep() - country.upkeep()
-  "Saves {dollars(today.saving_with(strung.with_ruins()))} today, for {dollars(upkeep)}"
+  upkeep = strung.copper_upkeep() - country.copper_upkeep()
+  "Saves {dollars(today.saving_with(strung))} today, for {dollars(upkeep)}"
 }

@@ -63,10 +63,7 @@ view SiteCard(j: Size) {
       most={most_cost}
       on.slide={set_cost(value)}
     />
-    <Earnings
-      profit={session.tally.junctions[session.country.number_among_all(j)]}
-      upkeep={site.upkeep()}
-    />
+    <Earnings profit={session.tally.junctions[j]} upkeep={site.upkeep()}/>
   }
   <Lines j={j}/>
   <Joiner j={j}/>

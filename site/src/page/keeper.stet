@@ -44,5 +44,5 @@ pub fn keep(country: Country) {
 // Whether the next visit would open on this map.
 pub fn is_kept(country: Country) -> Bool {
   text = @stored else return country == Start.island.country()
-  text == json.encode(KeptMap.of(country))
+  json.try_decode<KeptMap>(text) == KeptMap.of(country)
 }

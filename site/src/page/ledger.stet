@@ -1,48 +1,51 @@
-// Who gains from the student's lines. Today is compared with the same sites and the same weather,
-// on the lines that the map began with. A demolished site counts as one that's been cut off.
+// Who gains from the student's plan. Today is compared with the same towns and the same weather, on
+// the baseline's lines and generators.
 import fields
 import extra/data_table { Table }
 import ../land/country { Country }
 import ../land/day { Gains }
+import ../land/likeness { have_same_works }
 import ./session
 import ./words { dollars, signed_dollars }
 
 data Party { name: Text, role: Text, gain: Int }
 Party is fields.Fields
 
-live upkeep = session.country.upkeep() - session.as_it_began.upkeep()
+live has_no_totals = have_same_works(session.country, session.country.baseline())
 
-// Those whom the change touches.
+// Those whom the change touches. They go by name, so that a tie doesn't show which was built first.
 fn parties(country: Country, found: Gains) -> List<Party> {
   claim result.sum(party => party.gain) == found.saving
 
   var all: List<Party> = [Party { name: "The lines", role: "rent", gain: found.lines }]
   for name, gain in found.sites { all.push(Party { name, role: role_of(name, country), gain }) }
 
-  all.filter(party => party.gain != 0)
+  all.filter(party => party.gain != 0).sorted_by(party => party.name[..])
 }
 
 fn role_of(name: Str, country: Country) -> Text {
-  site = country.all_sites.first_where(site => site.name == name) else panic("no such site")
-  "{site.kind.name}{if country.site_named(name) is none { ", demolished" } else { "" }}"
+  if country.site_named(name) is some(j) { return country.sites[j].kind.name }
+  ruin = country.baseline_sites.first_where(site => site.name == name) else panic("no such site")
+  "{ruin.kind.name}, demolished"
 }
 
 pub view Ledger() {
   <section>
     <h2>"Who gains today"</h2>
-    if session.with_ruins == session.as_it_began {
+    if @has_no_totals {
       <p class="empty-note">
         "String some copper, and see whose bills and profits change. Cheap power isn't good news for everyone."
       </p>
     } else {
       <dl>
         <div><dt>"Saved on fuel and blackouts"</dt><dd>{dollars(session.gains.saving)}</dd></div>
-        <div><dt>"Upkeep of your copper"</dt><dd>{dollars(@upkeep)}</dd></div>
+        <div><dt>"Upkeep of your copper"</dt><dd>{dollars(session.gains.copper_upkeep)}</dd></div>
+        <div>
+          <dt>"Upkeep of your stations"</dt><dd>{dollars(session.gains.station_upkeep)}</dd>
+        </div>
         <div class="net">
           <dt>"The island as a whole"</dt>
-          <dd class.loss={session.gains.saving < @upkeep}>
-            {signed_dollars(session.gains.saving - @upkeep)}
-          </dd>
+          <dd class.loss={session.gains.net() < 0}>{signed_dollars(session.gains.net())}</dd>
         </div>
       </dl>
       <Parties rows={parties(session.country, session.gains)}/>

@@ -6,8 +6,8 @@ import ../land/maps { Start }
 import ../land/sites { Units }
 import ../land/weather { Wind }
 import ./steps {
-  amounts, click_at, demolish, drag, fit_window, go_to_tomorrow, island_with, open_card, open_page,
-  place_of, string, takings,
+  amounts, click_at, demolish, drag, earnings, fit_window, go_to_tomorrow, island_with, open_card,
+  open_page, place_of, string, takings,
 }
 
 with test_tabs
@@ -19,7 +19,7 @@ test "the gains and losses add up to the saving, from the best to the worst" {
 
   // The strand is 24.2 miles long.
   (totals, each_gain) = (amounts(tab, "dd"), amounts(tab, ".gain"))
-  expect totals == [each_gain.sum(), 2419, each_gain.sum() - 2419] and totals[2] > 0
+  expect totals == [each_gain.sum(), 2419, 0, each_gain.sum() - 2419] and totals[3] > 0
   expect each_gain == each_gain.sorted().reversed()
   expect tab.count(css("dd.loss")) == 0
 
@@ -33,7 +33,7 @@ test "the gains and losses add up to the saving, from the best to the worst" {
 test "a line that nobody needs is a loss" {
   tab = open_page()
   drag(tab, place_of("Loch Dam"), place_of("Crow Cross"))
-  expect amounts(tab, "dd") == [0, 2202, -2202]
+  expect amounts(tab, "dd") == [0, 2202, 0, -2202]
   expect tab.texts(css("dd.loss")) == ["−$2,202"]
   expect tab.is_visible("Nobody's bill or profit changes.")
 }
@@ -73,21 +73,26 @@ test "every party's gain is for the day and the wind that the clock shows" {
   expect seen.size == 9
 }
 
-test "a site that's built or changed is so on both sides, and only the lines differ" {
+test "a town that's built or changed is so on both sides, and a generator only on today's" {
   tab = open_page()
   tab.click("Town")
   click_at(tab, vec2(26, 82))
-  click_at(tab, place_of("Saltmarsh"))
-  tab.type("Cost of a unit", "90")
+  click_at(tab, place_of("Kingsmouth"))
+  tab.type("Peak demand", "60")
   expect tab.count(css("dd")) == 0
 
+  click_at(tab, place_of("Saltmarsh"))
+  tab.type("Cost of a unit", "90")
   drag(tab, place_of("Tarn"), place_of("Southsea"))
+  string(tab, "Ashby", "Sealsand")
   var countries = [Start.island.country(), island_with("Tarn", "Southsea")]
   for edit country in countries {
     _ = country.build(:town, vec2(26, 82))
-    country.adjust(12, :cost(90))
+    country.adjust(11, :size(60))
   }
 
+  countries[1].adjust(12, :cost(90))
+  countries[1].string(20, 7)
   expect_gains(tab, countries[0], countries[1], 0, :changing)
 }
 
@@ -99,7 +104,7 @@ test "cutting one of the map's own lines is a loss, less its upkeep" {
   cut.cut(12)
   expect_gains(tab, Start.island.country(), cut, 0, :changing)
   totals = amounts(tab, "dd")
-  expect totals[0] < 0 and totals[1..] == [-2419, totals[0] + 2419]
+  expect totals[0] < 0 and totals[1..] == [-2419, 0, totals[0] + 2419]
 }
 
 fn rows(tab: BrowserTab) -> List<Text> { tab.texts(css("tbody tr")) }
@@ -107,13 +112,13 @@ fn rows(tab: BrowserTab) -> List<Text> { tab.texts(css("tbody tr")) }
 test "demolishing West Gap is a loss, and one strand across the gap only wins some of it back" {
   tab = open_tab("/")
   demolish(tab, "West Gap")
-  expect amounts(tab, "dd") == [-84_375, -23_118, -61_257]
+  expect amounts(tab, "dd") == [-84_375, -23_118, 0, -61_257]
   for row in ["Kingsmouth town −$95,040", "Saltmarsh gas +$81,000", "The lines rent −$45,300"] {
     expect rows(tab).has(row)
   }
 
   string(tab, "Tarn", "East Gap")
-  expect amounts(tab, "dd") == [-50_780, -19_407, -31_373]
+  expect amounts(tab, "dd") == [-50_780, -19_407, 0, -31_373]
   for _ in 0..2 { tab.click("Undo") }
   expect rows(tab).is_empty() and tab.count(css("dd")) == 0
 }
@@ -121,7 +126,7 @@ test "demolishing West Gap is a loss, and one strand across the gap only wins so
 test "a demolished generator is listed with its loss" {
   tab = open_tab("/")
   demolish(tab, "Saltmarsh")
-  expect amounts(tab, "dd") == [-95_880, -14_144, -81_736]
+  expect amounts(tab, "dd") == [-95_880, -14_144, -13_500, -68_236]
   expect rows(tab).has("Kingsmouth town −$192,900") and rows(tab).has("The lines rent +$156,600")
   expect rows(tab).filter(row => row.contains("demolished"))
     == ["Saltmarsh gas, demolished −$32,400"]
@@ -130,18 +135,18 @@ test "a demolished generator is listed with its loss" {
 test "a demolished town wants nothing on either side, and so isn't listed" {
   tab = open_tab("/")
   demolish(tab, "Kingsmouth")
-  expect amounts(tab, "dd") == [-34_985, -28_471, -6_514]
+  expect amounts(tab, "dd") == [-34_985, -28_471, 0, -6_514]
   expect rows(tab).has("Little Holm town −$49,790") and rows(tab).has("Holm Diesel oil +$21,600")
   expect not rows(tab).any(row => row.contains("Kingsmouth"))
 }
 
-// What a demolition has to read as: the site still stands, with no strands and no demand.
+// What a demolition has to read as: the site still stands, with no strands and a size of 0.
 fn cut_off(edit country: Country, j: Size) {
   while country.wires.find_where(wire => wire.from == j or wire.to == j) is some(k) {
     country.cut(k)
   }
 
-  if country.sites[j].kind == :town { country.adjust(j, :size(0)) }
+  country.adjust(j, :size(0))
 }
 
 type Move = demolish(u8) | string(u8, u8) | cut(u8) | resize(u8, Units)
@@ -204,7 +209,11 @@ test "whatever is done before and after, a demolished site reads as one that's c
     play(tab, edit twin, edit gone, move)
   }
 
-  first = Country(twin.sites, start.country().wires)
+  var first = start.country()
+  for j, site in twin.sites {
+    if site.kind == :town { first.adjust(j, :size(site.size)) }
+  }
+
   (was, now) = (takings(first, 0, :changing), takings(twin, 0, :changing))
   var all: List<(Text, Int)> = [("The lines rent", now.lines - was.lines)], marks = List<Text>()
   for j, site in twin.sites {
@@ -215,12 +224,13 @@ test "whatever is done before and after, a demolished site reads as one that's c
     }
   }
 
-  (saving, copper) = (was.spent - now.spent, twin.upkeep() - first.upkeep())
+  (saving, copper) = (was.spent - now.spent, twin.copper_upkeep() - first.copper_upkeep())
+  stations = twin.station_upkeep() - first.station_upkeep()
   expect amounts(tab, "dd")
-    == if twin.wires == first.wires { [] } else { [saving, copper, saving - copper] }
+    == if twin == first { [] } else { [saving, copper, stations, saving - copper - stations] }
   expect rows(tab) == all
     .filter(row => row.1 != 0)
-    .sorted_by(row => -row.1)
+    .sorted_by(row => (-row.1, row.0[..]))
     .map(((who, gain)) => "{who} {signed_dollars(gain)}")
   expect amounts(tab, ".gain").sum() == saving and tab.texts(css(".outcome")) == marks
   expect tab.count(css(".labels .site")) == twin.sites.size - gone.size
@@ -238,7 +248,7 @@ test "a ruin's ground can be built on, and its loss still counts" {
 
   // The new station has taken the old one's place, to the nearest pixel, which is 0.18 miles.
   totals = amounts(tab, "dd")
-  expect totals[0] == 0 and totals[1].abs() < 7 * 18
+  expect totals[0] == 0 and totals[1].abs() < 7 * 18 and totals[2] == 0
   expect rows(tab) == ["Fox Hill gas +$32,400", "Saltmarsh gas, demolished −$32,400"]
   expect tab.texts(css(".outcome")) == ["+"]
 }
@@ -251,4 +261,88 @@ test "the mark on a demolished generator can be read in full" {
     fit_window(tab, width, height)
     expect not tab.overflows_horizontally(css("td, td *"))
   }
+}
+
+fn slide(tab: BrowserTab, name: Str, slider: Str, amount: Int) {
+  open_card(tab, name)
+  tab.type(slider, "{amount}")
+}
+
+fn has_rows(tab: BrowserTab, wanted: [Str]) -> Bool {
+  wanted.all(row => rows(tab).any(shown => shown == row))
+}
+
+test "a bigger Saltmarsh ends the blackout, and only covers its upkeep in a calm" {
+  tab = open_tab("/")
+  slide(tab, "Saltmarsh", "Capacity", 60)
+  expect tab.texts(css("dt")) == [
+    "Saved on fuel and blackouts",
+    "Upkeep of your copper",
+    "Upkeep of your stations",
+    "The island as a whole",
+  ]
+  expect amounts(tab, "dd") == [3120, 0, 4500, -1380] and tab.texts(css("dd.loss")) == ["−$1,380"]
+  expect has_rows(tab, [
+    "Kingsmouth town +$46,380",
+    "The lines rent −$18,600",
+    "Saltmarsh gas −$32,400",
+  ])
+  tab.click("Calm")
+  expect amounts(tab, "dd") == [12_360, 0, 4500, 7860] and tab.count(css("dd.loss")) == 0
+}
+
+test "a new nuclear station isn't free, and earns nothing on the baseline's side" {
+  tab = open_page()
+  tab.click("Nuclear station")
+  click_at(tab, place_of("Kingsmouth") - vec2(0, 10))
+  expect amounts(tab, "dd") == [0, 0, 36_000, -36_000] and tab.count(css(".gain")) == 0
+  for _ in 0..3 { string(tab, "Fox Hill", "Kingsmouth") }
+  expect amounts(tab, "dd")[0] == 27_785 and earnings(tab)[2] == "It falls short by $22,950."
+  expect has_rows(tab, [
+    "Kingsmouth town +$79,010",
+    "Fox Hill nuclear +$13,050",
+    "The lines rent −$47,000",
+  ])
+  tab.type("Capacity", "10")
+  expect amounts(tab, "dd")[0] == 13_405 and amounts(tab, "dd")[2] == 12_000
+  expect earnings(tab)[2] == "It falls short by $900."
+}
+
+test "shutting a station counts against the line that makes up for it, and saves its upkeep" {
+  tab = open_tab("/")
+  slide(tab, "Saltmarsh", "Capacity", 0)
+  string(tab, "Tarn", "Southsea")
+  expect amounts(tab, "dd") == [-51_195, 3008, -13_500, -40_703]
+  tab.click("No lines yet")
+  demolish(tab, "Blackpit")
+  expect amounts(tab, "dd") == [0, 0, -39_000, 39_000]
+  tab.reload()
+  expect amounts(tab, "dd") == [0, 0, -39_000, 39_000]
+}
+
+test "a generator's cost is judged, and a town's demand is the same on both sides" {
+  tab = open_tab("/")
+  slide(tab, "Saltmarsh", "Cost of a unit", 100)
+  expect amounts(tab, "dd") == [-23_600, 0, 0, -23_600]
+  expect has_rows(tab, [
+    "The lines rent +$27,600",
+    "Dogger Shoal wind +$7,240",
+    "Saltmarsh gas −$10,800",
+    "Kingsmouth town −$31,280",
+  ])
+  slide(tab, "Saltmarsh", "Cost of a unit", 60)
+  slide(tab, "Kingsmouth", "Peak demand", 80)
+  expect tab.count(css("dd, .gain, .outcome")) == 0
+  slide(tab, "Saltmarsh", "Capacity", 60)
+  expect amounts(tab, "dd") == [9420, 0, 4500, 4920]
+}
+
+test "a line that's cut, and strung again from its other end, is no change" {
+  tab = open_tab("/")
+  open_card(tab, "Kingsmouth")
+  tab.click("Line to Little Holm")
+  tab.click("Take one off")
+  expect tab.count(css("dd")) == 4
+  string(tab, "Little Holm", "Kingsmouth")
+  expect tab.count(css("dd")) == 0
 }

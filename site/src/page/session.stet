@@ -15,14 +15,13 @@ var history = History<Country>.new(max_steps: 200)
 pub live market = @country.market(clock.market_weather)
 pub live shortages = day.worst_shortages(@country, clock.day, clock.wind)
 
-// The two sides of "Who gains". Their sites, and so the forecasts', are numbered as in the
-// country's `all_sites`.
-pub live as_it_began = @country.as_it_began()
-pub live with_ruins = @country.with_ruins()
-pub live today = day.forecast(@with_ruins, clock.day, clock.wind)
+pub live today = day.forecast(@country, clock.day, clock.wind)
 pub live tally = @today.tally()
-live today_as_it_began = day.forecast(@as_it_began, clock.day, clock.wind)
-pub live gains = day.gains(@today_as_it_began, @today)
+
+// The other side of "Who gains". It stays as it is while only lines and generators change.
+live baseline_side = @country.baseline_side()
+live baseline_today = day.forecast(@baseline_side, clock.day, clock.wind)
+pub live gains = day.gains(@baseline_today, @today)
 
 // ## Changing the country
 

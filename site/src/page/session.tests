@@ -39,7 +39,7 @@ test "a reload opens on the same map, at a first visit's time, wind and zoom" {
   expect not asks_before_a_reload(tab)
   expect tab.is_visible("Day 1, 16:00") and tab.attribute("Changing", "aria-pressed") == "true"
   expect tab.bounding_box(css(".site", showing: "Tarn")).y == first_place.y
-  expect label(tab, "West Gap") is none and amounts(tab, "dd")[2] == -31_373
+  expect label(tab, "West Gap") is none and amounts(tab, "dd")[3] == -31_373
   expect tab.is_disabled("Undo") and tab.count(css(".toast")) == 0
   open_card(tab, "Tarn")
   expect tab.is_visible("Line to East Gap")
@@ -93,7 +93,7 @@ test "open tabs keep their own maps, and the one that was changed last is kept" 
   expect second.count(css("dd")) == 0
   demolish(second, "Saltmarsh")
   expect label(first, "Saltmarsh") is not none and amounts(first, "dd")[0] == 11_805
-  expect amounts(open_page(), "dd") == [-95_880, -14_144, -81_736]
+  expect amounts(open_page(), "dd") == [-95_880, -14_144, -13_500, -68_236]
   expect not asks_before_a_reload(second) and asks_before_a_reload(first)
 }
 
@@ -105,7 +105,7 @@ test "a tab that changes nothing leaves the kept map alone, and doesn't ask" {
   idle.click("The whole island")
   idle.click("Town")
   click_at(idle, vec2(70, 88))
-  expect not asks_before_a_reload(idle) and amounts(idle, "dd")[2] == -81_736
+  expect not asks_before_a_reload(idle) and amounts(idle, "dd")[3] == -68_236
 }
 
 test "a tab asks even if it was asleep when another's map was kept" {
@@ -209,4 +209,43 @@ test "if what's kept isn't a map that a student could make, the whole island ope
   demolish(tab, "Saltmarsh")
   tab.reload()
   expect tab.count(css(".labels .site")) == 19 and not tab.is_visible(apology)
+}
+
+// The whole island with a bigger Saltmarsh, as it was written before there were baselines.
+fn old_map() -> Text {
+  var made = Start.island.country()
+  made.adjust(12, :size(60))
+  (sites, wires) = (json.encode(made.sites), json.encode(made.wires))
+  "\{\"sites\":{sites},\"wires\":{wires},\"all_sites\":{sites},\"first_wires\":{wires}}"
+}
+
+test "a map that was kept before there were baselines is judged against its start" {
+  tab = visit_with(old_map())
+  expect amounts(tab, "dd") == [3120, 0, 4500, -1380] and tab.count(css(".toast")) == 0
+
+  // It's still known as the kept map, though it's written differently.
+  tab.set_storage_full(true)
+  demolish(tab, "Tarn")
+  tab.click("Undo")
+  expect not asks_before_a_reload(tab) and amounts(tab, "dd")[3] == -1380
+}
+
+test "a baseline with a town in the sea, or a line of seven strands, can't be read" {
+  var made = Start.bare.country()
+  made.string(made.build(:town, vec2(40, 50)), made.build(:gas, vec2(50, 50)))
+  made.judge_from_here()
+  made.demolish(0)
+  good = json.encode(KeptMap.of(made))
+  tab = visit_with(good)
+  expect tab.count(css(".labels .site")) == 1 and not tab.is_visible(apology)
+
+  for text in [
+    good.replace(`"x":40,"y":50`, `"x":70,"y":88`),
+    good.replace(`"strands":1`, `"strands":7`),
+  ] {
+    tab.store(:local, "map", text)
+    tab.reload()
+    expect tab.count(css(".labels .site")) == 20 and tab.is_visible(apology)
+    expect tab.count(css("dd")) == 0
+  }
 }
