@@ -189,6 +189,12 @@ pub fn Country.judge_from_here(edit self) {
   (@baseline_sites, @baseline_wires) = (@sites, @wires)
 }
 
+pub fn Country.back_to_baseline(edit self) {
+  claim identical(@sites, old @baseline_sites) and @wires == old @baseline_wires
+
+  (@sites, @wires) = (@baseline_sites, @baseline_wires)
+}
+
 // ## Changing it
 
 pub type Refusal = too_close | at_sea | off_the_map | line_at_most

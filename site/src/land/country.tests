@@ -1,6 +1,6 @@
 import shading { vec2 }
 import ./day { Gains, forecast, gains }
-import ./likeness { have_same_works }
+import ./likeness { are_alike, have_same_works }
 import ./maps { Start }
 import ./weather { Wind }
 
@@ -67,6 +67,7 @@ type Change =
   | demolish(u8)
   | adjust(u8, Setting)
   | judge
+  | go_back
 
 fn apply(edit country: Country, change: Change) {
   (sites, wires) = (country.sites.size, country.wires.size)
@@ -77,6 +78,7 @@ fn apply(edit country: Country, change: Change) {
     :demolish(j) if sites > 0 => country.demolish(j % sites)
     :adjust(j, setting) if sites > 0 => country.adjust(j % sites, setting)
     :judge => country.judge_from_here()
+    :go_back => country.back_to_baseline()
     else => {}
   }
 }
@@ -132,6 +134,62 @@ test "demolishing any site of any map gives the same account as cutting it off a
   cut_off.adjust(j, :size(0))
   country.demolish(j)
   expect account(country, wind) == account(cut_off, wind)
+}
+
+// Makes the changes that leave the towns and the baseline alone.
+fn change_works(edit country: Country, changes: [Change]) {
+  for change in changes {
+    var changed = copy country
+    apply(edit changed, change) catch Refusal(_) {}
+    if towns_of(changed) == towns_of(country) and change is not :judge | :go_back {
+      country = changed
+    }
+  }
+}
+
+fn towns_of(country: Country) -> List<Site> { country.sites.filter(site => site.kind == :town) }
+
+test "the gains of two plans in turn add up to those of both at once" (
+  start: Start,
+  first: List<Change>,
+  second: List<Change>,
+  wind: Wind,
+) {
+  set_time_limit(2m)
+  var halfway = start.country()
+  change_works(edit halfway, first)
+  var from_halfway = copy halfway
+  from_halfway.judge_from_here()
+  change_works(edit from_halfway, second)
+  from_start = Country { ..start.country(), sites: from_halfway.sites, wires: from_halfway.wires }
+
+  (a, b, both) = (account(halfway, wind), account(from_halfway, wind), account(from_start, wind))
+  expect both.1 == List.filled_by(5, k => a.1[k] + b.1[k])
+  for name in a.2.keys() + b.2.keys() + both.2.keys() {
+    expect (both.2.get(name) else 0) == (a.2.get(name) else 0) + (b.2.get(name) else 0)
+  }
+}
+
+test "the account is the same whichever way the lines were strung, and empty if it's hidden" (
+  start: Start,
+  changes: List<Change>,
+  wind: Wind,
+) {
+  set_time_limit(2m)
+  var country = start.country()
+  for change in changes {
+    apply(edit country, change) catch Refusal(_) {}
+  }
+
+  var restrung = copy country
+  while not restrung.wires.is_empty() { restrung.cut(0) }
+  for wire in country.wires.reversed() {
+    for _ in 0..wire.strands { restrung.string(wire.to, wire.from) }
+  }
+
+  (is_hidden, totals, sites) = account(country, wind)
+  expect are_alike(restrung, country) and account(restrung, wind) == (is_hidden, totals, sites)
+  if is_hidden { expect totals == [0, 0, 0, 0, 0] and sites.is_empty() }
 }
 
 test "a site that a student built leaves no ruin" {

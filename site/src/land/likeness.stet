@@ -1,7 +1,14 @@
 // Compares two maps by what's on them. The order of their lines, and the way that each was strung,
 // only record the steps that led there.
 import ./country { Country, Strands }
+import ./maps { Start }
 import ./sites { Site }
+
+pub fn are_alike(a: Country, b: Country) -> Bool { a.sites == b.sites and lines(a) == lines(b) }
+
+pub fn start_like(country: Country) -> Start? {
+  Start.all.first_where(start => are_alike(start.country(), country))
+}
 
 // Whether they have the same lines and the same generators. Their towns may differ.
 pub fn have_same_works(a: Country, b: Country) -> Bool {

@@ -1,4 +1,4 @@
-.empty-note, small { color: var(--muted-foreground); }
+.empty-note, .against, small { color: var(--muted-foreground); }
 dl { display: block; margin: 0; }
 dl > div { display: flex; justify-content: space-between; }
 dt, dd { margin: 0; color: inherit; font: inherit; font-variant-numeric: tabular-nums; }

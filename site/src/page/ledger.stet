@@ -4,14 +4,17 @@ import fields
 import extra/data_table { Table }
 import ../land/country { Country }
 import ../land/day { Gains }
-import ../land/likeness { have_same_works }
+import ../land/likeness { are_alike, have_same_works, start_like }
 import ./session
 import ./words { dollars, signed_dollars }
 
 data Party { name: Text, role: Text, gain: Int }
 Party is fields.Fields
 
-live has_no_totals = have_same_works(session.country, session.country.baseline())
+live baseline = session.country.baseline()
+live baseline_name = start_like(@baseline).map(start => "“{start.label}”") else "your own map"
+live is_at_baseline = are_alike(session.country, @baseline)
+live has_no_totals = have_same_works(session.country, @baseline)
 
 // Those whom the change touches. They go by name, so that a tie doesn't show which was built first.
 fn parties(country: Country, found: Gains) -> List<Party> {
@@ -32,6 +35,7 @@ fn role_of(name: Str, country: Country) -> Text {
 pub view Ledger() {
   <section>
     <h2>"Who gains today"</h2>
+    <Baseline/>
     if @has_no_totals {
       <p class="empty-note">
         "String some copper, and see whose bills and profits change. Cheap power isn't good news for everyone."
@@ -51,6 +55,26 @@ pub view Ledger() {
       <Parties rows={parties(session.country, session.gains)}/>
     }
   </section>
+}
+
+view Baseline() {
+  <p class="against">"Judging against {@baseline_name}"</p>
+  <div class="row" style.gap="0.4rem">
+    <button
+      class="small"
+      disabled={@is_at_baseline}
+      on.click={_ = session.change((edit country) => country.judge_from_here())}
+    >
+      "Judge from here"
+    </button>
+    <button
+      class="small"
+      disabled={@is_at_baseline}
+      on.click={_ = session.change((edit country) => country.back_to_baseline())}
+    >
+      "Back to baseline"
+    </button>
+  </div>
 }
 
 view Parties(rows: List<Party>) {

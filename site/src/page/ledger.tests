@@ -6,8 +6,8 @@ import ../land/maps { Start }
 import ../land/sites { Units }
 import ../land/weather { Wind }
 import ./steps {
-  amounts, click_at, demolish, drag, earnings, fit_window, go_to_tomorrow, island_with, open_card,
-  open_page, place_of, string, takings,
+  amounts, click_at, cut, demolish, drag, earnings, fit_window, go_to_tomorrow, island_with,
+  open_card, open_page, place_of, slide, string, takings,
 }
 
 with test_tabs
@@ -100,9 +100,9 @@ test "cutting one of the map's own lines is a loss, less its upkeep" {
   tab = open_page()
   tab.click("Cut")
   click_at(tab, vec2(82, 45.5))
-  var cut = Start.island.country()
-  cut.cut(12)
-  expect_gains(tab, Start.island.country(), cut, 0, :changing)
+  var thinner = Start.island.country()
+  thinner.cut(12)
+  expect_gains(tab, Start.island.country(), thinner, 0, :changing)
   totals = amounts(tab, "dd")
   expect totals[0] < 0 and totals[1..] == [-2419, 0, totals[0] + 2419]
 }
@@ -263,17 +263,26 @@ test "the mark on a demolished generator can be read in full" {
   }
 }
 
-fn slide(tab: BrowserTab, name: Str, slider: Str, amount: Int) {
-  open_card(tab, name)
-  tab.type(slider, "{amount}")
-}
-
 fn has_rows(tab: BrowserTab, wanted: [Str]) -> Bool {
   wanted.all(row => rows(tab).any(shown => shown == row))
 }
 
+// Whether the panel names this baseline, and both buttons are disabled.
+fn is_at(tab: BrowserTab, baseline: Str) -> Bool {
+  tab.is_visible("Judging against {baseline}")
+    and tab.is_disabled("Judge from here")
+    and tab.is_disabled("Back to baseline")
+}
+
+fn is_away_from(tab: BrowserTab, baseline: Str) -> Bool {
+  tab.is_visible("Judging against {baseline}")
+    and tab.is_enabled("Judge from here")
+    and tab.is_enabled("Back to baseline")
+}
+
 test "a bigger Saltmarsh ends the blackout, and only covers its upkeep in a calm" {
   tab = open_tab("/")
+  expect is_at(tab, "“The whole island”")
   slide(tab, "Saltmarsh", "Capacity", 60)
   expect tab.texts(css("dt")) == [
     "Saved on fuel and blackouts",
@@ -332,17 +341,108 @@ test "a generator's cost is judged, and a town's demand is the same on both side
   ])
   slide(tab, "Saltmarsh", "Cost of a unit", 60)
   slide(tab, "Kingsmouth", "Peak demand", 80)
-  expect tab.count(css("dd, .gain, .outcome")) == 0
+  expect tab.count(css("dd, .gain, .outcome")) == 0 and is_away_from(tab, "“The whole island”")
   slide(tab, "Saltmarsh", "Capacity", 60)
   expect amounts(tab, "dd") == [9420, 0, 4500, 4920]
+
+  tab.click("Back to baseline")
+  expect tab.value("Capacity") == "45" and is_at(tab, "“The whole island”")
+  open_card(tab, "Kingsmouth")
+  expect tab.value("Peak demand") == "70"
+  tab.click("Undo")
+  expect amounts(tab, "dd")[3] == 4920 and tab.value("Peak demand") == "80"
 }
 
 test "a line that's cut, and strung again from its other end, is no change" {
   tab = open_tab("/")
-  open_card(tab, "Kingsmouth")
-  tab.click("Line to Little Holm")
-  tab.click("Take one off")
+  cut(tab, "Kingsmouth", "Little Holm")
   expect tab.count(css("dd")) == 4
   string(tab, "Little Holm", "Kingsmouth")
-  expect tab.count(css("dd")) == 0
+  expect tab.count(css("dd")) == 0 and is_at(tab, "“The whole island”")
+}
+
+test "judging from here is one step to undo, even from the keyboard once its button is disabled" {
+  tab = open_page()
+  string(tab, "Tarn", "Southsea")
+  expect amounts(tab, "dd") == [11_805, 3008, 0, 8797]
+  tab.press_in("Judge from here", "enter")
+  expect tab.count(css("dd, .gain, .outcome")) == 0 and is_at(tab, "your own map")
+  tab.press("control+z")
+  expect amounts(tab, "dd")[3] == 8797 and is_away_from(tab, "“The whole island”")
+  tab.click("Redo")
+  expect is_at(tab, "your own map")
+  tab.click("Two towns")
+  expect is_at(tab, "“Two towns”")
+}
+
+test "one plan is judged against another, and so it is after a reload" {
+  tab = open_tab("/")
+  string(tab, "Tarn", "Southsea")
+  tab.click("Judge from here")
+  cut(tab, "Tarn", "Southsea")
+  slide(tab, "Saltmarsh", "Capacity", 60)
+  left = rows(tab)
+  expect has_rows(tab, ["Kingsmouth town +$2,020", "Tarn town +$710", "Saltmarsh gas −$5,400"])
+  for _ in 0..2 {
+    expect amounts(tab, "dd") == [-8685, -3008, 4500, -10_177] and rows(tab) == left
+    expect is_away_from(tab, "your own map")
+    tab.reload()
+  }
+
+  tab.click("Back to baseline")
+  open_card(tab, "Tarn")
+  expect tab.is_visible("Line to Southsea") and is_at(tab, "your own map")
+  open_card(tab, "Saltmarsh")
+  expect tab.value("Capacity") == "45"
+}
+
+test "a new station isn't taken for the baseline's that stood on its ground" {
+  tab = open_page()
+  tab.click("Bare land")
+  for (kind, at) in [("Town", vec2(40, 50)), ("Gas station", vec2(50, 50))] {
+    tab.click(kind)
+    click_at(tab, at)
+  }
+
+  for _ in 0..2 { string(tab, "Fox Hill", "Ashby") }
+  expect amounts(tab, "dd")[0] == 79_200 and amounts(tab, "dd")[2] == 12_000
+  tab.click("Judge from here")
+  demolish(tab, "Fox Hill")
+  tab.click("Coal station")
+  click_at(tab, vec2(50, 50))
+  for _ in 0..2 { string(tab, "Long Acre", "Ashby") }
+  expect amounts(tab, "dd")[..3] == [8250, 0, 12_000]
+  expect rows(tab) == ["Ashby town +$7,250", "The lines rent +$1,000"]
+
+  tab.reload()
+  tab.click("Back to baseline")
+  open_card(tab, "Fox Hill")
+  expect tab.has_text(css(".inspector h2"), "Gas station") and tab.count(css(".labels .site")) == 2
+}
+
+test "judging from here forgets the ruins, and neither button moves the clock or the wind" {
+  tab = open_tab("/")
+  tab.type("Time of day", "1110")
+  tab.click("Gale")
+  demolish(tab, "Saltmarsh")
+  tab.click("Judge from here")
+  demolish(tab, "Dogger Shoal")
+  expect rows(tab).filter(row => row.contains("demolished")).map(row => row.cut(',').0)
+    == ["Dogger Shoal wind"]
+  tab.click("Back to baseline")
+  expect tab.count(css(".labels .site")) == 19
+  expect tab.is_visible("Day 1, 18:30") and tab.attribute("Gale", "aria-pressed") == "true"
+}
+
+test "a baseline that's the same as a start has its name, however it was reached" {
+  tab = open_tab("/")
+  cut(tab, "Kingsmouth", "Little Holm")
+  tab.click("Judge from here")
+  string(tab, "Little Holm", "Kingsmouth")
+  expect is_away_from(tab, "your own map")
+  tab.click("Judge from here")
+  expect is_at(tab, "“The whole island”")
+  slide(tab, "Tarn", "Peak demand", 13)
+  tab.click("Judge from here")
+  expect is_at(tab, "your own map")
 }

@@ -25,7 +25,9 @@ fn asks_before_a_reload(tab: BrowserTab) -> Bool {
 // All that the page says of its map at 18:30.
 fn reading(tab: BrowserTab) -> List<List<Text>> {
   tab.type("Time of day", "1110")
-  [".labels", "header:has(.supply)", ".chart", "dd", "tbody tr"].map(part => tab.texts(css(part)))
+  [".labels", "header:has(.supply)", ".chart", ".against", "dd", "tbody tr"].map(
+    part => tab.texts(css(part))
+  )
 }
 
 test "a reload opens on the same map, at a first visit's time, wind and zoom" {
@@ -54,7 +56,7 @@ test "every kind of change is kept, and so is an undo or a redo" {
   set_time_limit(2m)
   tab = open_page()
   var seen = Set<List<List<Text>>>()
-  for step in 0..9 {
+  for step in 0..11 {
     match step {
       0 => drag(tab, place_of("Southsea"), vec2(70, 76))
       1 => {
@@ -70,12 +72,17 @@ test "every kind of change is kept, and so is an undo or a redo" {
         click_at(tab, vec2(82, 45.5))
       }
       5 => demolish(tab, "Saltmarsh")
-      6 => tab.click("Two towns")
+      6 => tab.click("Judge from here")
+      7 => {
+        demolish(tab, "Tarn")
+        tab.click("Back to baseline")
+      }
+      8 => tab.click("Two towns")
       else => {
         string(tab, "Tarn", "Kingsmouth")
         tab.click("Bare land")
         tab.click("Undo")
-        if step == 8 { tab.click("Redo") }
+        if step == 10 { tab.click("Redo") }
       }
     }
 
@@ -84,7 +91,8 @@ test "every kind of change is kept, and so is an undo or a redo" {
     seen.add(left)
   }
 
-  expect seen.size == 9
+  // Going back gave the map of the step before.
+  expect seen.size == 10
 }
 
 test "open tabs keep their own maps, and the one that was changed last is kept" {

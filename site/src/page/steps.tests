@@ -75,7 +75,7 @@ pub fn label(tab: BrowserTab, name: Str) -> Text? {
   tab.texts(css(".labels .site")).first_where(text => text.ends_with(name))
 }
 
-// These three use the keyboard, and so need no layout.
+// These five use the keyboard, and so need no layout.
 pub fn open_card(tab: BrowserTab, name: Str) {
   tab.press_in(css(".site[aria-label^='{name},']"), "enter")
 }
@@ -89,6 +89,17 @@ pub fn string(tab: BrowserTab, from: Str, to: Str) {
   open_card(tab, from)
   tab.type("Other end", to)
   tab.click("String")
+}
+
+pub fn slide(tab: BrowserTab, name: Str, slider: Str, amount: Int) {
+  open_card(tab, name)
+  tab.type(slider, "{amount}")
+}
+
+pub fn cut(tab: BrowserTab, from: Str, to: Str) {
+  open_card(tab, from)
+  tab.click("Line to {to}")
+  tab.click("Take one off")
 }
 
 // Lets midnight pass, and stops the clock early in the next day.
