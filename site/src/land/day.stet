@@ -49,6 +49,14 @@ pub fn forecast(country: Country, day: Int, wind: Wind) -> Forecast {
   Forecast { country, day, wind, hours }
 }
 
+// A site's price in each hour.
+pub fn Forecast.prices_at(self, j: Size) -> List<Int> {
+  require j < @country.sites.size
+  claim result.size == 24 and every hour, price in result { price == @hours[hour].price(j) }
+
+  @hours.map(market => Int(market.price(j)))
+}
+
 // The units that the generators of one kind are making.
 pub fn made_by(kind: Kind, country: Country, market: Market) -> Int {
   var units = 0

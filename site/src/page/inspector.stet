@@ -4,6 +4,7 @@ import ../land/sites { Units, most_cost }
 import ../rules/grid { Cost }
 import ./draft { Draft }
 import ./labels { PriceTag }
+import ./prices { PriceChart }
 import ./selection
 import ./session
 import ./words { dollars }
@@ -65,6 +66,10 @@ view SiteCard(j: Size) {
     />
     <Earnings profit={session.tally.junctions[j]} upkeep={site.upkeep()}/>
   }
+  <PriceChart
+    now={session.today.prices_at(j)}
+    was={session.baseline.site_named(site.name).map(i => session.baseline_today.prices_at(i))}
+  />
   <Lines j={j}/>
   <Joiner j={j}/>
 }

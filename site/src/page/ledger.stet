@@ -11,10 +11,9 @@ import ./words { dollars, signed_dollars }
 data Party { name: Text, role: Text, gain: Int }
 Party is fields.Fields
 
-live baseline = session.country.baseline()
-live baseline_name = start_like(@baseline).map(start => "“{start.label}”") else "your own map"
-live is_at_baseline = are_alike(session.country, @baseline)
-live has_no_totals = have_same_works(session.country, @baseline)
+live baseline_name = start_like(session.baseline).map(start => "“{start.label}”") else "your own map"
+live is_at_baseline = are_alike(session.country, session.baseline)
+live has_no_totals = have_same_works(session.country, session.baseline)
 
 // Those whom the change touches. They go by name, so that a tie doesn't show which was built first.
 fn parties(country: Country, found: Gains) -> List<Party> {

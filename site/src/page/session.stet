@@ -18,9 +18,11 @@ pub live shortages = day.worst_shortages(@country, clock.day, clock.wind)
 pub live today = day.forecast(@country, clock.day, clock.wind)
 pub live tally = @today.tally()
 
-// The other side of "Who gains". It stays as it is while only lines and generators change.
+pub live baseline = @country.baseline()
+
+// The other side of "Who gains". The baseline's sites have their own numbers in it.
 live baseline_side = @country.baseline_side()
-live baseline_today = day.forecast(@baseline_side, clock.day, clock.wind)
+pub live baseline_today = day.forecast(@baseline_side, clock.day, clock.wind)
 pub live gains = day.gains(@baseline_today, @today)
 
 // ## Changing the country
