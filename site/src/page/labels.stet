@@ -1,5 +1,5 @@
 // The words on the map: each site's price and name, any shortage, whether it gains from
-// the student's lines, and which lines are full.
+// the student's changes, and which lines are full.
 import shading { Rgb, Vec2, direction, vec2, white }
 import ../land/sites { Site }
 import ../scene/camera { Camera }

@@ -11,7 +11,9 @@ import ./words { dollars, signed_dollars }
 data Party { name: Text, role: Text, gain: Int }
 Party is fields.Fields
 
-live baseline_name = start_like(session.baseline).map(start => "“{start.label}”") else "your own map"
+live baseline_name =
+  start_like(session.baseline).map(start => "“{start.label}”") else "your own map"
+
 live is_at_baseline = are_alike(session.country, session.baseline)
 live has_no_totals = have_same_works(session.country, session.baseline)
 
@@ -37,7 +39,7 @@ pub view Ledger() {
     <Baseline/>
     if @has_no_totals {
       <p class="empty-note">
-        "String some copper, and see whose bills and profits change. Cheap power isn't good news for everyone."
+        "Change a line or a station, and see whose bills and profits change. Cheap power isn't good news for everyone."
       </p>
     } else {
       <dl>

@@ -15,6 +15,9 @@ with test_tabs
 test "the gains and losses add up to the saving, from the best to the worst" {
   tab = open_page()
   expect tab.count(css(".gain")) == 0
+  expect tab.has_text(css(".empty-note"), "Change a line or a station")
+  expect tab.has_text(css("aside"), "gains from your changes")
+    and not tab.has_text(css("aside"), "copper")
   drag(tab, place_of("West Gap"), place_of("East Gap"))
 
   // The strand is 24.2 miles long.

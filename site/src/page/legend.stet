@@ -13,7 +13,7 @@ pub view Legend() {
       "A price is what one more unit would cost there, for an hour. It's $300 where no more can be had."
     </p>
     <p>
-      "Each strand of a line carries 10 units. A ring shows how hard a site is working, and + or − whether it gains from your copper."
+      "Each strand of a line carries 10 units. A ring shows how hard a site is working, and + or − whether it gains from your changes."
     </p>
   </section>
 }
