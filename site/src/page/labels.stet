@@ -7,7 +7,7 @@ import ../scene/palette
 import ../scene/tokens
 import ./selection
 import ./session
-import ./tags { Room, Spot }
+import ./tags { Label, Room, Spot }
 import ./tools
 import ./words { dollars }
 
@@ -15,8 +15,10 @@ import ./words { dollars }
 // names that are in the advice.
 const least_pixels_per_mile_for_names = 4.2
 
+fn is_crowded(camera: Camera) -> Bool { camera.pixels_per_mile() < least_pixels_per_mile_for_names }
+
 pub view Labels(camera: Camera) {
-  <div class="labels" class.crowded={camera.pixels_per_mile() < least_pixels_per_mile_for_names}>
+  <div class="labels" class.crowded={is_crowded(camera)}>
     for k in words.bottlenecks(session.market) {
       wire = session.country.wires[k]
       middle = beside(session.country.sites[wire.from].at, session.country.sites[wire.to].at)
@@ -62,7 +64,7 @@ fn beside(from: Vec2, to: Vec2) -> Vec2 {
 
 // The pointer goes through a label to the map, but the keyboard can press it.
 view SiteLabel(camera: Camera, site: Site, price: Int, gain: Int, is_suggested: Bool, on.choose) {
-  edge = vec2(0, tokens.radius(site) + 0.3)
+  edge = down_to_label(site)
 
   <Pin camera={camera} at={site.at + edge}>
     <button class="plain site" aria-label="{site.name}, {dollars(price)}" on.click={on.choose()}>
@@ -78,6 +80,20 @@ view SiteLabel(camera: Camera, site: Site, price: Int, gain: Int, is_suggested: 
   }
 }
 
+fn down_to_label(site: Site) -> Vec2 { vec2(0, tokens.radius(site) + 0.3) }
+
+// This allows for the longest price and a wide font, so a tag doesn't move as the prices change.
+fn label_of(site: Site, camera: Camera) -> Label {
+  (x, y) = camera.to_screen(site.at + down_to_label(site))
+  width = 46 + 8 * site.name.size
+  Label {
+    x: x.round().to_int_clamped() - width / 2,
+    y: y.round().to_int_clamped(),
+    width,
+    height: 16,
+  }
+}
+
 // A tag over each town in sight that's going short, from west to east.
 view Shortages(camera: Camera) {
   (sites, unmet) = (session.country.sites, session.market.plan.unmet)
@@ -86,7 +102,10 @@ view Shortages(camera: Camera) {
     .filter(j => unmet[j] > 0 and camera.shows(sites[j].at, tokens.radius(sites[j])))
     .sorted_by(j => sites[j].at.x)
   room = Room { width: camera.width.to_int_clamped(), height: camera.height.to_int_clamped() }
-  spots = tags.place(towns.map(j => spot_over(sites[j], camera)), room)
+
+  // On a small map, a tag that kept off the labels would be too far from its town.
+  labels = if is_crowded(camera) { [] } else { sites.map(site => label_of(site, camera)) }
+  spots = tags.place(towns.map(j => spot_over(sites[j], camera)), room, labels: labels)
 
   for i, j in towns key j {
     spot = spots[i] else continue

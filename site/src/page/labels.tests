@@ -2,8 +2,8 @@ import shading { Vec2, vec2 }
 import test_tabs { BoundingBox, BrowserTab, css, wait }
 import ../land/maps { Start }
 import ./steps {
-  canvas, click_at, drag, fit_window, hold_line, is_inside, open_page, pixel_of, place_of, point_at,
-  windows,
+  canvas, click_at, demolish, drag, fit_window, hold_line, is_inside, open_page, pixel_of, place_of,
+  point_at, slide, windows,
 }
 
 with test_tabs
@@ -98,6 +98,39 @@ test "in any window, each of the island's seven towns has a tag that holds its w
     tags = tab.bounding_boxes(css(".labels .short"))
     expect tags.size == 7 and tags.all(tag => tags.count(other => other.overlaps(tag)) == 1)
     expect not tab.overflows_horizontally(css(".labels .short"))
+  }
+}
+
+fn covers_a_price(tab: BrowserTab) -> Bool {
+  prices = tab.bounding_boxes(css(".labels .price"))
+  tab.bounding_boxes(css(".labels .short")).any(tag => prices.any(price => price.overlaps(tag)))
+}
+
+test "Little Holm's tag keeps off Holm Diesel's price" {
+  tab = open_page()
+  tab.type("Time of day", "960")
+  demolish(tab, "Saltmarsh")
+  expect tab.count(css(".labels .short")) == 4 and not covers_a_price(tab)
+}
+
+// A town's size moves both its tag and its label.
+test "with all seven towns short, at any size, each tag is by its town and covers no price" {
+  set_time_limit(2m)
+  tab = open_page()
+  tab.click("No lines yet")
+  towns =
+    Start.island.country().sites.filter(site => site.kind == :town).sorted_by(town => town.at.x)
+  for size in [none, some(2), some(30), some(80)] {
+    if size is some(units) {
+      for town in towns { slide(tab, town.name, "Peak demand", units) }
+    }
+
+    (map, tags) = (tab.bounding_box(canvas), tab.bounding_boxes(css(".labels .short")))
+    expect tags.size == 7 and not covers_a_price(tab)
+    for i, tag in tags {
+      (x, y) = pixel_of(tab, towns[i].at)
+      expect tag.x < map.x + x < tag.x + tag.width and 0 < map.y + y - tag.y < 60
+    }
   }
 }
 

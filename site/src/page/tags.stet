@@ -11,6 +11,9 @@ pub data Spot { x: Int, y: Int }
 
 pub data Room { width: Int, height: Int }
 
+// The room that a site's label takes up.
+pub data Label { x: Int, y: Int, width: Int, height: Int }
+
 spec fn is_inside(spot: Spot, room: Room) -> Bool {
   0 <= spot.x <= room.width - width and 0 <= spot.y <= room.height - height
 }
@@ -26,9 +29,10 @@ const nudges = List
   .filled_by(11 * 25, k => ((k % 11 - 5) * 12, (k / 11 - 12) * 6))
   .sorted_by(((across, down)) => across * across + down * down)
 
-// Finds a spot for each tag, as near as it can to the one that it wants. A tag gets none where the
-// others leave no room, and its town then has only its red ring until the map is zoomed in.
-pub fn place(wanted: [Spot], room: Room) -> List<Spot?> {
+// Finds a spot for each tag, as near as it can to the one that it wants. It keeps off the labels if
+// it can, but would rather cover one than be left out. A tag gets none where the others leave no
+// room, and its town then has only its red ring until the map is zoomed in.
+pub fn place(wanted: [Spot], room: Room, labels: [Label] = []) -> List<Spot?> {
   claim result.size == wanted.size
 
   // Each is wholly on the map, if that has room for one.
@@ -53,20 +57,29 @@ pub fn place(wanted: [Spot], room: Room) -> List<Spot?> {
   }
 
   var placed = List<Spot?>()
-  for spot in wanted { placed.push(free_spot(spot, room, placed)) }
+  for spot in wanted {
+    placed.push(free_spot(spot, room, placed, labels) else free_spot(spot, room, placed, []))
+  }
 
   placed
 }
 
-fn free_spot(wanted: Spot, room: Room, placed: [Spot?]) -> Spot? {
+fn free_spot(wanted: Spot, room: Room, placed: [Spot?], labels: [Label]) -> Spot? {
   own = pushed_inside(wanted, room)
-  if is_free(own, placed) { return own }
+  if is_clear(own, labels) and is_free(own, placed) { return own }
   for (across, down) in nudges {
     spot = pushed_inside(Spot { x: own.x + across, y: own.y + down }, room)
-    if is_free(spot, placed) { return spot }
+    if is_clear(spot, labels) and is_free(spot, placed) { return spot }
   }
 
   none
+}
+
+fn is_clear(spot: Spot, labels: [Label]) -> Bool {
+  not labels.any(
+    label => -width - gap < spot.x - label.x < label.width + gap
+      and -height - gap < spot.y - label.y < label.height + gap
+  )
 }
 
 fn is_free(spot: Spot, placed: [Spot?]) -> Bool {

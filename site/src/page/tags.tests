@@ -25,3 +25,11 @@ test "a crowd fills the room around it, and the rest are left out" {
   spots = place(List.filled(30, Spot { x: 100, y: 100 }), phone)
   expect spots.count(spot => spot is not none) == 27
 }
+
+test "a tag moves just clear of a label, but covers one rather than be left out" {
+  wanted = Spot { x: 100, y: 100 }
+  expect place([wanted], phone, labels: [Label { x: 140, y: 110, width: 90, height: 16 }])
+    == [some(Spot { x: 100, y: 88 })]
+  expect place([wanted], phone, labels: [Label { x: 0, y: 0, width: 320, height: 256 }])
+    == [some(wanted)]
+}
