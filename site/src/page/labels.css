@@ -15,4 +15,4 @@
 .outcome.loss { color: #2b050b; background: #ff9aa4; }
 
 .crowded { font-size: 0.6rem; }
-.crowded .name:not(.suggested), .crowded .full { display: none; }
+.crowded .name:not(.suggested), .tiny .full { display: none; }

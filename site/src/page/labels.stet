@@ -11,14 +11,20 @@ import ./tags { Label, Room, Spot }
 import ./tools
 import ./words { dollars }
 
-// With less room than this the names would overlap, so only the prices are shown, and any
-// names that are in the advice.
+// With less room than this the names would overlap, so only those in the advice are shown.
 const least_pixels_per_mile_for_names = 4.2
+
+// With less than this, as on a phone, a full line's tag would run under the prices at its ends.
+const least_pixels_per_mile_for_full_tags = 3.0
 
 fn is_crowded(camera: Camera) -> Bool { camera.pixels_per_mile() < least_pixels_per_mile_for_names }
 
 pub view Labels(camera: Camera) {
-  <div class="labels" class.crowded={is_crowded(camera)}>
+  <div
+    class="labels"
+    class.crowded={is_crowded(camera)}
+    class.tiny={camera.pixels_per_mile() < least_pixels_per_mile_for_full_tags}
+  >
     for k in words.bottlenecks(session.market) {
       wire = session.country.wires[k]
       middle = beside(session.country.sites[wire.from].at, session.country.sites[wire.to].at)

@@ -1,5 +1,5 @@
 import shading { Vec2, vec2 }
-import test_tabs { BoundingBox, BrowserTab, css, wait }
+import test_tabs { BoundingBox, BrowserTab, css, open_blank_tab, wait }
 import ../land/maps { Start }
 import ./steps {
   canvas, click_at, demolish, drag, fit_window, hold_line, is_inside, open_page, pixel_of, place_of,
@@ -206,6 +206,23 @@ test "in any window, the notice that there's no GPU is clear of the labels and t
     expect not tab.bounding_boxes(css(".pin > *")).any(label => label.overlaps(notice))
     tab.point_at(canvas, map.width / 2, notice.y + notice.height / 2 - map.y)
   }
+}
+
+test "on a small laptop, with or without touch, the full line has its tag, clear of the labels" {
+  tab = open_blank_tab()
+  if each(true, false) { tab.add_touch_screen() }
+  tab.set_frame_rate(10)
+  tab.visit("/")
+  fit_window(tab, 1024, 600)
+  expect tab.texts(css(".full")) == ["Full · 30"]
+
+  (map, tag) = (tab.bounding_box(canvas), tab.bounding_box(css(".full")))
+  (x, y) = pixel_of(tab, (place_of("West Gap") + place_of("East Gap")) / 2)
+  expect tag.x < map.x + x < tag.x + tag.width and 0 < map.y + y - tag.y < 30
+  expect not tab.bounding_boxes(css(".site")).any(label => label.overlaps(tag))
+
+  fit_window(tab, 390, 800)
+  expect tab.texts(css(".full")).is_empty()
 }
 
 test "on a small laptop, the advice doesn't cover Little Holm's price" {
