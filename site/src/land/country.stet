@@ -162,6 +162,9 @@ pub fn Country.baseline_side(self) -> Country {
     @sites.filter(site => site.kind == :town and not is_among(site.name, @baseline_sites)),
   )
 
+  // So a map that has the baseline's towns is judged against just what the baseline was.
+  claim if have_same_towns(@sites, @baseline_sites) { identical(result.sites, @baseline_sites) }
+
   sites = @baseline_sites.map(site => if site.kind == :town {
     Site { ..site, size: @size_of(site.name) }
   } else {
@@ -169,6 +172,15 @@ pub fn Country.baseline_side(self) -> Country {
   }) + @sites.filter(site => site.kind == :town and not is_among(site.name, @baseline_sites))
 
   Country { sites, wires: @baseline_wires, baseline_sites: sites, baseline_wires: @baseline_wires }
+}
+
+spec fn have_same_towns(ours: [Site], theirs: [Site]) -> Bool {
+  (every a in ours {
+    a.kind != :town or any b in theirs { identical(a, b) }
+  })
+    and every b in theirs {
+      b.kind != :town or any a in ours { identical(a, b) }
+    }
 }
 
 // A site that the map lacks counts as having none.

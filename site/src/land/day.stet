@@ -123,6 +123,12 @@ spec fn fortune_of(name: Str, today: Forecast) -> Int {
   fortune_until(24, today, j)
 }
 
+// The same, but counting only the map's first few sites.
+spec fn fortune_among(count: Int, name: Str, today: Forecast) -> Int {
+  j = today.country.site_named(name) else return 0
+  if j < count { fortune_until(24, today, j) } else { 0 }
+}
+
 // The name and the size of each town that wants any power.
 fn customers(today: Forecast) -> List<(Text, Units)> {
   today.country.sites
@@ -151,8 +157,21 @@ pub fn gains(before: Forecast, after: Forecast) -> Gains {
 
   (was, now) = (before.tally(), after.tally())
   var sites = Map<Text, Int>()
-  for j, site in before.country.sites { sites.get_or_insert(site.name, 0) -= was.junctions[j] }
-  for j, site in after.country.sites { sites.get_or_insert(site.name, 0) += now.junctions[j] }
+  for j, site in before.country.sites {
+    invariant sites.values().sum() == -was.junctions[..j].sum()
+    invariant every name: Text { (sites.get(name) else 0) == -fortune_among(j, name, before) }
+
+    sites.get_or_insert(site.name, 0) -= was.junctions[j]
+  }
+
+  for j, site in after.country.sites {
+    invariant sites.values().sum() == now.junctions[..j].sum() - was.junctions.sum()
+    invariant every name: Text {
+      (sites.get(name) else 0) == fortune_among(j, name, after) - fortune_of(name, before)
+    }
+
+    sites.get_or_insert(site.name, 0) += now.junctions[j]
+  }
 
   Gains {
     saving: was.spent - now.spent,
@@ -160,6 +179,21 @@ pub fn gains(before: Forecast, after: Forecast) -> Gains {
     lines: now.lines - was.lines,
     copper_upkeep: after.country.copper_upkeep() - before.country.copper_upkeep(),
     station_upkeep: after.country.station_upkeep() - before.country.station_upkeep(),
+  }
+}
+
+// The gains from one map to a second, and from that to a third, add up to those from first to last.
+pub proof fn gains_add_up(a: Forecast, b: Forecast, c: Forecast) {
+  require are_comparable(a, b) and are_comparable(b, c) and are_comparable(a, c)
+  require gains(a, b) returns _ and gains(b, c) returns _ and gains(a, c) returns _
+
+  spec (first, second, both) = (gains(a, b), gains(b, c), gains(a, c))
+  claim both.saving == first.saving + second.saving and both.lines == first.lines + second.lines
+  claim both.copper_upkeep == first.copper_upkeep + second.copper_upkeep
+  claim both.station_upkeep == first.station_upkeep + second.station_upkeep
+  claim both.net() == first.net() + second.net()
+  claim every name: Text {
+    both.of_site(name) == first.of_site(name) + second.of_site(name)
   }
 }
 

@@ -22,7 +22,12 @@ fn parties(country: Country, found: Gains) -> List<Party> {
   claim result.sum(party => party.gain) == found.saving
 
   var all: List<Party> = [Party { name: "The lines", role: "rent", gain: found.lines }]
-  for name, gain in found.sites { all.push(Party { name, role: role_of(name, country), gain }) }
+  gains = found.sites.values()
+  for i, name in found.sites.keys() {
+    invariant all.sum(party => party.gain) == found.lines + gains[..i].sum()
+
+    all.push(Party { name, role: role_of(name, country), gain: gains[i] })
+  }
 
   all.filter(party => party.gain != 0).sorted_by(party => party.name[..])
 }

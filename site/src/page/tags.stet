@@ -23,6 +23,11 @@ spec fn are_within(pixels: Int, a: Spot, b: Spot) -> Bool {
   (a.x - b.x).abs() - width < pixels and (a.y - b.y).abs() - height < pixels
 }
 
+spec fn covers(spot: Spot, label: Label) -> Bool {
+  max(spot.x, label.x) < min(spot.x + width, label.x + label.width)
+    and max(spot.y, label.y) < min(spot.y + height, label.y + label.height)
+}
+
 // The moves that a tag may make to get out of another's way, from the shortest to the longest. The
 // longest clears two others in a corner. Any further, and it wouldn't be clear whose it was.
 const nudges = List
@@ -49,6 +54,16 @@ pub fn place(wanted: [Spot], room: Room, labels: [Label] = []) -> List<Spot?> {
     }
   }
 
+  // A tag only covers a label if each spot that it may move to has a label or a tag in its way.
+  claim every i, found in result {
+    if found is some(spot) and any label in labels { covers(spot, label) } {
+      every nudge in nudges {
+        other = nudged(wanted[i], nudge, room)
+        not is_clear(other, labels) or not is_free(other, result[..i])
+      }
+    }
+  }
+
   // A tag is only left out if another is in its way.
   claim every i, found in result {
     found is not none or any other in result[..i] {
@@ -67,12 +82,17 @@ pub fn place(wanted: [Spot], room: Room, labels: [Label] = []) -> List<Spot?> {
 fn free_spot(wanted: Spot, room: Room, placed: [Spot?], labels: [Label]) -> Spot? {
   own = pushed_inside(wanted, room)
   if is_clear(own, labels) and is_free(own, placed) { return own }
-  for (across, down) in nudges {
-    spot = pushed_inside(Spot { x: own.x + across, y: own.y + down }, room)
+  for nudge in nudges {
+    spot = nudged(wanted, nudge, room)
     if is_clear(spot, labels) and is_free(spot, placed) { return spot }
   }
 
   none
+}
+
+fn nudged(wanted: Spot, nudge: (Int, Int), room: Room) -> Spot {
+  own = pushed_inside(wanted, room)
+  pushed_inside(Spot { x: own.x + nudge.0, y: own.y + nudge.1 }, room)
 }
 
 fn is_clear(spot: Spot, labels: [Label]) -> Bool {
