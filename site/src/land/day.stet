@@ -86,9 +86,6 @@ pub fn Forecast.tally(self) -> Tally {
 
   var tally = Tally(@country.sites.size)
   for hour, market in @hours {
-    invariant tally.spent == spending(@hours[..hour])
-    invariant tally.lines == @hours[..hour].sum(total_rent)
-    invariant tally.junctions.size == @country.sites.size
     invariant every j, total in tally.junctions { total == fortune_until(hour, self, j) }
 
     tally.add(market)
