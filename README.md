@@ -72,7 +72,8 @@ them. The clock, the wind and the zoom begin afresh, with nothing to undo.
 - **Slides of one slider in a row are one step to undo,** however far apart they are.
 - **The number of sites has no limit** but their spacing. On a map packed with towns and stations
   of the largest size, all joined, an edit takes about ten seconds, and so does opening the page on
-  it. With a line between every pair of its 182 sites, opening takes two minutes.
+  it. With a line between every pair of its 182 sites, opening takes two minutes. If the baseline
+  is as packed, opening it or changing a town takes half as long again.
 
 ## How it's simplified
 Power can be steered, and lines lose none of it. A generator starts and stops at once, and offers
@@ -108,10 +109,13 @@ hour's twelve.
   name finds its site, and two ends find their line.
 - Stringing adds one strand to that pair, and is refused only at six. Cutting takes one off. A slider
   changes one setting of one site. Building adds one site, or is refused and changes nothing.
-  Demolishing removes one site and its lines. Each leaves the other sites and lines as they were,
-  and none loses a line that the map began with.
-- A demolished site that had such a line stays on both sides of "Who gains", as it stood but for a
-  town's demand, which is 0. Today's side has just the lines that are on the map.
+  Demolishing removes one site and its lines. Each leaves the other sites and lines as they were.
+- Of all the changes to a map, only "Judge from here" touches its baseline, which it makes exactly the
+  map. "Back to baseline" makes the map exactly its baseline.
+- A new site never gets the name of one in the baseline, and a name that's on both maps has the same
+  kind and place on both.
+- The baseline's side of "Who gains" has just the baseline's lines, pylons and generators. Its towns
+  have today's sizes, or 0 if they've been demolished, and today's new towns stand there with no lines.
 - The market that's cleared has the map's own sites and lines. Only towns want power, and never more
   than their size. A generator offers no more than its size, at its own cost, and all of it unless
   it's a wind or solar farm.
@@ -119,28 +123,33 @@ hour's twelve.
 **Who gains** (rules/gains.stet and land/day.stet):
 
 - Over the day's 24 markets, each site gains the rise in its profit and the fall in its bill, and
-  the lines together gain the rise in their rent. Those add up to what's saved, and so do the rows
-  that the panel is given.
-- In an hour, a site whose price doesn't change gains nothing, a town gains its demand times the fall
-  in its price, and a generator never loses by a rise or gains by a fall.
+  the lines together gain the rise in their rent. A site earns nothing on a side that lacks it. Those
+  add up to what's saved, and so do the rows that the panel is given.
+- For three forecasts with the same towns, day and wind, the gains from the first to the second and
+  from the second to the third add up to those from the first to the third, for every site, for the
+  lines and in all four totals.
+- In an hour, a site with the same generator and demand on both sides gains nothing if its price
+  doesn't change. Such a town gains its demand times the fall in its price, and such a generator
+  never loses by a rise or gains by a fall.
 - The saving that's quoted for other lines is exactly what they'd add to that day's saving.
 
-**A kept map** (land/kept.stet), if it's accepted, has exactly the sites, ruins, lines and first lines
-that were written down. That's checked on every reading, and the proof is that the check misses none
-of them. Like any map, it keeps the rules above.
+**A kept map** (land/kept.stet), if it's accepted, has exactly the sites, lines and baseline that were
+written down. That's checked on every reading, and the proof is that the check misses none of them.
+Like any map, it keeps the rules above.
 
 **The bar's words** (page/words.stet) tell of a blackout exactly when some demand is unmet, and give
 the total.
 
 **The spots for the "unmet" tags** (page/tags.stet) never overlap, and lie wholly on any map that has
-room for one. A tag only goes without a spot if another is in its way.
+room for one. A tag only goes without a spot if another is in its way. It only covers the room
+set aside for a label if each spot that it may move to is at or beside a label or another tag.
 
 The proofs stop at the values that the page is handed, and say nothing of what it draws. They're
 about calls that return, so they don't rule out a panic, as on numbers far larger than the page
 allows.
 
 ### Checked as it runs
-- Two forecasts are only compared if they have the same day, wind and sites.
+- Two forecasts are only compared if they have the same day and wind, and the same sizes of town.
 - A starting map has distinct names, one line at most for a pair, and no line without its ends.
 
 ### Only tested
@@ -148,24 +157,32 @@ allows.
   ring at each town in sight that has it. The bar and the tags are tested in seven sizes of window,
   from 320 pixels wide. A tag moves a little to keep clear of another. Where a small map is so
   crowded that it can't, its town has only the ring until the map is zoomed in.
+- At 1280×780, no such tag covers a price on the unzoomed island, with its towns at four sets of sizes.
+  The room for each label is estimated from its name. On a map too small for names, tags may cover prices.
 - The chart's shortages come from a quicker search (rules/shortfall.stet), which is compared with
   the market on generated grids, and each hour's with all twelve of its markets.
-- The gains, the quotes and the chart are for the clock's day and wind, and the gains are against
-  the map's first lines. The tests read them back on several days and in each wind.
-- The panel reads the same for a demolished site as for one that's cut off, through later changes.
-  That includes a site that had none of the first lines, which is left out of both sides.
+- The gains, the quotes, the chart and a card's prices and profit are for the clock's day and wind,
+  and the gains are against the baseline. The tests read the first three back on several days and in
+  each wind, and the cards in a wind that's held.
+- The panel reads the same for a demolished site as for one that's cut off at size 0, through later
+  changes. It reads the same however the lines were strung, and its figures add up across "Judge from
+  here". When the totals are hidden they're all 0, and nobody gains.
+- Which baseline is named, when the two buttons are disabled, and what starting again, undo and redo
+  do to the baseline.
 - Everything else that's drawn or written. site/src/app.tests looks in the picture for the regions,
   contours, pulses, sites, wind and alarms, and the tests in site/src/page read the words.
 - The weather, the hours at which a forecast looks at it, and just how much a town wants or a farm
   offers in it.
-- Every map that a student makes is stored, and accepted again. One that they couldn't have made is
-  refused, but a name such as "Ashby 30" passes without a check that the land has room for all the
-  towns that would have come before it.
-- Where a site may be built, which site or line the pointer picks, upkeep, undoing, and asking
-  before the page is left.
+- Every map that a student makes is stored with its baseline, and accepted again. So is one from before
+  there were baselines. A pair that they couldn't have made is refused, but a name such as "Ashby 30"
+  passes without a check that the land has room for all the towns that would have come before it.
+- Where a site may be built, which site or line the pointer picks, the amounts of upkeep, undoing, and
+  asking before the page is left.
 - In each of those windows, Undo and Redo show without scrolling, the advice covers no label, and a
-  resize keeps the view. A small map shows only prices, and the names of the sites in the advice.
-- The keyboard can open every line, use the tools, and get the quotes that a drag does.
+  resize keeps the view. A small map names only the sites in the advice. It still tags its full lines
+  at 1024×600, but not on a phone until it's zoomed in.
+- The keyboard can open every line, use the tools, and get the quotes that a drag does. The keys or a
+  finger can read each hour's prices on a card.
 - Towns share a shortage in proportion to their demand, as far as their lines have room. Power
   doesn't go round in circles.
 
@@ -179,4 +196,5 @@ controls.
 The page uses Stet's look, data table, gestures, undo, storage slot, icons, shortcuts, toasts and tooltips. It
 leaves out zoomable, since the GPU draws the map again at each zoom and a drag may be a new line;
 combobox, since a plain select is enough for a few dozen sites; panes, since the side panel has no
-use for more room; and dialog, since every change can be undone.
+use for more room; and dialog, since every change can be undone. Stet has no part for charts, so the
+day's and the cards' are drawn by hand.
