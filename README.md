@@ -158,7 +158,8 @@ allows.
   from 320 pixels wide. A tag moves a little to keep clear of another. Where a small map is so
   crowded that it can't, its town has only the ring until the map is zoomed in.
 - At 1280×780, no such tag covers a price on the unzoomed island, with its towns at four sets of sizes.
-  The room for each label is estimated from its name. On a map too small for names, tags may cover prices.
+  The room for each label is estimated from its name. On a map too small for names, tags may
+  cover prices.
 - The chart's shortages come from a quicker search (rules/shortfall.stet), which is compared with
   the market on generated grids, and each hour's with all twelve of its markets.
 - The gains, the quotes, the chart and a card's prices and profit are for the clock's day and wind,
@@ -193,8 +194,8 @@ It's all in site/src. rules/ is the market, in whole numbers, and market.stet is
 land/ has the island, its weather and its sites, scene/ draws them, and page/ has the state and the
 controls.
 
-The page uses Stet's look, data table, gestures, undo, storage slot, icons, shortcuts, toasts and tooltips. It
-leaves out zoomable, since the GPU draws the map again at each zoom and a drag may be a new line;
-combobox, since a plain select is enough for a few dozen sites; panes, since the side panel has no
-use for more room; and dialog, since every change can be undone. Stet has no part for charts, so the
-day's and the cards' are drawn by hand.
+The page uses Stet's look, data table, gestures, undo, storage slot, icons, shortcuts, toasts and
+tooltips. It leaves out zoomable, since the GPU draws the map again at each zoom and a drag may be a
+new line; combobox, since a plain select is enough for a few dozen sites; panes, since the side
+panel has no use for more room; and dialog, since every change can be undone. Stet has no part for
+charts, so the day's and the cards' are drawn by hand.
