@@ -21,6 +21,7 @@ by what one more unit would cost there, and the contours move as the wind and th
 - **Drag along the chart** to set the time, or hold the wind at a calm or a gale. The wheel or a
   pinch zooms the map, and dragging open ground pans it. A resized window keeps the place in the
   middle, and the zoom as a multiple of the one that fits the island.
+- **Press "Map only"** for a projector, and the map fills the window.
 - **From the keyboard,** Tab to a site's label to open its card, or to the ring in the middle of the
   map. There the arrows pan, + and − zoom, and Enter uses the tool.
 
@@ -44,6 +45,23 @@ station's is for each unit of capacity, running or not:
 | wind | solar | nuclear | hydro | coal | gas | oil |
 |-|-|-|-|-|-|-|
 | $400 | $200 | $1,200 | $900 | $600 | $300 | $100 |
+
+## Map only
+"Map only" is in the top bar. It puts away that bar, the tools, the advice, the chart with its
+controls, and the side panel. A strip on the map has the day and time, Pause, Play and Fast, and
+"Show everything".
+
+- That button or Escape brings the rest back. While a line is being dragged, Escape only drops the
+  line. The keyboard's focus passes between the two buttons.
+- Going in picks up the copper tool. Stringing, panning, zooming and the keys for undo and redo work
+  as before. A click marks a site and its price's route, and its card is there once the rest is back.
+- Going in or out keeps the view, as a resize does. It changes nothing in the map, its baseline, the
+  steps to undo, the clock, the wind or any price. The next visit shows everything.
+- During a blackout the strip also has the bar's count of what's unmet. Unmet demand is always shown,
+  and the town that has it may be out of sight.
+
+Wherever the map has room for names, a "Full" tag, a + or a − moves a little to keep off the sites'
+labels.
 
 ## Keeping a map
 The browser keeps one map and its baseline, after each change, undo and redo. The next visit opens on
