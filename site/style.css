@@ -22,6 +22,10 @@ aside p { margin: 0; }
 h1 { height: 3rem; color: #ffc890; font: 600 1.2rem/1.2 Georgia, serif; }
 h2 { margin: 0; font-size: 0.95rem; }
 
+/* What's put away is only hidden, so that it comes back as it was left. */
+main.map-only { grid-template: "map" minmax(0, 1fr) / minmax(0, 1fr); height: 100dvh; }
+main.map-only > :is(header, .tools, footer, aside) { display: none; }
+
 /* On a phone the parts are stacked, and the page scrolls. */
 @media (max-width: 50rem) {
   main { grid-template: "headline" "map" min(80vw, 65dvh) "tools" "timeline" "side" / minmax(0, 1fr); height: auto; }

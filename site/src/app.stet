@@ -7,6 +7,7 @@ import ./page/inspector { Inspector }
 import ./page/ledger { Ledger }
 import ./page/legend { Legend }
 import ./page/map { IslandMap }
+import ./page/projector
 import ./page/session
 import ./page/starts { Starts }
 import ./page/timeline { Timeline }
@@ -34,6 +35,7 @@ view Page() {
 
   <main
     class="dark"
+    class.map-only={projector.is_map_only}
     on.keydown={if @listener.press(event, commands) is some(shortcut) { run(shortcut) }}
   >
     <Headline/>

@@ -5,10 +5,11 @@ p { margin: 0; }
 .supply.short { color: white; background: #d60f2b; font-weight: 700; }
 
 @media (max-width: 58rem) {
-  .headline { font-size: 0.8rem; }
+  header { gap: 0.5rem; padding: 0 0.5rem; }
+  .headline, .supply { font-size: 0.8rem; }
 }
 
 @media (max-width: 50rem) {
-  header { position: sticky; top: 0; z-index: 1; flex-direction: column; align-items: start; justify-content: center; gap: 0.25rem; height: 4.75rem; background: var(--background); font-size: 0.85rem; }
-  .headline { flex: none; }
+  header { position: sticky; top: 0; z-index: 1; display: grid; grid-template: auto auto / minmax(0, 1fr) auto; grid-auto-flow: column; place-content: center; justify-items: start; gap: 0.25rem 0.5rem; height: 4.75rem; background: var(--background); font-size: 0.85rem; }
+  header > :global(button) { grid-row: span 2; }
 }

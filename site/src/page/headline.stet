@@ -1,4 +1,5 @@
 // The bar above the map. It's always on the screen, so a shortage shows wherever the map is panned.
+import ./projector { MapOnlyButton }
 import ./session
 import ./words
 
@@ -6,5 +7,6 @@ pub view Headline() {
   <header>
     <p class="headline">{words.headline(session.country, session.market)}</p>
     <p class="supply" class.short={session.market.has_shortage()}>{words.supply(session.market)}</p>
+    <MapOnlyButton/>
   </header>
 }

@@ -2,6 +2,7 @@
 .picture { position: relative; overflow: clip; isolation: isolate; background: #12263e; }
 canvas { position: absolute; inset: 0; width: 100%; height: 100%; touch-action: none; }
 .no-gpu { position: absolute; inset: 0 0 auto; margin: 0; background: #0b1120; font-size: 0.85rem; text-align: center; pointer-events: none; }
+.picture:has(:global(.strip)) .no-gpu { inset: auto 0 0; }
 canvas.pointing { cursor: pointer; }
 
 /* It has a strip of its own, with room for the longest advice so that the picture doesn't jump. */

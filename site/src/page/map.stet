@@ -8,6 +8,7 @@ import ../scene/camera { Camera }
 import ../scene/scene { Scene, Subject }
 import ./clock
 import ./labels { Labels }
+import ./projector { Strip }
 import ./session
 import ./tools { Pointer }
 
@@ -142,15 +143,18 @@ pub view IslandMap() {
         on.pointerleave={tools.point(none)}
         on.wheel.prevent={@camera.follow(gestures.wheel(event, always_zooms: true))}
       ></canvas>
+      if projector.is_map_only { <Strip/> }
       <Sight/>
       <Labels camera={@camera}/>
       if @has_gpu == false {
         <p class="no-gpu" role="alert">"The map needs a browser that has WebGPU."</p>
       }
     </div>
-    <p class="advice">{tools.advice()}</p>
-    <p class="advice keys">
-      "The arrows move the map, + and − zoom it, and Enter clicks in the ring."
-    </p>
+    if not projector.is_map_only {
+      <p class="advice">{tools.advice()}</p>
+      <p class="advice keys">
+        "The arrows move the map, + and − zoom it, and Enter clicks in the ring."
+      </p>
+    }
   </div>
 }

@@ -1,9 +1,8 @@
-import shading { Vec2, vec2 }
-import test_tabs { BrowserTab, css, open_blank_tab, wait }
-import ../scene/tokens
-import ../land/maps { Start }
+import shading { vec2 }
+import test_tabs { css, open_blank_tab, wait }
 import ./steps {
-  canvas, click_at, drag, fit_window, label, open_page, pixel_of, place_of, point_at, windows,
+  canvas, click_at, drag, fit_window, label, open_page, pixel_of, place_of, point_at, view_of,
+  windows,
 }
 
 with test_tabs
@@ -106,21 +105,6 @@ test "the sight only shows for the keyboard, and doesn't get in the mouse's way"
     == ["The arrows move the map, + and − zoom it, and Enter clicks in the ring."]
   click_at(tab, place_of("Tarn"))
   expect tab.has_text(css(".inspector h2"), "Tarn") and not tab.is_visible(css(".keys"))
-}
-
-// The place in the middle of the map, and the zoom as a multiple of the one that fits the island.
-// They're worked out from where two labels hang.
-fn view_of(tab: BrowserTab) -> (Vec2, F64) {
-  (map, labels) = (tab.bounding_box(canvas), tab.bounding_boxes(css(".site")))
-  sites = Start.island.country().sites
-  (west, east) = (labels[6].x + labels[6].width / 2, labels[15].x + labels[15].width / 2)
-  scale = (east - west) / F64(sites[15].at.x - sites[6].at.x)
-  offset = vec2(
-    F32((map.x + map.width / 2 - west) / scale),
-    F32((map.y + map.height / 2 - labels[6].y) / scale) + tokens.radius(sites[6]) + 0.3,
-  )
-
-  (sites[6].at + offset, scale / min(map.width / 160, map.height / 100))
 }
 
 test "resizing the window keeps a zoom on West Gap" {

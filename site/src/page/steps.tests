@@ -1,10 +1,11 @@
 // Steps that the page's tests share.
-import shading { Vec2 }
+import shading { Vec2, vec2 }
 import test_tabs { BoundingBox, BrowserTab, css, open_blank_tab, wait }
 import ../land/country { Country }
 import ../land/maps { Start }
 import ../land/weather { Weather, Wind }
 import ../scene/camera { Camera }
+import ../scene/tokens
 
 pub const canvas = css("canvas")
 
@@ -37,6 +38,16 @@ pub fn fit_window(tab: BrowserTab, width: Int, height: Int) {
   wait(200ms)
 }
 
+pub fn whole_window(width: Int, height: Int) -> BoundingBox {
+  BoundingBox { x: 0, y: 0, width: F64(width), height: F64(height) }
+}
+
+// The map takes up its new size at the next frame.
+pub fn switch_to(tab: BrowserTab, button: Str) {
+  tab.click(button)
+  wait(200ms)
+}
+
 pub fn place_of(name: Str) -> Vec2 {
   Start.island.country().sites.first_where(site => site.name == name)?.at else panic("no such site")
 }
@@ -45,6 +56,21 @@ pub fn place_of(name: Str) -> Vec2 {
 pub fn pixel_of(tab: BrowserTab, at: Vec2) -> (F64, F64) {
   box = tab.bounding_box(canvas)
   Camera(box.width, box.height).to_screen(at)
+}
+
+// The place in the middle of the map, and the zoom as a multiple of the one that fits the island.
+// They're worked out from where two labels hang.
+pub fn view_of(tab: BrowserTab) -> (Vec2, F64) {
+  (map, labels) = (tab.bounding_box(canvas), tab.bounding_boxes(css(".site")))
+  sites = Start.island.country().sites
+  (west, east) = (labels[6].x + labels[6].width / 2, labels[15].x + labels[15].width / 2)
+  scale = (east - west) / F64(sites[15].at.x - sites[6].at.x)
+  offset = vec2(
+    F32((map.x + map.width / 2 - west) / scale),
+    F32((map.y + map.height / 2 - labels[6].y) / scale) + tokens.radius(sites[6]) + 0.3,
+  )
+
+  (sites[6].at + offset, scale / min(map.width / 160, map.height / 100))
 }
 
 pub fn point_at(tab: BrowserTab, at: Vec2) {

@@ -12,24 +12,28 @@ fn icon_of(speed: Speed) -> Drawing {
   }
 }
 
-pub view Timeline() {
-  live time = "{(clock.minute_of_day / 60).zero_pad(2)}:{(clock.minute_of_day % 60).zero_pad(2)}"
+live time = "{(clock.minute_of_day / 60).zero_pad(2)}:{(clock.minute_of_day % 60).zero_pad(2)}"
 
+pub view TimeAndSpeed() {
+  <b class="time">"Day {clock.day + 1}, {@time}"</b>
+  <div class="segmented" role="group" aria-label="Speed">
+    for speed in Speed.all {
+      <button
+        class="small"
+        aria-label={speed.label}
+        aria-pressed={clock.speed == speed}
+        on.click={clock.set_speed(speed)}
+      >
+        <Icon name={icon_of(speed)}/>
+      </button>
+    }
+  </div>
+}
+
+pub view Timeline() {
   <footer>
     <div class="controls">
-      <b class="time">"Day {clock.day + 1}, {@time}"</b>
-      <div class="segmented" role="group" aria-label="Speed">
-        for speed in Speed.all {
-          <button
-            class="small"
-            aria-label={speed.label}
-            aria-pressed={clock.speed == speed}
-            on.click={clock.set_speed(speed)}
-          >
-            <Icon name={icon_of(speed)}/>
-          </button>
-        }
-      </div>
+      <TimeAndSpeed/>
       <div class="segmented" role="group" aria-label="Wind">
         <span>"Wind"</span>
         for wind in Wind.all {

@@ -1,0 +1,9 @@
+/* It lies over the open sea, and under any quote or "unmet" tag. */
+.strip { position: absolute; top: 0; right: 0; z-index: 1; display: flex; flex-wrap: wrap; align-items: center; justify-content: end; gap: 0.3rem 0.5rem; margin: 0.4rem; padding: 0.3rem 0.3rem 0.3rem 0.6rem; border-radius: 0.6rem; background: #0b1120e6; }
+
+#map-only { flex: none; }
+
+/* Its words take two lines where the headline needs the room. */
+@media (max-width: 63rem) {
+  #map-only { width: min-content; padding: 0.2rem 0.4rem; font-size: 0.75rem; line-height: 1.1; white-space: normal; }
+}

@@ -1,0 +1,148 @@
+import shading { vec2 }
+import test_tabs { BoundingBox, BrowserTab, css, open_blank_tab, wait }
+import ../land/maps { Start }
+import ./steps {
+  canvas, click_at, drag, fit_window, is_inside, label, open_page, pixel_of, place_of, switch_to,
+  view_of, whole_window, windows,
+}
+
+with test_tabs
+
+const strip = css(".strip")
+
+// A first visit on a classroom's projector, paused at 16:00.
+fn open_classroom() -> BrowserTab {
+  tab = open_page()
+  tab.click("Pause")
+  tab.type("Time of day", "960")
+  fit_window(tab, 1024, 600)
+  tab
+}
+
+fn fills(tab: BrowserTab, width: Int, height: Int) -> Bool {
+  window = whole_window(width, height)
+  tab.bounding_box(canvas) == window and tab.bounding_box(css("html")) == window
+}
+
+test "the map fills a projector and has all its names, and the page comes back as it began" {
+  tab = open_classroom()
+  (began, map) = (tab.screen(), tab.bounding_box(canvas))
+  expect (map.width.round(), map.height.round()) == (625.0, 366.0)
+
+  switch_to(tab, "Map only")
+  expect fills(tab, 1024, 600) and not tab.overflows_horizontally(css("html"))
+  expect tab.texts(css(".name")) == Start.island.country().sites.map(site => site.name)
+  expect label(tab, "West Gap") == "$0 West Gap" and label(tab, "East Gap") == "$60 East Gap"
+  expect tab.texts(css(".full")) == ["Full · 30"]
+  expect tab.texts(strip) == ["Day 1, 16:00 Show everything"]
+  expect tab.texts(css("header, .tools, .advice, footer, aside")).is_empty()
+
+  switch_to(tab, "Show everything")
+  expect tab.screen() == began and tab.bounding_box(canvas) == map and tab.is_disabled("Undo")
+}
+
+test "Tab reaches the strip, the ring and the labels, and nothing that's been put away" {
+  tab = open_classroom()
+  click_at(tab, place_of("Tarn"))
+  switch_to(tab, "Map only")
+  var reached = Set<Text>()
+  for _ in 0..30 {
+    tab.press("tab")
+    if tab.count(css(":focus")) == 0 { continue }
+    expect tab.count(css(".picture :focus")) == 1 and fills(tab, 1024, 600)
+    reached.add(tab.name_of(css(":focus")))
+  }
+
+  expect reached.size == 25
+  for name in ["Pause", "Play", "Fast", "Show everything", "Aim at the map", "Tarn, $0"] {
+    expect reached.has(name)
+  }
+}
+
+test "undo and redo work by the keys, and the next visit shows everything" {
+  tab = open_classroom()
+  drag(tab, place_of("Tarn"), place_of("Southsea"))
+  switch_to(tab, "Map only")
+  tab.press("control+z")
+  expect label(tab, "Tarn") == "$0 Tarn" and tab.texts(css(".full")) == ["Full · 30"]
+  expect fills(tab, 1024, 600)
+
+  tab.press("control+shift+z")
+  tab.reload()
+  wait(250ms)
+  expect tab.is_visible("Map only") and tab.count(strip) == 0 and tab.is_visible("+$8,797")
+}
+
+test "the strip plays and pauses the clock, in the wind that was chosen" {
+  tab = open_classroom()
+  tab.click("Gale")
+  tab.type("Time of day", "750")
+  switch_to(tab, "Map only")
+  expect label(tab, "Tarn") == "$0 Tarn" and label(tab, "Kingsmouth") == "$5 Kingsmouth"
+  tab.click("Play")
+  wait(5.1s)
+  tab.click("Pause")
+  expect tab.texts(css(".time")) == ["Day 1, 13:30"]
+
+  switch_to(tab, "Show everything")
+  wait(2s)
+  expect tab.texts(css(".time")) == ["Day 1, 13:30"]
+  expect ["Pause", "Gale"].all(button => tab.attribute(button, "aria-pressed") == "true")
+}
+
+test "going in and out from the keyboard keeps the view, and passes the focus" {
+  tab = open_classroom()
+  (sea, middle) = (vec2(3, 40), place_of("Crow Cross"))
+  drag(tab, sea, sea + vec2(80, 50) - middle)
+  tab.press_in("Aim at the map", "+")
+  labels = tab.bounding_boxes(css(".site"))
+
+  tab.press_in("Map only", "enter")
+  wait(200ms)
+  (seen, zoom) = view_of(tab)
+  expect fills(tab, 1024, 600) and tab.is_focused("Show everything")
+  expect (seen - middle).length() < 0.5 and (zoom - 2).abs() < 0.01
+
+  tab.press("enter")
+  wait(200ms)
+  expect tab.bounding_boxes(css(".site")) == labels and tab.is_focused("Map only")
+}
+
+test "in any window, by mouse or by finger, both buttons and the whole strip are in sight" {
+  set_time_limit(2m)
+  tab = open_blank_tab()
+  if each(true, false) { tab.add_touch_screen() }
+  tab.set_frame_rate(10)
+  tab.visit("/")
+  for (width, height) in windows {
+    fit_window(tab, width, height)
+    window = whole_window(width, height)
+    expect is_inside(tab.bounding_box("Map only"), tab.bounding_box(css("header")))
+    expect is_inside(tab.bounding_box("Map only"), window)
+
+    switch_to(tab, "Map only")
+    (box, parts) = (tab.bounding_box(strip), tab.bounding_boxes(css(".strip :is(.time, button)")))
+    expect fills(tab, width, height) and is_inside(box, window)
+    expect parts.size == 5 and parts.all(part => is_inside(part, box))
+    expect not tab.bounding_box(css(".no-gpu")).overlaps(box)
+    switch_to(tab, "Show everything")
+  }
+}
+
+test "on a projector, the strip covers no site or label of the island" {
+  tab = open_classroom()
+  drag(tab, place_of("Tarn"), place_of("Southsea"))
+  switch_to(tab, "Map only")
+  expect_clear_of_strip(tab)
+}
+
+fn expect_clear_of_strip(tab: BrowserTab) {
+  (box, labels) = (tab.bounding_box(strip), tab.bounding_boxes(css(".pin > *, .labels .short")))
+  expect labels.size > 20 and not labels.any(other => other.overlaps(box))
+
+  // A mile is six pixels, and no site is six miles in radius.
+  for site in Start.island.country().sites {
+    (x, y) = pixel_of(tab, site.at)
+    expect not BoundingBox { x: x - 36, y: y - 36, width: 72, height: 72 }.overlaps(box)
+  }
+}
