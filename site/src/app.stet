@@ -14,19 +14,28 @@ import ./page/timeline { Timeline }
 import ./page/toolbar { Toolbar }
 import ./page/tools
 
-type Shortcut = undo | redo | put_down
+type Shortcut = undo | redo | back_out
 
 const commands: List<Command<Shortcut>> = [
   Command { id: :undo, label: "Undo", keys: "mod+z" },
   Command { id: :redo, label: "Redo", keys: "mod+shift+z" },
-  Command { id: :put_down, label: "Put the tool down", keys: "escape" },
+  Command { id: :back_out, label: "Put the tool down, or show everything", keys: "escape" },
 ]
 
-fn run(shortcut: Shortcut) {
+fn run(shortcut: Shortcut, event: KeyEvent) {
   match shortcut {
     :undo => session.undo()
     :redo => session.redo()
-    :put_down => tools.choose(:string)
+    :back_out => back_out(event)
+  }
+}
+
+// A key that's held down to drop a line mustn't go on to bring the page back.
+fn back_out(event: KeyEvent) {
+  if tools.is_stringing or not projector.is_map_only {
+    tools.choose(:string)
+  } else if not event.repeat {
+    projector.show_everything()
   }
 }
 
@@ -36,7 +45,7 @@ view Page() {
   <main
     class="dark"
     class.map-only={projector.is_map_only}
-    on.keydown={if @listener.press(event, commands) is some(shortcut) { run(shortcut) }}
+    on.keydown={if @listener.press(event, commands) is some(shortcut) { run(shortcut, event) }}
   >
     <Headline/>
     <Toolbar/>

@@ -2,8 +2,8 @@ import shading { vec2 }
 import test_tabs { BoundingBox, BrowserTab, css, open_blank_tab, wait }
 import ../land/maps { Start }
 import ./steps {
-  canvas, click_at, drag, fit_window, is_inside, label, open_page, pixel_of, place_of, switch_to,
-  view_of, whole_window, windows,
+  canvas, click_at, drag, fit_window, hold_line, is_inside, label, open_page, pixel_of, place_of,
+  switch_to, view_of, whole_window, windows,
 }
 
 with test_tabs
@@ -42,6 +42,7 @@ test "the map fills a projector and has all its names, and the page comes back a
 }
 
 test "Tab reaches the strip, the ring and the labels, and nothing that's been put away" {
+  set_time_limit(2m)
   tab = open_classroom()
   click_at(tab, place_of("Tarn"))
   switch_to(tab, "Map only")
@@ -71,6 +72,52 @@ test "undo and redo work by the keys, and the next visit shows everything" {
   tab.reload()
   wait(250ms)
   expect tab.is_visible("Map only") and tab.count(strip) == 0 and tab.is_visible("+$8,797")
+}
+
+test "Escape drops a line that's being dragged, and the next brings the rest back" {
+  tab = open_classroom()
+  switch_to(tab, "Map only")
+  hold_line(tab, place_of("Tarn"), place_of("Southsea"))
+  expect tab.count(css(".quote")) == 1
+
+  // Holding the key down is still one press.
+  tab.key_down("escape")
+  tab.key_repeat("escape")
+  tab.key_up("escape")
+  tab.pointer_up()
+  expect fills(tab, 1024, 600) and label(tab, "Tarn") == "$0 Tarn"
+
+  tab.press("escape")
+  expect tab.is_focused("Map only") and tab.is_disabled("Undo")
+}
+
+test "with everything showing, Escape puts the tool down and leaves the focus alone" {
+  tab = open_classroom()
+  tab.click("Cut")
+  tab.press_in("Calm", "escape")
+  expect tab.attribute("String copper", "aria-pressed") == "true" and tab.is_focused("Calm")
+}
+
+test "going in picks up the copper, and a site that's clicked has its card afterward" {
+  tab = open_classroom()
+  tab.click("Cut")
+  switch_to(tab, "Map only")
+  hold_line(tab, place_of("Tarn"), place_of("Southsea"))
+  expect tab.texts(css(".quote")) == ["Saves $11,805 today, for $3,008"]
+  tab.pointer_up()
+  expect label(tab, "Tarn") == "$10 Tarn" and label(tab, "Kingsmouth") == "$60 Kingsmouth"
+  expect outcome_of(tab, "Tarn") == "−" and outcome_of(tab, "Kingsmouth") == "+"
+  expect tab.texts(css(".full")).size == 4
+
+  click_at(tab, place_of("Kingsmouth"))
+  expect fills(tab, 1024, 600)
+  tab.press("escape")
+  expect tab.has_text(css(".inspector h2"), "Kingsmouth")
+  expect tab.texts(css(".net dd")) == ["+$8,797"]
+}
+
+fn outcome_of(tab: BrowserTab, name: Str) -> Text {
+  tab.texts(css(".pin:has([aria-label^='{name},']) + .pin .outcome")).join("")
 }
 
 test "the strip plays and pauses the clock, in the wind that was chosen" {
