@@ -1,4 +1,6 @@
 // "Map only", which puts the rest of the page away so that a class can read the map.
+import ./headline { Supply }
+import ./session
 import ./timeline { TimeAndSpeed }
 import ./tools
 
@@ -20,11 +22,16 @@ pub view MapOnlyButton() {
   <button id="map-only" class="small" on.click={show_map_only()}>"Map only"</button>
 }
 
+// Unmet demand is always shown, and its town may be out of sight, so the strip stands in for the
+// bar.
 pub view Strip() {
   <div class="strip">
-    <TimeAndSpeed/>
-    <button id="show-everything" class="small" on.click={show_everything()}>
-      "Show everything"
-    </button>
+    <div class="controls">
+      <TimeAndSpeed/>
+      <button id="show-everything" class="small" on.click={show_everything()}>
+        "Show everything"
+      </button>
+    </div>
+    if session.market.has_shortage() { <Supply/> }
   </div>
 }

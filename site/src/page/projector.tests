@@ -155,12 +155,13 @@ test "going in and out from the keyboard keeps the view, and passes the focus" {
   expect tab.bounding_boxes(css(".site")) == labels and tab.is_focused("Map only")
 }
 
-test "in any window, by mouse or by finger, both buttons and the whole strip are in sight" {
+test "in any window, by mouse or by finger, both buttons and the strip with its blackout are in sight" {
   set_time_limit(2m)
   tab = open_blank_tab()
   if each(true, false) { tab.add_touch_screen() }
   tab.set_frame_rate(10)
   tab.visit("/")
+  tab.type("Time of day", "1110")
   for (width, height) in windows {
     fit_window(tab, width, height)
     window = whole_window(width, height)
@@ -168,22 +169,23 @@ test "in any window, by mouse or by finger, both buttons and the whole strip are
     expect is_inside(tab.bounding_box("Map only"), window)
 
     switch_to(tab, "Map only")
-    (box, parts) = (tab.bounding_box(strip), tab.bounding_boxes(css(".strip :is(.time, button)")))
+    (box, parts) = (tab.bounding_box(strip), tab.bounding_boxes(css(".strip :is(b, button, p)")))
     expect fills(tab, width, height) and is_inside(box, window)
-    expect parts.size == 5 and parts.all(part => is_inside(part, box))
+    expect parts.size == 6 and parts.all(part => is_inside(part, box))
     expect not tab.bounding_box(css(".no-gpu")).overlaps(box)
     switch_to(tab, "Show everything")
   }
 }
 
-test "on a projector, the strip covers no site or label of the island" {
+test "on a projector, the strip covers no site or label of the island, even in a blackout" {
   tab = open_classroom()
   drag(tab, place_of("Tarn"), place_of("Southsea"))
-  switch_to(tab, "Map only")
-  expect_clear_of_strip(tab)
-}
+  if each(false, true) {
+    tab.click("Calm")
+    tab.type("Time of day", "1140")
+  }
 
-fn expect_clear_of_strip(tab: BrowserTab) {
+  switch_to(tab, "Map only")
   (box, labels) = (tab.bounding_box(strip), tab.bounding_boxes(css(".pin > *, .labels .short")))
   expect labels.size > 20 and not labels.any(other => other.overlaps(box))
 
@@ -192,4 +194,19 @@ fn expect_clear_of_strip(tab: BrowserTab) {
     (x, y) = pixel_of(tab, site.at)
     expect not BoundingBox { x: x - 36, y: y - 36, width: 72, height: 72 }.overlaps(box)
   }
+}
+
+test "the strip counts a blackout whose town is out of sight, for as long as it lasts" {
+  tab = open_classroom()
+  tab.type("Time of day", "1110")
+  switch_to(tab, "Map only")
+  expect tab.texts(css(".labels .short")) == ["1 unmet"]
+  drag(tab, vec2(3, 40), vec2(83, 40))
+  expect tab.count(css(".labels .short")) == 0
+  expect tab.texts(css(".supply")) == ["Blackout: 1 of 175 units unmet"]
+
+  controls = tab.bounding_box("Pause")
+  tab.click("Fast")
+  wait(5s)
+  expect tab.texts(css(".supply")).is_empty() and tab.bounding_box("Pause") == controls
 }
