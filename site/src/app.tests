@@ -196,6 +196,24 @@ test "a chosen site is joined by gold arrows to the generator that sets its pric
   expect colors_along(tab, from + vec2(4, 0), from + vec2(5.5, 0), 8).any(is_gold)
 }
 
+test "with the map only, the picture fills the window, and a click marks a site and its route" {
+  set_time_limit(5m)
+  tab = open_map()
+  tab.resize(1024, 600)
+  tab.click("Map only")
+  wait(34ms)
+  (from, to) = (place_of("Saltmarsh"), place_of("Kingsmouth"))
+  (start, end) = (from.mix(to, 0.35), from.mix(to, 0.6))
+  expect not colors_along(tab, start, end, 24).any(is_gold)
+  expect not is_pale(color_on(tab, "Kingsmouth", 0, -5.3))
+
+  click_at(tab, to)
+  point_at(tab, vec2(3, 50))
+  wait(34ms)
+  expect colors_along(tab, start, end, 24).any(is_gold)
+  expect is_pale(color_on(tab, "Kingsmouth", 0, -5.3))
+}
+
 test "a gale streaks the sea, and a calm leaves it smooth" {
   set_time_limit(5m)
   tab = open_map()

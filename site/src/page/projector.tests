@@ -2,8 +2,8 @@ import shading { vec2 }
 import test_tabs { BoundingBox, BrowserTab, css, open_blank_tab, wait }
 import ../land/maps { Start }
 import ./steps {
-  canvas, click_at, drag, fit_window, hold_line, is_inside, label, open_page, pixel_of, place_of,
-  switch_to, view_of, whole_window, windows,
+  canvas, click_at, demolish, drag, fit_window, hold_line, is_inside, label, open_page, pixel_of,
+  place_of, slide, string, switch_to, view_of, whole_window, windows,
 }
 
 with test_tabs
@@ -209,4 +209,45 @@ test "the strip counts a blackout whose town is out of sight, for as long as it 
   tab.click("Fast")
   wait(5s)
   expect tab.texts(css(".supply")).is_empty() and tab.bounding_box("Pause") == controls
+}
+
+// All that the page says of the map, its baseline, the clock and the wind, and how it's sorted.
+fn reading(tab: BrowserTab) -> (Text, Text?, Bool, Bool) {
+  (tab.screen(), tab.stored(:local, "map"), tab.is_enabled("Undo"), tab.is_enabled("Redo"))
+}
+
+test "going in and out changes no map, baseline, step, time, wind or price" {
+  set_time_limit(2m)
+  tab = open_classroom()
+  string(tab, "Tarn", "Southsea")
+  tab.click("Judge from here")
+  slide(tab, "Saltmarsh", "Capacity", 30)
+  demolish(tab, "Gale Head")
+  tab.click("Undo")
+  tab.click(css("th button", showing: "Who"))
+  tab.click("Calm")
+  tab.type("Time of day", "1140")
+  (began, prices) = (reading(tab), tab.texts(css(".labels .price")))
+  for way_out in ["enter", "escape"] {
+    switch_to(tab, "Map only")
+    expect tab.texts(css(".labels .price")) == prices
+    tab.press(way_out)
+    wait(200ms)
+    expect reading(tab) == began
+  }
+
+  tab.click("Redo")
+  expect label(tab, "Gale Head") is none and tab.is_disabled("Redo")
+  for _ in 0..4 { tab.click("Undo") }
+  expect tab.is_disabled("Undo") and tab.is_visible("Judging against “The whole island”")
+}
+
+test "a clock that's running keeps its speed, in and out" {
+  tab = open_classroom()
+  tab.click("Fast")
+  for (button, time) in [("Map only", "Day 1, 18:00"), ("Show everything", "Day 1, 20:00")] {
+    tab.click(button)
+    wait(2.5s)
+    expect tab.texts(css(".time")) == [time] and tab.attribute("Fast", "aria-pressed") == "true"
+  }
 }
