@@ -35,7 +35,7 @@ fn back_out(event: KeyEvent) {
   if tools.is_stringing or not projector.is_map_only {
     tools.choose(:string)
   } else if not event.repeat {
-    projector.show_everything()
+    projector.set_map_only(false)
   }
 }
 

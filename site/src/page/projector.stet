@@ -1,4 +1,5 @@
 // "Map only", which puts the rest of the page away so that a class can read the map.
+import ./clock
 import ./headline { Supply }
 import ./session
 import ./timeline { TimeAndSpeed }
@@ -6,20 +7,25 @@ import ./tools
 
 pub var is_map_only = false
 
-// No other tool could be seen or put down, so this picks up the copper.
-fn show_map_only() {
-  @is_map_only = true
-  tools.choose(:string)
-  Window.focus("show-everything")
-}
+pub fn set_map_only(is_wanted: Bool) {
+  // These are all the ways to change the map, its baseline, the steps, the clock and the wind.
+  claim session.change never called and session.adjust never called
+  claim session.undo never called and session.redo never called
+  claim clock.pass_time never called and clock.go_to never called
+  claim clock.set_speed never called and clock.set_wind never called
 
-pub fn show_everything() {
-  @is_map_only = false
-  Window.focus("map-only")
+  // The next visit can't know of it.
+  claim never uses Storage
+
+  @is_map_only = is_wanted
+
+  // No other tool could be seen, so going in picks up the copper.
+  if is_wanted { tools.choose(:string) }
+  Window.focus(if is_wanted { "show-everything" } else { "map-only" })
 }
 
 pub view MapOnlyButton() {
-  <button id="map-only" class="small" on.click={show_map_only()}>"Map only"</button>
+  <button id="map-only" class="small" on.click={set_map_only(true)}>"Map only"</button>
 }
 
 // Unmet demand is always shown, and its town may be out of sight, so the strip stands in for the
@@ -28,7 +34,7 @@ pub view Strip() {
   <div class="strip">
     <div class="controls">
       <TimeAndSpeed/>
-      <button id="show-everything" class="small" on.click={show_everything()}>
+      <button id="show-everything" class="small" on.click={set_map_only(false)}>
         "Show everything"
       </button>
     </div>
