@@ -19,16 +19,33 @@ const least_pixels_per_mile_for_full_tags = 3.0
 
 fn is_crowded(camera: Camera) -> Bool { camera.pixels_per_mile() < least_pixels_per_mile_for_names }
 
+// These allow for a wide font, in pixels.
+const full_tag_width = 64
+const outcome_width = 16
+const label_height = 16
+
 pub view Labels(camera: Camera) {
+  // Panning doesn't change these, so it can't make a tag hop about, and costs no search.
+  live unpanned = camera.unpanned()
+  live labels = labels_to_avoid(session.country.sites, @unpanned)
+  live full_tags = words.bottlenecks(session.market).map(k => {
+    wire = session.country.wires[k]
+    middle = beside(session.country.sites[wire.from].at, session.country.sites[wire.to].at)
+    (k, wire.limit(), clear_of(@labels, middle, full_tag_width, @unpanned))
+  })
+
+  live outcome_places = session.country.sites.map(site => {
+    shoulder = site.at + down_to_label(site).rotate(direction(-2.2))
+    clear_of(@labels, shoulder, outcome_width, @unpanned)
+  })
+
   <div
     class="labels"
     class.crowded={is_crowded(camera)}
     class.tiny={camera.pixels_per_mile() < least_pixels_per_mile_for_full_tags}
   >
-    for k in words.bottlenecks(session.market) {
-      wire = session.country.wires[k]
-      middle = beside(session.country.sites[wire.from].at, session.country.sites[wire.to].at)
-      <Pin camera={camera} at={middle}><span class="full">"Full · {wire.limit()}"</span></Pin>
+    for (k, limit, at) in @full_tags key k {
+      <Pin camera={camera} at={at}><span class="full">"Full · {limit}"</span></Pin>
     }
     for j, site in session.country.sites key site.name {
       <SiteLabel
@@ -36,6 +53,7 @@ pub view Labels(camera: Camera) {
         site={site}
         price={session.market.price(j)}
         gain={session.gains.of_site(site.name)}
+        outcome_at={@outcome_places[j]}
         is_suggested={tools.is_suggested(j)}
         on.choose={selection.select(:site(j))}
       />
@@ -69,16 +87,22 @@ fn beside(from: Vec2, to: Vec2) -> Vec2 {
 }
 
 // The pointer goes through a label to the map, but the keyboard can press it.
-view SiteLabel(camera: Camera, site: Site, price: Int, gain: Int, is_suggested: Bool, on.choose) {
-  edge = down_to_label(site)
-
-  <Pin camera={camera} at={site.at + edge}>
+view SiteLabel(
+  camera: Camera,
+  site: Site,
+  price: Int,
+  gain: Int,
+  outcome_at: Vec2,
+  is_suggested: Bool,
+  on.choose,
+) {
+  <Pin camera={camera} at={site.at + down_to_label(site)}>
     <button class="plain site" aria-label="{site.name}, {dollars(price)}" on.click={on.choose()}>
       <PriceTag price={price}/><span class="name" class.suggested={is_suggested}>{site.name}</span>
     </button>
   </Pin>
   if gain != 0 {
-    <Pin camera={camera} at={site.at + edge.rotate(direction(-2.2))}>
+    <Pin camera={camera} at={outcome_at}>
       <span class="outcome" class.loss={gain < 0} aria-hidden="true">
         if gain > 0 { "+" } else { "−" }
       </span>
@@ -96,8 +120,27 @@ fn label_of(site: Site, camera: Camera) -> Label {
     x: x.round().to_int_clamped() - width / 2,
     y: y.round().to_int_clamped(),
     width,
-    height: 16,
+    height: label_height,
   }
+}
+
+// On a small map, a tag that kept off the labels would be too far from what it belongs to.
+fn labels_to_avoid(sites: [Site], camera: Camera) -> List<Label> {
+  if is_crowded(camera) { [] } else { sites.map(site => label_of(site, camera)) }
+}
+
+// Where to put the middle of a tag that would like to be at this place.
+fn clear_of(labels: [Label], at: Vec2, width: Int, camera: Camera) -> Vec2 {
+  (x, y) = camera.to_screen(at)
+  tag = Label {
+    x: x.round().to_int_clamped() - width / 2,
+    y: y.round().to_int_clamped() - label_height / 2,
+    width,
+    height: label_height,
+  }
+
+  (across, down) = tags.step_aside(tag, labels)
+  at + vec2(F32(across), F32(down)) / camera.pixels_per_mile()
 }
 
 // A tag over each town in sight that's going short, from west to east.
@@ -108,9 +151,7 @@ view Shortages(camera: Camera) {
     .filter(j => unmet[j] > 0 and camera.shows(sites[j].at, tokens.radius(sites[j])))
     .sorted_by(j => sites[j].at.x)
   room = Room { width: camera.width.to_int_clamped(), height: camera.height.to_int_clamped() }
-
-  // On a small map, a tag that kept off the labels would be too far from its town.
-  labels = if is_crowded(camera) { [] } else { sites.map(site => label_of(site, camera)) }
+  labels = labels_to_avoid(sites, camera)
   spots = tags.place(towns.map(j => spot_over(sites[j], camera)), room, labels: labels)
 
   for i, j in towns key j {

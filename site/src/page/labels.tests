@@ -3,7 +3,7 @@ import test_tabs { BoundingBox, BrowserTab, css, open_blank_tab, wait }
 import ../land/maps { Start }
 import ./steps {
   canvas, click_at, demolish, drag, fit_window, hold_line, is_inside, open_page, pixel_of, place_of,
-  point_at, slide, windows,
+  point_at, slide, switch_to, windows,
 }
 
 with test_tabs
@@ -131,6 +131,28 @@ test "with all seven towns short, at any size, each tag is by its town and cover
       (x, y) = pixel_of(tab, towns[i].at)
       expect tag.x < map.x + x < tag.x + tag.width and 0 < map.y + y - tag.y < 60
     }
+  }
+}
+
+test "with a strand from Tarn to Southsea, nothing covers a Full tag, a + or a −, all day" {
+  set_time_limit(2m)
+  tab = open_page()
+  tab.click(each("Changing", "Calm", "Gale"))
+  drag(tab, place_of("Tarn"), place_of("Southsea"))
+  if each(false, true) {
+    fit_window(tab, 1024, 600)
+    switch_to(tab, "Map only")
+  }
+
+  tab.set_frame_rate(4)
+  tab.click("Fast")
+  for _ in 0..24 {
+    (marks, all) = (
+      tab.bounding_boxes(css(".full, .outcome")),
+      tab.bounding_boxes(css(".pin > *, .labels .short")),
+    )
+    expect marks.size > 7 and marks.all(mark => all.count(other => other.overlaps(mark)) == 1)
+    wait(1250ms)
   }
 }
 

@@ -107,7 +107,11 @@ test "going in picks up the copper, and a site that's clicked has its card after
   tab.pointer_up()
   expect label(tab, "Tarn") == "$10 Tarn" and label(tab, "Kingsmouth") == "$60 Kingsmouth"
   expect outcome_of(tab, "Tarn") == "−" and outcome_of(tab, "Kingsmouth") == "+"
-  expect tab.texts(css(".full")).size == 4
+  expect tab.texts(css(".full")).size == 4 and outcome_of(tab, "Little Holm") == "+"
+  everything = tab.bounding_boxes(css(".pin > *, .strip"))
+  for mark in tab.bounding_boxes(css(".full, .outcome")) {
+    expect everything.count(other => other.overlaps(mark)) == 1
+  }
 
   click_at(tab, place_of("Kingsmouth"))
   expect fills(tab, 1024, 600)

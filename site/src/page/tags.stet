@@ -1,5 +1,6 @@
-// Where the tags of the towns that go short are put on the map. Everything is in whole pixels.
+// Where the tags are put on the map. Everything is in whole pixels.
 
+// The size of the tag of a town that goes short.
 pub const width = 58
 pub const height = 15
 
@@ -11,7 +12,7 @@ pub data Spot { x: Int, y: Int }
 
 pub data Room { width: Int, height: Int }
 
-// The room that a site's label takes up.
+// The room that a site's label takes up, or a tag that isn't an "unmet" one.
 pub data Label { x: Int, y: Int, width: Int, height: Int }
 
 spec fn is_inside(spot: Spot, room: Room) -> Bool {
@@ -115,4 +116,38 @@ fn pushed_inside(spot: Spot, room: Room) -> Spot {
     x: max(min(spot.x, room.width - width - gap), gap),
     y: max(min(spot.y, room.height - height - gap), gap),
   }
+}
+
+// ## A line's "Full", and a site's + or −
+
+// Any further, and it wouldn't be clear which line or site was meant.
+const short_nudges = nudges.filter(((across, down)) => across * across + down * down <= 18 * 18)
+
+// Whether there's less than this much room between a tag that has been moved and a label.
+spec fn comes_within(pixels: Int, tag: Label, nudge: (Int, Int), label: Label) -> Bool {
+  max(tag.x + nudge.0 - label.x - label.width, label.x - tag.x - nudge.0 - tag.width) < pixels
+    and max(tag.y + nudge.1 - label.y - label.height, label.y - tag.y - nudge.1 - tag.height)
+      < pixels
+}
+
+// How far across and down to move a tag to keep it off the labels. If no short move does, it stays.
+pub fn step_aside(tag: Label, labels: [Label]) -> (Int, Int) {
+  claim result.0.abs() <= 18 and result.1.abs() <= 18
+
+  // It only moves if a label is in its way.
+  claim result == (0, 0) or any label in labels { comes_within(gap, tag, (0, 0), label) }
+
+  // A label only covers it if each spot that it may move to is at or beside one.
+  claim if any label in labels { comes_within(0, tag, result, label) } {
+    every nudge in short_nudges {
+      any label in labels { comes_within(gap, tag, nudge, label) }
+    }
+  }
+
+  short_nudges.first_where(
+    ((across, down)) => not labels.any(
+      label => -tag.width - gap < tag.x + across - label.x < label.width + gap
+        and -tag.height - gap < tag.y + down - label.y < label.height + gap
+    )
+  ) else (0, 0)
 }

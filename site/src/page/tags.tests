@@ -33,3 +33,11 @@ test "a tag moves just clear of a label, but covers one rather than be left out"
   expect place([wanted], phone, labels: [Label { x: 0, y: 0, width: 320, height: 256 }])
     == [some(wanted)]
 }
+
+test "a line's tag takes the shortest step off a label, and stays if no short one will do" {
+  tag = Label { x: 100, y: 100, width: 60, height: 16 }
+  expect step_aside(tag, [Label { x: 162, y: 100, width: 90, height: 16 }]) == (0, 0)
+  expect step_aside(tag, [Label { x: 40, y: 88, width: 90, height: 16 }]) == (0, 6)
+  expect step_aside(tag, [Label { x: 155, y: 100, width: 90, height: 16 }]) == (-12, 0)
+  expect step_aside(tag, [Label { x: 0, y: 0, width: 320, height: 256 }]) == (0, 0)
+}

@@ -37,6 +37,11 @@ pub fn Camera.follow(edit self, motion: Motion) {
   @placement.y = @placement.y.clamp(@height / 2 - size.y, @height / 2)
 }
 
+// The same zoom, with the map's top left corner in the window's.
+pub fn Camera.unpanned(self) -> Camera {
+  Camera { ..self, placement: Placement { scale: @placement.scale } }
+}
+
 pub fn Camera.pixels_per_mile(self) -> F32 { F32(@placement.scale) }
 
 pub fn Camera.to_map(self, x: F64, y: F64) -> Vec2 {
