@@ -121,7 +121,10 @@ fn pushed_inside(spot: Spot, room: Room) -> Spot {
 // ## A line's "Full", and a site's + or −
 
 // Any further, and it wouldn't be clear which line or site was meant.
-const short_nudges = nudges.filter(((across, down)) => across * across + down * down <= 18 * 18)
+const longest_step = 18
+
+const short_nudges =
+  nudges.filter(((across, down)) => across * across + down * down <= longest_step * longest_step)
 
 // Whether there's less than this much room between a tag that has been moved and a label.
 spec fn comes_within(pixels: Int, tag: Label, nudge: (Int, Int), label: Label) -> Bool {
@@ -144,10 +147,14 @@ pub fn step_aside(tag: Label, labels: [Label]) -> (Int, Int) {
     }
   }
 
-  short_nudges.first_where(
-    ((across, down)) => not labels.any(
-      label => -tag.width - gap < tag.x + across - label.x < label.width + gap
-        and -tag.height - gap < tag.y + down - label.y < label.height + gap
-    )
-  ) else (0, 0)
+  near = labels.filter(label => is_near(tag, label, longest_step + gap))
+  short_nudges.first_where(((across, down)) => {
+    moved = Label { ..tag, x: tag.x + across, y: tag.y + down }
+    not near.any(label => is_near(moved, label, gap))
+  }) else (0, 0)
+}
+
+fn is_near(tag: Label, label: Label, pixels: Int) -> Bool {
+  -tag.width - pixels < tag.x - label.x < label.width + pixels
+    and -tag.height - pixels < tag.y - label.y < label.height + pixels
 }
