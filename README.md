@@ -162,6 +162,14 @@ the total.
 room for one. A tag only goes without a spot if another is in its way. It only covers the room
 set aside for a label if each spot that it may move to is at or beside a label or another tag.
 
+**A "Full" tag, a + or a −** (page/tags.stet) moves at most 18 pixels each way, and only if it's at or
+beside the room set aside for a label. It only stays in that room if each spot that it may move to is
+at or beside a label's too.
+
+**Going in or out of "Map only"** (page/projector.stet) stores nothing, and calls none of the eight
+functions that change the map, its baseline, the steps to undo, the clock or the wind. That those
+read the same afterward, and the prices too, is only tested.
+
 The proofs stop at the values that the page is handed, and say nothing of what it draws. They're
 about calls that return, so they don't rule out a panic, as on numbers far larger than the page
 allows.
@@ -171,13 +179,19 @@ allows.
 - A starting map has distinct names, one line at most for a pair, and no line without its ends.
 
 ### Only tested
-- Unmet demand is always shown, down to one unit: in the bar, in the chart, and by a tag and a red
-  ring at each town in sight that has it. The bar and the tags are tested in seven sizes of window,
-  from 320 pixels wide. A tag moves a little to keep clear of another. Where a small map is so
-  crowded that it can't, its town has only the ring until the map is zoomed in.
+- Unmet demand is always shown, down to one unit: in the bar or the strip, in the chart, and by a tag
+  and a red ring at each town in sight that has it. The bar, the strip and the tags are tested in seven
+  sizes of window, from 320 pixels wide. A tag moves a little to keep clear of another. Where a small
+  map is so crowded that it can't, its town has only the ring until the map is zoomed in.
 - At 1280×780, no such tag covers a price on the unzoomed island, with its towns at four sets of sizes.
   The room for each label is estimated from its name. On a map too small for names, tags may
   cover prices.
+- With a strand from Tarn to Southsea, nothing covers a "Full" tag, a + or a − on the unzoomed island,
+  at 1280×780 or in "Map only" at 1024×600. That's tested hourly for a day, in each wind. These only
+  keep off the labels, so on other maps they may cover each other.
+- The rest of "Map only". Its button and its strip are in sight in all seven windows, and at 1024×600
+  the strip covers no site or label of the unzoomed island, even in a blackout. It may cover a site
+  that's built in the north or panned under it. "Unmet" tags and quotes are drawn over it.
 - The chart's shortages come from a quicker search (rules/shortfall.stet), which is compared with
   the market on generated grids, and each hour's with all twelve of its markets.
 - The gains, the quotes, the chart and a card's prices and profit are for the clock's day and wind,
