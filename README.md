@@ -103,6 +103,10 @@ hour's twelve.
 
 ## The rules
 ### Proved
+These rules are about the functions behind the page. That a click or a key calls the right one, for
+the right site, day and wind, and that the page draws its answer, is only tested. Nor do the proofs
+rule out a panic, as on numbers far larger than the page allows.
+
 **The market,** for every grid and every demand (site/src/rules):
 
 - At every junction, the whole units in equal the whole units out. What a town isn't given is
@@ -114,11 +118,13 @@ hour's twelve.
 - A junction's price is exactly what one more unit of demand there would add to the cost.
 - A price below $300 is traced to a generator that has a unit to spare at that cost, along lines
   that have room for it, and through no junction twice.
-- Prices only differ across a line that's full, and its power runs toward the dearer end. Exactly
-  those lines are counted as bottlenecks, and widening any of the others saves nothing.
+- A line's ends only differ in price if it's full, and then its power runs toward the dearer end.
+  Exactly the lines whose ends differ count as "Full" on the page, so a full line with one price
+  doesn't. Widening any of the others saves nothing in that market.
 - No generator or line makes a loss, leaving aside upkeep. The bills, with unmet units at $300, equal
   the costs plus the generators' profits plus the lines' rents.
-- Adding or widening lines never raises the total cost. It may well raise one town's price.
+- Adding or widening lines never raises the cost of fuel and blackouts. It may well raise one town's
+  price, or cost more in upkeep than it saves.
 - Clearing a market always ends.
 
 **The map** (land/country.stet and land/sites.stet):
@@ -128,8 +134,9 @@ hour's twelve.
 - Stringing adds one strand to that pair, and is refused only at six. Cutting takes one off. A slider
   changes one setting of one site. Building adds one site, or is refused and changes nothing.
   Demolishing removes one site and its lines. Each leaves the other sites and lines as they were.
-- Of all the changes to a map, only "Judge from here" touches its baseline, which it makes exactly the
-  map. "Back to baseline" makes the map exactly its baseline.
+- "Judge from here" makes the baseline exactly the map, and "Back to baseline" makes the map exactly
+  its baseline. Stringing, cutting, sliding, building and demolishing never change the baseline.
+  Starting again, undo and redo can, and that's only tested.
 - A new site never gets the name of one in the baseline, and a name that's on both maps has the same
   kind and place on both.
 - The baseline's side of "Who gains" has just the baseline's lines, pylons and generators. Its towns
@@ -140,39 +147,41 @@ hour's twelve.
 
 **Who gains** (rules/gains.stet and land/day.stet):
 
-- Over the day's 24 markets, each site gains the rise in its profit and the fall in its bill, and
-  the lines together gain the rise in their rent. A site earns nothing on a side that lacks it. Those
-  add up to what's saved, and so do the rows that the panel is given.
-- For three forecasts with the same towns, day and wind, the gains from the first to the second and
-  from the second to the third add up to those from the first to the third, for every site, for the
-  lines and in all four totals.
+- Over the day's 24 markets, each site gains the rise in its profit and the fall in its bill, with
+  unmet units billed at $300. A site earns nothing on a side that lacks it. The lines together gain
+  the rise in their rent. Those gains add up to what's saved.
+- The panel's rows add up to what's saved too. That each row has its own site's gain is only tested.
+- Take three maps with the same towns, on the same day and in the same wind. The gains from the first
+  to the second, plus those from the second to the third, equal those from the first to the third.
+  That holds for every site, for the lines and for all four totals.
 - In an hour, a site with the same generator and demand on both sides gains nothing if its price
   doesn't change. Such a town gains its demand times the fall in its price, and such a generator
   never loses by a rise or gains by a fall.
-- The saving that's quoted for other lines is exactly what they'd add to that day's saving.
+- The saving that's worked out for a quote is exactly what the new lines would add to that day's
+  saving. That it's for the strand being dragged, and the upkeep beside it, are only tested.
 
-**A kept map** (land/kept.stet), if it's accepted, has exactly the sites, lines and baseline that were
-written down. That's checked on every reading, and the proof is that the check misses none of them.
-Like any map, it keeps the rules above.
+**A kept map** (land/kept.stet) is only accepted if the map that's made again from it has exactly the
+sites, lines and baseline that were stored. That's checked on every reading. That a student's map is
+stored, and is accepted, is only tested.
 
 **The bar's words** (page/words.stet) tell of a blackout exactly when some demand is unmet, and give
 the total.
 
-**The spots for the "unmet" tags** (page/tags.stet) never overlap, and lie wholly on any map that has
-room for one. A tag only goes without a spot if another is in its way. It only covers the room
-set aside for a label if each spot that it may move to is at or beside a label or another tag.
+**The map's tags** (page/tags.stet) each try a few spots nearby, to keep off the sites' labels.
 
-**A "Full" tag, a + or a −** (page/tags.stet) moves at most 18 pixels each way, and only if it's at or
-beside the room set aside for a label. It only stays in that room if each spot that it may move to is
-at or beside a label's too.
+- "Unmet" tags never overlap each other, and lie wholly on any map that has room for one. One is only
+  left out if another is in its way. That each stays near its town is only tested.
+- An "unmet" tag only covers a label if every spot that it tries is on or beside a label or another
+  "unmet" tag.
+- A "Full" tag, a + or a − moves at most 18 pixels each way, and only if it's on or beside a label. It
+  only stays on a label if every spot that it tries is on or beside one too.
 
-**Going in or out of "Map only"** (page/projector.stet) stores nothing, and calls none of the eight
-functions that change the map, its baseline, the steps to undo, the clock or the wind. That those
-read the same afterward, and the prices too, is only tested.
+The proofs take the spots to try and the labels' sizes as given. Those sizes are estimates, and on a
+map too small for names the labels are ignored. Nothing keeps a "Full" tag, a + or a − off other tags.
 
-The proofs stop at the values that the page is handed, and say nothing of what it draws. They're
-about calls that return, so they don't rule out a panic, as on numbers far larger than the page
-allows.
+**Going in or out of "Map only"** (page/projector.stet) stores nothing. It doesn't edit the map, undo,
+redo, or set the time, the speed or the wind, in any of the ways that the page has today. That
+everything reads the same afterward, prices included, is only tested.
 
 ### Checked as it runs
 - Two forecasts are only compared if they have the same day and wind, and the same sizes of town.
