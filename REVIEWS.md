@@ -51,3 +51,58 @@ README.md names the first six gaps, and each was seen. The last two may well be 
   gold arrows, as a teacher would. They all go until the mouse is off the line.
 - **"Map only" scrolls while "Your changes couldn't be saved" shows,** as it does after any change if
   the browser's storage is blocked.
+
+## 2027-01-09, a second review, at 9e39155
+One small bug. No wrong price or gain was found, and no panic. The code is as the first review saw it,
+so that review's bug and gaps still stand.
+
+### What was tried
+It was on the built site in Chromium, with the software GPU or none. Touches were emulated.
+
+- Scrolling by finger from each slider, and 120 random gestures of two to four fingers, which changed
+  nothing. A click on each site's name, and a cut at the middle of each line in seven windows.
+- What a second press lands on after "String", "Demolish" or "Line to", for every site of three starts.
+  The other mouse button, the wheel and undo during a drag. The keys for undo and redo with the focus
+  in each kind of control, and undo with Caps Lock and on other keyboard layouts.
+- The clock run on to day 554. In 336 of its markets the chart and a card agreed with the map, and the
+  page's memory didn't grow.
+- "Who gains" with up to 78 rows, and 21 more sizes of window, from 360×640 to 3840×2000.
+- A crash of the GPU's process, a screen of triple density, the Back button, and storage that's
+  cleared while the page is open.
+
+### Bugs
+1. **Scrolling with a finger changes a station, if the swipe begins on one of its sliders.**
+   - Input: on a first visit at 1024×600 with a touch screen, set the time to 16:00, drag from Tarn to
+     Southsea and tap Saltmarsh. Its card pushes the totals out of sight. To reach them, put a finger
+     near the left end of "Capacity" and swipe straight up by 150 pixels.
+   - Right answer: the panel scrolls, and nothing else changes. Saltmarsh keeps its 45 units, and "The
+     island as a whole" has +$8,797.
+   - What it did: the panel scrolled, Saltmarsh fell to 4 units, and the island had −$30,503. The bar
+     still said "All 132 units met". That map was kept, and a reload opened on it with nothing to undo.
+   - It's the same at 390×800, and for "Cost of a unit". A swipe that begins on the day's chart sets
+     the time. Undo mends the station if it's noticed before a reload. A bare slider does this too in
+     Chromium, and no real touch screen was tried.
+
+### For the owner to decide
+README.md names the first gap. The others may well be deliberate too.
+
+- **Of two full lines in a row, only one is tagged, and widening either is quoted at $0.** At 16:00 on
+  day 1, string Tarn to a new pylon halfway to Southsea, and that to Southsea. Both carry 10 of 10, but
+  only the first has "Full · 10". A second strand on it saves nothing, and the other's card says that
+  more copper there "would save nothing". Widening both saves $5,310, and nothing hints at that.
+- **A site's name isn't part of the site.** At 1280×780, a click on the middle of a name opened none
+  of the twenty sites' cards, and five opened a line's. A drag from Tarn's name to Southsea's pans the
+  map. With Cut, a click on Southsea's name takes a strand off its line to Sunfield.
+- **On a phone, cutting a short line demolishes a site.** At 390×800, with Cut, a tap on the middle of
+  the line from Holm Diesel to Little Holm demolishes Little Holm. At 320×568 and 844×390, one on the
+  line from Tarn to West Gap demolishes Tarn. Undo brings them back.
+- **On a phone, a card opens out of sight even before any scrolling.** At 390×800 its top is at 776.
+  Whoever mends the first review's bug may want to try this too.
+- **A slide that ends where it began is a step to undo.** Undo a strand, and move a slider one notch
+  and back. The strand can no longer be redone, and Undo is enabled but changes nothing.
+- **Tab goes to labels that are out of sight,** once the map is zoomed in, and the map doesn't follow.
+- **A phone on its side can have almost no map.** At 844×340 with touch it's 85 pixels high, until
+  "Map only" is pressed.
+- **The pulses would stop on a display that's left on for days.** The picture's own clock no longer
+  advances once it reads 524,288 seconds at 60 frames a second, or 131,072 at 144. That's after about
+  five days in sight, or 33 hours. This was seen by `stet eval` of `Motion.step`, and not on the page.
