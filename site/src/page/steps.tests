@@ -22,6 +22,21 @@ pub fn open_page() -> BrowserTab {
   tab
 }
 
+// A first visit in a window of this size, paused at 16:00.
+pub fn open_paused(width: Int, height: Int, has_touch: Bool = false) -> BrowserTab {
+  tab = open_blank_tab()
+  if has_touch { tab.add_touch_screen() }
+  tab.resize(width, height)
+  tab.set_frame_rate(10)
+  tab.visit("/")
+  tab.click("Pause")
+  tab.type("Time of day", "960")
+  wait(250ms)
+  tab.scroll_by(css("footer"), 0, -3000)
+  expect tab.bounding_box(css("html")).y == 0
+  tab
+}
+
 // A desktop's, a small laptop's, two phones' held upright, two on their sides, and a wide and
 // shallow one.
 pub const windows = [
@@ -95,6 +110,22 @@ pub fn drag(tab: BrowserTab, from: Vec2, to: Vec2) {
   hold_line(tab, from, to)
   tab.pointer_up()
 }
+
+pub fn tap_at(tab: BrowserTab, at: Vec2) {
+  (x, y) = pixel_of(tab, at)
+  tab.finger_down(canvas, x, y)
+  tab.finger_up()
+}
+
+pub fn drag_finger(tab: BrowserTab, from: Vec2, to: Vec2) {
+  (start, end) = (pixel_of(tab, from), pixel_of(tab, to))
+  tab.finger_down(canvas, start.0, start.1)
+  tab.finger_move(canvas, end.0, end.1)
+  tab.finger_up()
+}
+
+// What the island as a whole gains.
+pub fn net(tab: BrowserTab) -> Text { tab.texts(css(".net dd")).join("") }
 
 // The label on the map of the site with this name, such as "$60 Kingsmouth".
 pub fn label(tab: BrowserTab, name: Str) -> Text? {
