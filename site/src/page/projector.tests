@@ -3,7 +3,7 @@ import test_tabs { BoundingBox, BrowserTab, css, open_blank_tab, wait }
 import ../land/maps { Start }
 import ./steps {
   canvas, click_at, demolish, drag, fit_window, hold_line, is_inside, label, open_page, pixel_of,
-  place_of, slide, string, switch_to, view_of, whole_window, windows,
+  place_of, reading, slide, string, switch_to, view_of, whole_window, windows,
 }
 
 with test_tabs
@@ -213,11 +213,6 @@ test "the strip counts a blackout whose town is out of sight, for as long as it 
   tab.click("Fast")
   wait(5s)
   expect tab.texts(css(".supply")).is_empty() and tab.bounding_box("Pause") == controls
-}
-
-// All that the page says of the map, its baseline, the clock and the wind, and how it's sorted.
-fn reading(tab: BrowserTab) -> (Text, Text?, Bool, Bool) {
-  (tab.screen(), tab.stored(:local, "map"), tab.is_enabled("Undo"), tab.is_enabled("Redo"))
 }
 
 test "going in and out changes no map, baseline, step, time, wind or price" {

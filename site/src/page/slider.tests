@@ -1,5 +1,7 @@
 import test_tabs { BrowserTab, css, wait }
-import ./steps { drag_finger, net, open_paused, place_of, tap_at }
+import ./steps {
+  demolish, drag_finger, net, open_card, open_paused, place_of, reading, string, tap_at,
+}
 
 with test_tabs
 
@@ -56,4 +58,53 @@ test "on a phone, a swipe from the chart or a town's slider keeps the time, the 
   expect tab.value("Peak demand") == "70" and tab.is_disabled("Undo")
   tab.tap("Redo")
   expect net(tab) == "+$8,797"
+}
+
+// The clock is running, and there's a card with every kind of control, and steps to undo and redo.
+// No time passes during a swipe.
+fn open_busy_page(width: Int, height: Int) -> BrowserTab {
+  tab = open_paused(width, height, has_touch: true)
+  string(tab, "Tarn", "Southsea")
+  demolish(tab, "Cinderby")
+  tab.click("Undo")
+  open_card(tab, "Saltmarsh")
+  tab.click("Play")
+  tab
+}
+
+// It stays in the window's corner as the page scrolls.
+const bar = css("main > header")
+
+// Each is the places that a finger goes through, in pixels from where it lands: up, down, on a
+// slant, after a wobble to the side, up and then across, and up and back again.
+const swipes: List<List<(F64, F64)>> = [
+  [(0, -60)],
+  [(0, 60)],
+  [(40, -60)],
+  [(6, 1), (8, -60)],
+  [(0, -40), (90, -40)],
+  [(0, -40), (0, 0)],
+]
+
+test "off the map, no swipe up or down changes the map, what's kept, the steps or the time" {
+  set_time_limit(3m)
+
+  // In the last of these there's nothing to scroll.
+  (width, height) = each((1024, 600), (390, 800), (1280, 1600))
+  tab = open_busy_page(width, height)
+  began = reading(tab)
+
+  // A new slider has to be added here.
+  sliders = ["Capacity", "Cost of a unit", "Hour of the prices", "Time of day"]
+  expect tab.count(css("input")) == sliders.size
+  for control in sliders[..] + ["Other end", "Demolish", "Redo", "Calm"] {
+    for path in swipes {
+      tab.finger_down(control, 20, 8)
+      expect reading(tab) == began
+      box = tab.bounding_box(control)
+      for (across, down) in path { tab.finger_move(bar, box.x + 20 + across, box.y + 8 + down) }
+      tab.finger_up()
+      expect reading(tab) == began
+    }
+  }
 }

@@ -124,6 +124,11 @@ pub fn drag_finger(tab: BrowserTab, from: Vec2, to: Vec2) {
   tab.finger_up()
 }
 
+// All that the page says of the map, its baseline, the clock and the wind, and how it's sorted.
+pub fn reading(tab: BrowserTab) -> (Text, Text?, Bool, Bool) {
+  (tab.screen(), tab.stored(:local, "map"), tab.is_enabled("Undo"), tab.is_enabled("Redo"))
+}
+
 // What the island as a whole gains.
 pub fn net(tab: BrowserTab) -> Text { tab.texts(css(".net dd")).join("") }
 
