@@ -63,6 +63,11 @@ controls, and the side panel. A strip on the map has the day and time, Pause, Pl
 Wherever the map has room for names, a "Full" tag, a + or a − moves a little to keep off the sites'
 labels.
 
+## What a swipe or a click means
+- **Off the map, a swipe up or down only scrolls.** A slider or a chart waits until a finger has lifted
+  where it landed, or has gone 16 pixels, and further across than up or down. A finger that lands to
+  stop a scroll isn't a tap, in a browser that tells when a scroll ends.
+
 ## Keeping a map
 The browser keeps one map and its baseline, after each change, undo and redo. The next visit opens on
 them. The clock, the wind and the zoom begin afresh, with nothing to undo.
@@ -223,6 +228,9 @@ everything reads the same afterward, prices included, is only tested.
 - In each of those windows, Undo and Redo show without scrolling, the advice covers no label, and a
   resize keeps the view. A small map names only the sites in the advice. It still tags its full lines
   at 1024×600, but not on a phone until it's zoomed in.
+- Scrolling never changes the map, what's kept, the steps or the time. Swipes of six shapes are tried
+  from every slider, with touches that Chromium emulates. Stopping a page that coasts was only tried
+  by hand.
 - The keyboard can open every line, use the tools, and get the quotes that a drag does. The keys or a
   finger can read each hour's prices on a card.
 - Towns share a shortage in proportion to their demand, as far as their lines have room. Power

@@ -11,7 +11,7 @@ small { color: var(--muted-foreground); font-weight: 400; }
 .paying.loss { color: #ff9aa4; }
 
 .slider { display: grid; grid-template-columns: 6rem 1fr 2.4rem; align-items: center; gap: 0.4rem; }
-.slider input { min-width: 0; }
+.slider :global(input) { min-width: 0; }
 .slider b { text-align: right; }
 .lines { display: flex; flex-wrap: wrap; gap: 0.4rem; }
 .lines:empty { display: none; }

@@ -7,6 +7,7 @@ import ./labels { PriceTag }
 import ./prices { PriceChart }
 import ./selection
 import ./session
+import ./range_input { RangeInput }
 import ./words { dollars }
 
 pub view Inspector() {
@@ -95,14 +96,7 @@ view Lines(j: Size) {
 view Slider(label: Str, amount: Int, shown: Str, most: Int, on.slide: Int) {
   <div class="slider">
     <span>{label}</span>
-    <input
-      type="range"
-      aria-label={label}
-      min="0"
-      max={most}
-      value={amount}
-      on.input={on.slide(value)}
-    />
+    <RangeInput aria-label={label} min="0" max={most} amount={amount} on.slide={on.slide(value)}/>
     <b>{shown}</b>
   </div>
 }

@@ -1,6 +1,7 @@
 // A site's price in each of the day's 24 markets, today's against the baseline's. A slider lies
 // over the drawing, and picks the hour whose prices are given as numbers.
 import ./clock
+import ./range_input { RangeInput }
 import ./words { dollars }
 
 // `was` is none for a site that the baseline lacks.
@@ -26,15 +27,15 @@ pub view PriceChart(now: List<Int>, was: List<Int>?) {
         if was is some(prices) { <polyline class="was" points={steps(prices, @top)}/> }
         <polyline class="now" points={steps(now, @top)}/>
       </svg>
-      <input
-        type="range"
+      <RangeInput
+        class="cursor"
         aria-label="Hour of the prices"
         aria-valuetext="{@time}, {@was_words.map(words => "{words}, ") else ""}{@is_words}"
         min="0"
         max="23"
-        value={@hour}
+        amount={@hour}
         on.focus={@chosen = @hour}
-        on.input={@chosen = value}
+        on.slide={@chosen = value}
       />
     </div>
     <div class="hours">

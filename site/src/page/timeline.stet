@@ -3,6 +3,7 @@ import icons { Drawing, Icon }
 import ../land/weather { Wind }
 import ./chart { DayChart, Key }
 import ./clock { Speed }
+import ./range_input { RangeInput }
 
 fn icon_of(speed: Speed) -> Drawing {
   match speed {
@@ -46,15 +47,15 @@ pub view Timeline() {
     </div>
     <div class="day">
       <DayChart/>
-      <input
-        type="range"
+      <RangeInput
+        class="cursor"
         aria-label="Time of day"
         aria-valuetext={@time}
         min="0"
         max="1435"
         step="5"
-        value={clock.minute_of_day}
-        on.input={clock.go_to(value)}
+        amount={clock.minute_of_day}
+        on.slide={clock.go_to(value)}
       />
     </div>
   </footer>

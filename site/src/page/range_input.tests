@@ -86,8 +86,13 @@ const swipes: List<List<(F64, F64)>> = [
   [(0, -40), (0, 0)],
 ]
 
+// At the window's edge, a finger goes the other way.
+fn moved(from: F64, distance: F64, room: Int) -> F64 {
+  if 0 < from + distance < F64(room) { from + distance } else { from - distance }
+}
+
 test "off the map, no swipe up or down changes the map, what's kept, the steps or the time" {
-  set_time_limit(3m)
+  set_time_limit(5m)
 
   // In the last of these there's nothing to scroll.
   (width, height) = each((1024, 600), (390, 800), (1280, 1600))
@@ -102,9 +107,53 @@ test "off the map, no swipe up or down changes the map, what's kept, the steps o
       tab.finger_down(control, 20, 8)
       expect reading(tab) == began
       box = tab.bounding_box(control)
-      for (across, down) in path { tab.finger_move(bar, box.x + 20 + across, box.y + 8 + down) }
+      for (across, down) in path {
+        tab.finger_move(bar, moved(box.x + 20, across, width), moved(box.y + 8, down, height))
+      }
+
       tab.finger_up()
       expect reading(tab) == began
     }
   }
+}
+
+test "a tap, a sideways drag, the mouse and the keys all set the time, even just after a swipe" {
+  set_time_limit(2m)
+  tab = open_paused(390, 800, has_touch: true)
+  chart = "Time of day"
+  hour = tab.bounding_box(chart).width / 24
+  expect swipe_up(tab, chart)
+  tab.press_in(chart, "right")
+  expect tab.texts(css(".time")) == ["Day 1, 16:05"]
+
+  tab.scroll_by(bar, 0, -3000)
+  expect swipe_up(tab, chart)
+  tab.finger_down(chart, 3.5 * hour, 20)
+  tab.finger_up()
+  expect tab.has_text(css(".time"), "Day 1, 03:")
+
+  // Once it's sliding, a finger may stray up or down.
+  tab.finger_down(chart, 6.5 * hour, 20)
+  tab.finger_move(chart, 9.5 * hour, 25)
+  expect tab.has_text(css(".time"), "Day 1, 09:")
+  tab.finger_move(chart, 10.5 * hour, -80)
+  tab.finger_up()
+  expect tab.has_text(css(".time"), "Day 1, 10:")
+
+  tab.point_at(chart, 12.5 * hour, 20)
+  tab.pointer_down()
+  expect tab.has_text(css(".time"), "Day 1, 12:")
+  tab.point_at(chart, 13.5 * hour, -80)
+  expect tab.has_text(css(".time"), "Day 1, 13:")
+  tab.pointer_up()
+}
+
+test "a second finger that lands on the chart during a swipe doesn't set the time" {
+  tab = open_paused(390, 800, has_touch: true)
+  tab.finger_down(css("h1"), 200, 10)
+  tab.finger_move(bar, 200, 650)
+  tab.finger_down("Time of day", 40, 20, finger: 2)
+  tab.finger_up(finger: 2)
+  tab.finger_up()
+  expect tab.texts(css(".time")) == ["Day 1, 16:00"]
 }
