@@ -1,6 +1,9 @@
+import shading { vec2 }
 import test_tabs { BoundingBox, BrowserTab, css, wait }
+import ../land/maps { Start }
 import ./steps {
-  canvas, click_at, drag, is_inside, open_paused, pixel_of, place_of, switch_to, tap_at,
+  canvas, click_at, drag, is_inside, open_paused, pixel_of, place_of, switch_to, tap_at, open_card,
+  windows,
 }
 
 with test_tabs
@@ -63,4 +66,83 @@ test "on a phone, Kingsmouth's card comes into sight, and Kingsmouth stays there
   (map, (x, y)) = (tab.bounding_box(canvas), pixel_of(tab, place_of("Kingsmouth")))
   disc = BoundingBox { x: map.x + x - 12, y: map.y + y - 12, width: 24, height: 24 }
   expect is_inside(disc, open_part(tab, 390, 800))
+}
+
+type Way = click | label_key | line_button | building | map_only
+
+fn choose_by(tab: BrowserTab, way: Way) {
+  match way {
+    :click => click_at(tab, place_of("Sunfield"))
+    :label_key => open_card(tab, "Sunfield")
+    :line_button => tab.click("Line to Kingsmouth")
+    :building => {
+      tab.press_in("Pylon", "enter")
+      click_at(tab, vec2(70, 76))
+    }
+    :map_only => {
+      switch_to(tab, "Map only")
+      click_at(tab, place_of("Sunfield"))
+      switch_to(tab, "Show everything")
+    }
+  }
+}
+
+fn scroll(tab: BrowserTab, pixels: F64) { tab.scroll_by(css("aside > :last-child"), 0, pixels) }
+
+test "in any window, from either end of its scroll, a card comes into sight however it's chosen" {
+  set_time_limit(3m)
+  (width, height) = each(windows)
+  tab = open_paused(width, height)
+  drag(tab, place_of("Tarn"), place_of("Southsea"))
+  for way in Way.all {
+    for end in [-3000.0, 3000.0] {
+      open_card(tab, "Sunfield")
+      scroll(tab, end)
+      choose_by(tab, way)
+      expect in_sight(tab, width, height).size == 3
+      if way == :building { tab.press("control+z") }
+    }
+  }
+}
+
+test "with a card open, the clock, the sliders and a visit to the map alone don't scroll to it" {
+  set_time_limit(2m)
+  (width, height) = each((1024, 600), (390, 800))
+  tab = open_paused(width, height)
+  drag(tab, place_of("Tarn"), place_of("Southsea"))
+  open_card(tab, "Saltmarsh")
+  tab.click("Fast")
+  scroll(tab, 3000)
+  wait(5s)
+  expect in_sight(tab, width, height).is_empty()
+
+  // The title is just out of sight, and the slider is in it.
+  open_card(tab, "Saltmarsh")
+  tab.scroll_by(css(".why"), 0, tab.bounding_box(css(".doing")).y - open_part(tab, width, height).y)
+  title = tab.bounding_box(css(".inspector h2"))
+  tab.type("Capacity", "60")
+  wait(2s)
+  expect tab.bounding_box(css(".inspector h2")).y == title.y
+    and in_sight(tab, width, height).size < 3
+  if width == 1024 {
+    switch_to(tab, "Map only")
+    switch_to(tab, "Show everything")
+    expect tab.bounding_box(css(".inspector h2")).y == title.y
+  }
+}
+
+// A browser follows a tap with a click, on whatever is under the finger by then.
+test "on a phone, a tap that scrolls to a card presses nothing that comes under the finger" {
+  set_time_limit(3m)
+  (width, height) = each((390, 800), (320, 568))
+  tab = open_paused(width, height, has_touch: true)
+  for site in Start.island.country().sites {
+    tab.scroll_by(css("main > header"), 0, -3000)
+    tap_at(tab, site.at)
+    wait(100ms)
+    expect tab.has_text(css(".inspector h2"), site.name) and in_sight(tab, width, height).size == 3
+    expect tab.texts(css("[aria-pressed='true']:not(:has(svg))")) == ["Changing"]
+    expect ["String copper", "Pause"].all(button => tab.attribute(button, "aria-pressed") == "true")
+    expect tab.texts(css(".time")) == ["Day 1, 16:00"] and tab.is_disabled("Undo")
+  }
 }
