@@ -67,6 +67,12 @@ labels.
 - **Off the map, a swipe up or down only scrolls.** A slider or a chart waits until a finger has lifted
   where it landed, or has gone 16 pixels, and further across than up or down. A finger that lands to
   stop a scroll isn't a tap, in a browser that tells when a scroll ends.
+- **Choosing a site or a line, or building a site, scrolls its card's title and explanation into
+  sight,** and no further. One that's chosen in "Map only" does so once the rest is back. The clock,
+  the sliders, undo and redo scroll nothing.
+- **On a phone the card is below the tools and the chart,** so what was tapped stays in sight only if
+  it and the explanation both fit under the bar. At 430×932 all of the map stays. At 390×800 the part
+  from Saltmarsh southward does, and at 320×568 or 667×375 none of it.
 
 ## Keeping a map
 The browser keeps one map and its baseline, after each change, undo and redo. The next visit opens on
@@ -231,6 +237,8 @@ everything reads the same afterward, prices included, is only tested.
 - Scrolling never changes the map, what's kept, the steps or the time. Swipes of six shapes are tried
   from every slider, with touches that Chromium emulates. Stopping a page that coasts was only tried
   by hand.
+- A chosen card comes into sight in all seven windows, from either end of the scroll, and the tap that
+  brings it presses nothing else.
 - The keyboard can open every line, use the tools, and get the quotes that a drag does. The keys or a
   finger can read each hour's prices on a card.
 - Towns share a shortage in proportion to their demand, as far as their lines have room. Power

@@ -26,8 +26,8 @@ h2 { margin: 0; font-size: 0.95rem; }
 main.map-only { grid-template: "map" minmax(0, 1fr) / minmax(0, 1fr); height: 100dvh; }
 main.map-only > :is(header, .tools, footer, aside) { display: none; }
 
-/* On a phone the parts are stacked, and the page scrolls. */
+/* On a phone the parts are stacked, and the page scrolls under the bar. */
 @media (max-width: 50rem) {
-  main { grid-template: "headline" "map" min(80vw, 65dvh) "tools" "timeline" "side" / minmax(0, 1fr); height: auto; }
+  main { --stuck-bar: 4.75rem; grid-template: "headline" "map" min(80vw, 65dvh) "tools" "timeline" "side" / minmax(0, 1fr); height: auto; }
   aside { border-left: none; }
 }

@@ -10,6 +10,6 @@ p { margin: 0; }
 }
 
 @media (max-width: 50rem) {
-  header { position: sticky; top: 0; z-index: 1; display: grid; grid-template: auto auto / minmax(0, 1fr) auto; grid-auto-flow: column; place-content: center; justify-items: start; gap: 0.25rem 0.5rem; height: 4.75rem; background: var(--background); font-size: 0.85rem; }
+  header { position: sticky; top: 0; z-index: 1; display: grid; grid-template: auto auto / minmax(0, 1fr) auto; grid-auto-flow: column; place-content: center; justify-items: start; gap: 0.25rem 0.5rem; height: var(--stuck-bar); background: var(--background); font-size: 0.85rem; }
   header > :global(button) { grid-row: span 2; }
 }

@@ -7,8 +7,17 @@ import ./labels { PriceTag }
 import ./prices { PriceChart }
 import ./selection
 import ./session
+import ./projector
 import ./range_input { RangeInput }
 import ./words { dollars }
+
+// It scrolls no further than it must, so that a phone keeps as much of the map as it can.
+task bring_into_sight {
+  run while selection.is_unseen and not projector.is_map_only
+
+  Window.scroll_into_view("card-summary")
+  selection.mark_seen()
+}
 
 pub view Inspector() {
   if selection.selected is some(target) {
@@ -21,13 +30,18 @@ pub view Inspector() {
   }
 }
 
-view Title(children: view()) {
-  <header>
-    <h2>children()</h2>
-    <button class="ghost icon small" aria-label="Close" on.click={selection.select(none)}>
-      <Icon name={icons.x}/>
-    </button>
-  </header>
+// The top of a card: its title, and what explains it.
+view Summary(doing: Str, why: Str, children: view()) {
+  <div id="card-summary">
+    <header>
+      <h2>children()</h2>
+      <button class="ghost icon small" aria-label="Close" on.click={selection.select(none)}>
+        <Icon name={icons.x}/>
+      </button>
+    </header>
+    <p class="doing">{doing}</p>
+    <p class="why">{why}</p>
+  </div>
 }
 
 view SiteCard(j: Size) {
@@ -43,11 +57,12 @@ view SiteCard(j: Size) {
 
   site = session.country.sites.get(j) else return
 
-  <Title>
+  <Summary
+    doing={words.doing(session.country, session.market, j)}
+    why={words.why_price(session.country, session.market, j)}
+  >
     <PriceTag price={session.market.price(j)}/>" {site.name} "<small>{site.kind.label}</small>
-  </Title>
-  <p class="doing">{words.doing(session.country, session.market, j)}</p>
-  <p class="why">{words.why_price(session.country, session.market, j)}</p>
+  </Summary>
   if site.kind != :pylon {
     <Slider
       label={if site.kind == :town { "Peak demand" } else { "Capacity" }}
@@ -136,9 +151,12 @@ view Joiner(j: Size) {
 view WireCard(k: Size) {
   wire = session.country.wires.get(k) else return
 
-  <Title>"{session.country.sites[wire.from].name} – {session.country.sites[wire.to].name}"</Title>
-  <p class="doing">{words.carrying(session.country, session.market, k)}</p>
-  <p class="why">{words.why_gap(session.market, k)}</p>
+  <Summary
+    doing={words.carrying(session.country, session.market, k)}
+    why={words.why_gap(session.market, k)}
+  >
+    "{session.country.sites[wire.from].name} – {session.country.sites[wire.to].name}"
+  </Summary>
   <div class="buttons">
     <button
       class="small"

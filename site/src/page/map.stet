@@ -98,6 +98,10 @@ fn lift(event: PointerEvent) {
   if @pointers.lift(event) { tools.tap() } else { tools.release() }
 }
 
+// A tap may scroll the page to a card, and the click that a browser sends after it would press
+// whatever had come under the finger. All that's wanted of that click is to take the focus away.
+fn end_touch() { document.active_element?.as<HTMLElement>()?.blur() }
+
 fn cancel(event: PointerEvent) {
   @pointers.cancel(event)
   tools.drop_line()
@@ -140,6 +144,7 @@ pub view IslandMap() {
         on.pointermove={move(event)}
         on.pointerup={lift(event)}
         on.pointercancel={cancel(event)}
+        on.touchend.prevent={end_touch()}
         on.pointerleave={tools.point(none)}
         on.wheel.prevent={@camera.follow(gestures.wheel(event, always_zooms: true))}
       ></canvas>

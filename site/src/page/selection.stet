@@ -10,7 +10,15 @@ var named: Named? = none
 
 pub live selected = find(session.country, @named)
 
-pub fn select(target: Target?) { @named = target.map(found => name(session.country, found)) }
+// Whether it's been chosen since its card was last brought into sight.
+pub var is_unseen = false
+
+pub fn select(target: Target?) {
+  @named = target.map(found => name(session.country, found))
+  @is_unseen = target is not none
+}
+
+pub fn mark_seen() { @is_unseen = false }
 
 fn name(country: Country, target: Target) -> Named {
   match target {

@@ -144,5 +144,6 @@ test "on a phone, a tap that scrolls to a card presses nothing that comes under 
     expect tab.texts(css("[aria-pressed='true']:not(:has(svg))")) == ["Changing"]
     expect ["String copper", "Pause"].all(button => tab.attribute(button, "aria-pressed") == "true")
     expect tab.texts(css(".time")) == ["Day 1, 16:00"] and tab.is_disabled("Undo")
+    expect tab.count(css(":focus")) == 0
   }
 }
