@@ -1,7 +1,8 @@
 // What a press on the map is taken to mean.
+import shading { vec2 }
 import test_tabs { BoundingBox, BrowserTab, css }
 import ../land/maps { Start }
-import ./steps { canvas, net, open_paused }
+import ./steps { canvas, drag, is_inside, net, open_paused, switch_to }
 
 with test_tabs
 
@@ -53,4 +54,78 @@ test "with Cut, a click on Southsea's name leaves the line beneath it" {
   tab.click("Cut")
   click_in(tab, box_of(tab, "Southsea", "name"))
   expect tab.is_disabled("Undo")
+}
+
+type View = desktop | projector | zoomed | laptop
+
+fn open_view(view: View) -> BrowserTab {
+  tab = if view is :desktop | :zoomed { open_paused(1280, 780) } else { open_paused(1024, 600) }
+  if view == :projector { switch_to(tab, "Map only") }
+  if view == :zoomed {
+    drag(tab, vec2(70, 88), vec2(60, 80))
+    tab.scroll_by(canvas, 0, -200)
+  }
+
+  tab
+}
+
+// Each label that's wholly on the map, as the browser has drawn it, with its site's name.
+fn labels_in_sight(tab: BrowserTab) -> List<(Text, BoundingBox)> {
+  (map, boxes) = (tab.bounding_box(canvas), tab.bounding_boxes(css(".site")))
+  sites = Start.island.country().sites
+  List.filled_by(20, j => (sites[j].name, boxes[j])).filter(((_, box)) => is_inside(box, map))
+}
+
+// The card is there, though hidden, in "Map only".
+fn has_card(tab: BrowserTab, site: Str) -> Bool {
+  tab.count(css(".inspector select")) == 1 and tab.count(css("option[value='{site}']")) == 0
+}
+
+test "in any view, a label is its site from one corner to the other, and no further" {
+  set_time_limit(3m)
+  tab = open_view(each(View.all))
+  labels = labels_in_sight(tab)
+  expect labels.size > 8
+  for (across, down) in [(0.04, 0.1), (0.96, 0.9)] {
+    for (site, box) in labels {
+      click_in(tab, box, across: across, down: down)
+      expect has_card(tab, site)
+    }
+  }
+
+  // On a laptop, this is where a name would be if it were shown.
+  for (site, box) in labels {
+    click_in(tab, box, across: 1 + 4 / box.width, down: 0.9)
+    expect not has_card(tab, site)
+  }
+}
+
+test "a line can be dragged from any label, and let go on any" {
+  set_time_limit(3m)
+  tab = open_view(each(View.desktop, View.zoomed, View.laptop))
+  labels = labels_in_sight(tab)
+  for i, (from, start) in labels {
+    (to, end) = labels[(i + 7) % labels.size]
+    point_in(tab, start, across: 0.96, down: 0.9)
+    tab.pointer_down()
+    point_in(tab, end, across: 0.04, down: 0.9)
+    tab.pointer_up()
+    click_in(tab, start)
+    expect tab.is_visible("Line to {to}") and has_card(tab, from) and tab.count(css(".site")) == 20
+    tab.click("Undo")
+  }
+}
+
+test "with Cut, no click on any part of any name changes anything" {
+  set_time_limit(3m)
+  tab = open_view(each(View.desktop, View.zoomed))
+  tab.click("Cut")
+  for (site, _) in labels_in_sight(tab) {
+    name = box_of(tab, site, "name")
+    for (across, down) in [(0.04, 0.1), (0.3, 0.1), (0.5, 0.5), (0.96, 0.9)] {
+      click_in(tab, name, across: across, down: down)
+    }
+
+    expect tab.is_disabled("Undo")
+  }
 }
