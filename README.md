@@ -73,6 +73,11 @@ labels.
 - **On a phone the card is below the tools and the chart,** so what was tapped stays in sight only if
   it and the explanation both fit under the bar. At 430×932 all of the map stays. At 390×800 the part
   from Saltmarsh southward does, and at 320×568 or 667×375 none of it.
+- **With the copper tool, a site's price and name are the site,** to click, to drag from and to let go
+  on. With Cut, a name does nothing, and a price lets the press through to what's beneath. A name that
+  isn't shown takes no press.
+- **Where a label lies over another label or a disc, the one that's drawn on top counts.** Labels are
+  over discs, and a newer site's label is over an older one's.
 
 ## Keeping a map
 The browser keeps one map and its baseline, after each change, undo and redo. The next visit opens on
@@ -239,6 +244,7 @@ everything reads the same afterward, prices included, is only tested.
   by hand.
 - A chosen card comes into sight in all seven windows, from either end of the scroll, and the tap that
   brings it presses nothing else.
+- A label is its site from corner to corner, as the browser has drawn it, zoomed or not.
 - The keyboard can open every line, use the tools, and get the quotes that a drag does. The keys or a
   finger can read each hour's prices on a card.
 - Towns share a shortage in proportion to their demand, as far as their lines have room. Power

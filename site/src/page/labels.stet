@@ -1,5 +1,6 @@
 // The words on the map: each site's price and name, any shortage, whether it gains from
 // the student's changes, and which lines are full.
+import browser
 import shading { Rgb, Vec2, direction, vec2, white }
 import ../land/sites { Site }
 import ../scene/camera { Camera }
@@ -8,7 +9,7 @@ import ../scene/tokens
 import ./selection
 import ./session
 import ./tags { Label, Room, Spot }
-import ./tools
+import ./tools { LabelPart }
 import ./words { dollars }
 
 // With less room than this the names would overlap, so only those in the advice are shown.
@@ -86,7 +87,24 @@ fn beside(from: Vec2, to: Vec2) -> Vec2 {
   (from + to) / 2 + (if side.y > 0 { -side } else { side })
 }
 
-// The pointer goes through a label to the map, but the keyboard can press it.
+// The price or the name that's on top, this many pixels from the map's corner. It goes by what the
+// browser has drawn, since that depends on the font, and a name may be hidden.
+pub fn part_at(x: F64, y: F64) -> LabelPart? {
+  map = document.element(".labels").get_bounding_client_rect()
+  (across, down) = (map.x + x, map.y + y)
+  label = try document.query_selector_all(".labels .site").last_where(site => has_point(site, across, down))
+  LabelPart {
+    site: try label.get_attribute("data-site"),
+    is_name: label.query_selector_all(".name").any(name => has_point(name, across, down)),
+  }
+}
+
+fn has_point(element: Element, x: F64, y: F64) -> Bool {
+  box = element.get_bounding_client_rect()
+  box.left <= x < box.right and box.top <= y < box.bottom
+}
+
+// The pointer goes through a label to the map, which asks `part_at`. The keyboard can press it.
 view SiteLabel(
   camera: Camera,
   site: Site,
@@ -97,7 +115,7 @@ view SiteLabel(
   on.choose,
 ) {
   <Pin camera={camera} at={site.at + down_to_label(site)}>
-    <button class="plain site" aria-label="{site.name}, {dollars(price)}" on.click={on.choose()}>
+    <button class="plain site" aria-label="{site.name}, {dollars(price)}" data-site={site.name} on.click={on.choose()}>
       <PriceTag price={price}/><span class="name" class.suggested={is_suggested}>{site.name}</span>
     </button>
   </Pin>

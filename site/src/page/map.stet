@@ -74,7 +74,9 @@ fn fit_to(canvas: HTMLCanvasElement) {
 // A drag goes on past the canvas's edge, where nothing of the map can be seen to point at.
 fn point_to(x: F64, y: F64, slack_pixels: F32) {
   (at, slack) = (@camera.to_map(x, y), slack_pixels / @camera.pixels_per_mile())
-  tools.point(if @camera.shows(at, slack) { Pointer { at, slack } } else { none })
+  tools.point(
+    if @camera.shows(at, slack) { Pointer { at, slack, label: labels.part_at(x, y) } } else { none }
+  )
 }
 
 fn follow(event: PointerEvent) {
@@ -89,9 +91,13 @@ fn press(event: PointerEvent) {
   if @pointers.count() == 1 { tools.press() } else { tools.drop_line() }
 }
 
+// A map that's being panned keeps the same place under the pointer.
 fn move(event: PointerEvent) {
-  if @pointers.move(event) is some(motion) and not tools.is_stringing { @camera.follow(motion) }
-  follow(event)
+  if @pointers.move(event) is some(motion) and not tools.is_stringing {
+    @camera.follow(motion)
+  } else {
+    follow(event)
+  }
 }
 
 fn lift(event: PointerEvent) {
@@ -114,6 +120,14 @@ fn steer(event: KeyEvent) {
   event.prevent_default()
   (dx, dy) = (motion.dx.clamp(-key_step, key_step), motion.dy.clamp(-key_step, key_step))
   @camera.follow(gestures.Motion { ..motion, dx, dy })
+  aim_once_drawn()
+}
+
+// The labels have to be in their new places first.
+action aim_once_drawn() {
+  restart if running
+
+  await next_draw()
   aim()
 }
 

@@ -2,7 +2,7 @@
 import shading { vec2 }
 import test_tabs { BoundingBox, BrowserTab, css }
 import ../land/maps { Start }
-import ./steps { canvas, drag, is_inside, net, open_paused, switch_to }
+import ./steps { canvas, click_at, drag, is_inside, net, open_paused, switch_to }
 
 with test_tabs
 
@@ -128,4 +128,27 @@ test "with Cut, no click on any part of any name changes anything" {
 
     expect tab.is_disabled("Undo")
   }
+}
+
+// A label hangs most of the way to a site that's as near as one can be, and covers its rim.
+test "where a label lies over a disc or another label, the one that's on top is pressed" {
+  tab = open_paused(1280, 780)
+  tab.click("Bare land")
+  for at in [vec2(40, 49.2), vec2(40, 40), vec2(49.2, 40)] {
+    tab.click("Town")
+    click_at(tab, at)
+    tab.type("Peak demand", "80")
+  }
+
+  (first, second) = (box_of(tab, "Birkdale", "name"), box_of(tab, "Colne", "price"))
+  expect first.overlaps(second)
+  click_in(tab, second, across: 0.1)
+  expect has_card(tab, "Colne")
+
+  rim = vec2(40, 47)
+  click_at(tab, rim)
+  expect has_card(tab, "Birkdale")
+  tab.click("Cut")
+  click_at(tab, rim)
+  expect tab.count(css(".site")) == 3
 }

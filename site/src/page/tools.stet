@@ -4,15 +4,18 @@ import ../land/country { Country }
 import ../land/maps { Start }
 import ../land/sites { Kind, Site }
 import ../scene/marks { Marks }
-import ../scene/picking { target_at }
+import ../scene/picking { Target, target_at }
 import ./draft { Draft }
 import ./selection
 import ./session
 
 pub type Tool = string | cut | build(Kind)
 
-// `slack` is how many miles the pointer may miss by.
-pub data Pointer { at: Vec2, slack: F32 }
+// The price or the name of the site that's called `site`.
+pub data LabelPart { site: Text, is_name: Bool }
+
+// `slack` is how many miles the pointer may miss by, and `label` is what's drawn over its place.
+pub data Pointer { at: Vec2, slack: F32, label: LabelPart? }
 
 pub var tool = Tool.string
 var pointer: Pointer? = none
@@ -21,7 +24,17 @@ var pointer: Pointer? = none
 var anchor: Text? = none
 
 pub live is_stringing = @anchor is not none
-pub live hovered = @pointer.map(seen => target_at(session.country, seen.at, seen.slack)) else none
+pub live hovered = @pointer.map(seen => target_of(session.country, @tool, seen)) else none
+
+fn target_of(country: Country, chosen: Tool, seen: Pointer) -> Target? {
+  if chosen == :string and labeled_site(country, seen) is some(j) { return :site(j) }
+  if chosen == :cut and seen.label?.is_name == true { return none }
+  target_at(country, seen.at, seen.slack)
+}
+
+fn labeled_site(country: Country, seen: Pointer) -> Size? {
+  country.site_named(try seen.label?.site)
+}
 
 pub fn choose(chosen: Tool) { (@tool, @anchor) = (chosen, none) }
 
@@ -64,7 +77,9 @@ fn build(kind: Kind, at: Vec2) {
 pub live draft = find_draft(session.country, @anchor, @pointer)
 
 fn find_draft(country: Country, start: Text?, seen: Pointer?) -> Draft? {
-  Draft.toward(country, try country.site_named(try start), try seen?.at)
+  end = try seen
+  at = labeled_site(country, end).map(j => country.sites[j].at) else end.at
+  Draft.toward(country, try country.site_named(try start), at)
 }
 
 pub live quote = @draft.map(dragged => dragged.quote(session.country, session.today)) else none
