@@ -1,8 +1,10 @@
-import shading { Vec2, saturate, vec2 }
+import shading { saturate, vec2 }
 import test_tabs { BoundingBox, BrowserTab, css }
-import ./steps { canvas, drag, open_paused, pixel_of, place_of, switch_to }
-
-with test_tabs
+import ../land/maps { Start }
+import ../land/weather { Weather, Wind }
+import ./labels { labels_to_avoid }
+import ./words
+import ./steps { canvas, is_inside, island_with, drag, open_paused, pixel_of, place_of, switch_to }
 
 fn open_island(is_projector: Bool) -> BrowserTab {
   if not is_projector { return open_paused(1280, 780) }
@@ -26,7 +28,8 @@ fn pixels_to(tab: BrowserTab, tag: BoundingBox, from: Str, to: Str) -> F32 {
   (middle - a.mix(b, saturate((middle - a).dot(b - a) / (b - a).length_squared()))).length()
 }
 
-test "a full line that crosses the main one leaves both tags readable, each by its own line" {
+test "a full line that crosses the main one leaves both tags readable, each by its own line"
+    with test_tabs {
   set_time_limit(2m)
   tab = open_island(each(false, true))
   for (from, to) in [("Loch Dam", "Southsea"), ("Crow Cross", "Kingsmouth")] {
@@ -38,5 +41,65 @@ test "a full line that crosses the main one leaves both tags readable, each by i
     expect pixels_to(tab, main, "West Gap", "East Gap") < min(pixels_to(tab, main, from, to), 40)
     expect pixels_to(tab, new, from, to) < min(pixels_to(tab, new, "West Gap", "East Gap"), 40)
     tab.press("control+z")
+  }
+}
+
+// The map's size at 1280×780, and in "Map only" at 1024×600.
+const rooms = [(914.0, 569.0), (1024.0, 600.0)]
+
+fn overlap(a: Label, b: Label) -> Bool {
+  max(a.x, b.x) < min(a.x + a.width, b.x + b.width)
+    and max(a.y, b.y) < min(a.y + a.height, b.y + b.height)
+}
+
+test "after any one new strand on the island, no Full tag covers another or a label" {
+  set_time_limit(3m)
+  weather = Weather.new(each(16.0, 19.0, 3.0, 12.0), wind: each(Wind.all))
+  sites = Start.island.country().sites
+  var unreadable = List<Text>()
+  for later in 0..sites.size {
+    for earlier in 0..later {
+      country = island_with(sites[earlier].name, sites[later].name)
+      full = words.bottlenecks(country.market(weather)).map(k => country.wires[k])
+      for (map_width, map_height) in rooms {
+        camera = Camera(map_width, map_height).unpanned()
+        labels = labels_to_avoid(sites, camera)
+        spots = place(country, full, camera, labels)
+        all = spots + labels
+        if spots.any(spot => all.count(other => overlap(spot, other)) > 1) {
+          unreadable.push("{sites[earlier].name} to {sites[later].name}")
+        }
+      }
+    }
+  }
+
+  expect unreadable == []
+}
+
+test "those sizes are the page's, and it draws each tag within the room that it's given"
+    with test_tabs {
+  is_projector = each(false, true)
+  tab = open_island(is_projector)
+  map = tab.bounding_box(canvas)
+  expect (map.width.round(), map.height.round()) == rooms[if is_projector { 1 } else { 0 }]
+
+  drag(tab, place_of("Sealsand"), place_of("Eastleigh"))
+  country = island_with("Sealsand", "Eastleigh")
+  full = words.bottlenecks(country.market(Weather.new(16))).map(k => country.wires[k])
+  camera = Camera(map.width, map.height)
+  spots = place(country, full, camera.unpanned(), labels_to_avoid(country.sites, camera.unpanned()))
+  (left, top) = (map.x + camera.placement.x, map.y + camera.placement.y)
+  drawn = tab.bounding_boxes(css(".full"))
+  expect drawn.size == spots.size
+  for i, spot in spots {
+    // Rounding may move it by a pixel.
+    room = BoundingBox {
+      x: left + F64(spot.x) - 1,
+      y: top + F64(spot.y) - 1,
+      width: F64(spot.width) + 2,
+      height: F64(spot.height) + 2,
+    }
+
+    expect is_inside(drawn[i], room)
   }
 }

@@ -6,9 +6,10 @@ import ../land/sites { Site }
 import ../scene/camera { Camera }
 import ../scene/palette
 import ../scene/tokens
+import ./full_tags
 import ./selection
 import ./session
-import ./tags { Label, Room, Spot }
+import ./tags { Label, Room, Spot, label_height }
 import ./tools { LabelPart }
 import ./words { dollars }
 
@@ -20,21 +21,15 @@ const least_pixels_per_mile_for_full_tags = 3.0
 
 fn is_crowded(camera: Camera) -> Bool { camera.pixels_per_mile() < least_pixels_per_mile_for_names }
 
-// These allow for a wide font, in pixels.
-const full_tag_width = 64
+// This allows for a wide font, in pixels.
 const outcome_width = 16
-const label_height = 16
 
 pub view Labels(camera: Camera) {
   // Panning doesn't change these, so it can't make a tag hop about, and costs no search.
   live unpanned = camera.unpanned()
   live labels = labels_to_avoid(session.country.sites, @unpanned)
-  live full_tags = words.bottlenecks(session.market).map(k => {
-    wire = session.country.wires[k]
-    middle = beside(session.country.sites[wire.from].at, session.country.sites[wire.to].at)
-    (k, wire.limit(), clear_of(@labels, middle, full_tag_width, @unpanned))
-  })
-
+  live full = words.bottlenecks(session.market).map(k => session.country.wires[k])
+  live full_spots = full_tags.place(session.country, @full, @unpanned, @labels)
   live outcome_places = session.country.sites.map(site => {
     shoulder = site.at + down_to_label(site).rotate(direction(-2.2))
     clear_of(@labels, shoulder, outcome_width, @unpanned)
@@ -45,8 +40,11 @@ pub view Labels(camera: Camera) {
     class.crowded={is_crowded(camera)}
     class.tiny={camera.pixels_per_mile() < least_pixels_per_mile_for_full_tags}
   >
-    for (k, limit, at) in @full_tags key k {
-      <Pin camera={camera} at={at}><span class="full">"Full · {limit}"</span></Pin>
+    for i, wire in @full key (wire.from, wire.to) {
+      (x, y) = @full_spots[i].middle()
+      <Pin camera={camera} at={@unpanned.to_map(x, y)}>
+        <span class="full">"Full · {wire.limit()}"</span>
+      </Pin>
     }
     for j, site in session.country.sites key site.name {
       <SiteLabel
@@ -79,12 +77,6 @@ view Quote(camera: Camera, at: Vec2, words: Str) {
   >
     {words}
   </span>
-}
-
-// A place halfway along a line and a little above it, where a tag won't hide the pulses.
-fn beside(from: Vec2, to: Vec2) -> Vec2 {
-  side = (to - from).normalize_or_zero().perpendicular() * vec2(6.5, 3.6)
-  (from + to) / 2 + (if side.y > 0 { -side } else { side })
 }
 
 // The price or the name that's on top, this many pixels from the map's corner. It goes by what the
@@ -143,21 +135,13 @@ fn label_of(site: Site, camera: Camera) -> Label {
 }
 
 // On a small map, a tag that kept off the labels would be too far from what it belongs to.
-fn labels_to_avoid(sites: [Site], camera: Camera) -> List<Label> {
+pub fn labels_to_avoid(sites: [Site], camera: Camera) -> List<Label> {
   if is_crowded(camera) { [] } else { sites.map(site => label_of(site, camera)) }
 }
 
 // Where to put the middle of a tag that would like to be at this place.
 fn clear_of(labels: [Label], at: Vec2, width: Int, camera: Camera) -> Vec2 {
-  (x, y) = camera.to_screen(at)
-  tag = Label {
-    x: x.round().to_int_clamped() - width / 2,
-    y: y.round().to_int_clamped() - label_height / 2,
-    width,
-    height: label_height,
-  }
-
-  (across, down) = tags.step_aside(tag, labels)
+  (across, down) = tags.step_aside(Label.around(camera.to_screen(at), width), labels)
   at + vec2(F32(across), F32(down)) / camera.pixels_per_mile()
 }
 

@@ -15,6 +15,20 @@ pub data Room { width: Int, height: Int }
 // The room that a site's label takes up, or a tag that isn't an "unmet" one.
 pub data Label { x: Int, y: Int, width: Int, height: Int }
 
+// This allows for a tall font.
+pub const label_height = 16
+
+pub fn Label.around(middle: (F64, F64), wide: Int) -> Label {
+  Label {
+    x: middle.0.round().to_int_clamped() - wide / 2,
+    y: middle.1.round().to_int_clamped() - label_height / 2,
+    width: wide,
+    height: label_height,
+  }
+}
+
+pub fn Label.middle(self) -> (F64, F64) { (F64(@x + @width / 2), F64(@y + @height / 2)) }
+
 spec fn is_inside(spot: Spot, room: Room) -> Bool {
   0 <= spot.x <= room.width - width and 0 <= spot.y <= room.height - height
 }
