@@ -60,8 +60,14 @@ controls, and the side panel. A strip on the map has the day and time, Pause, Pl
 - During a blackout the strip also has the bar's count of what's unmet. Unmet demand is always shown,
   and the town that has it may be out of sight.
 
+## Tags
 Wherever the map has room for names, a "Full" tag, a + or a − moves a little to keep off the sites'
 labels.
+
+A "Full" tag is halfway along its line. If a label or another such tag is in its way there, or it would
+read as another full line's, it moves along its own line, to either side. If that line has no free
+spot, as may be so on a crowded or a small map, it stays halfway and may be covered until the map is
+zoomed in. Of two full lines that run side by side, one's tag may be as near to the other.
 
 ## What a swipe or a click means
 - **Off the map, a swipe up or down only scrolls.** A slider or a chart waits until a finger has lifted
@@ -183,17 +189,21 @@ stored, and is accepted, is only tested.
 **The bar's words** (page/words.stet) tell of a blackout exactly when some demand is unmet, and give
 the total.
 
-**The map's tags** (page/tags.stet) each try a few spots nearby, to keep off the sites' labels.
+**The map's tags** (page/tags.stet and page/full_tags.stet) each try a few spots nearby, to keep off the sites' labels.
 
 - "Unmet" tags never overlap each other, and lie wholly on any map that has room for one. One is only
   left out if another is in its way. That each stays near its town is only tested.
 - An "unmet" tag only covers a label if every spot that it tries is on or beside a label or another
   "unmet" tag.
-- A "Full" tag, a + or a − moves at most 18 pixels each way, and only if it's on or beside a label. It
-  only stays on a label if every spot that it tries is on or beside one too.
+- A + or a − moves at most 18 pixels each way, and only if it's on or beside a label. It only stays on
+  a label if every spot that it tries is on or beside one too.
+- Each full line that's given gets a tag, at one of the spots that it tries. It only covers a label or
+  an earlier "Full" tag if all of those spots are on or beside one. That the spots are beside its own
+  line is only tested.
 
 The proofs take the spots to try and the labels' sizes as given. Those sizes are estimates, and on a
-map too small for names the labels are ignored. Nothing keeps a "Full" tag, a + or a − off other tags.
+map too small for names the labels are ignored. Nothing keeps a +, a − or an "unmet" tag off a
+"Full" one.
 
 **Going in or out of "Map only"** (page/projector.stet) stores nothing. It doesn't edit the map, undo,
 redo, or set the time, the speed or the wind, in any of the ways that the page has today. That
@@ -212,8 +222,10 @@ everything reads the same afterward, prices included, is only tested.
   The room for each label is estimated from its name. On a map too small for names, tags may
   cover prices.
 - With a strand from Tarn to Southsea, nothing covers a "Full" tag, a + or a − on the unzoomed island,
-  at 1280×780 or in "Map only" at 1024×600. That's tested hourly for a day, in each wind. These only
-  keep off the labels, so on other maps they may cover each other.
+  at 1280×780 or in "Map only" at 1024×600. That's tested hourly for a day, in each wind. On other maps
+  a + or a − may cover a tag.
+- At those two sizes, after any one new strand on the unzoomed island, each "Full" tag is beside its
+  line, and covers no other and no label. That's tested at four hours in each wind, by estimated sizes.
 - The rest of "Map only". Its button and its strip are in sight in all seven windows, and at 1024×600
   the strip covers no site or label of the unzoomed island, even in a blackout. It may cover a site
   that's built in the north or panned under it. "Unmet" tags and quotes are drawn over it.

@@ -44,8 +44,8 @@ test "a full line that crosses the main one leaves both tags readable, each by i
   }
 }
 
-// The map's size at 1280×780, and in "Map only" at 1024×600.
-const rooms = [(914.0, 569.0), (1024.0, 600.0)]
+// The map's size at 1280×780, in "Map only" at 1024×600, and at 1280×780 with a touch screen.
+const rooms = [(914.0, 569.0), (1024.0, 600.0), (902.0, 557.0)]
 
 fn overlap(a: Label, b: Label) -> Bool {
   max(a.x, b.x) < min(a.x + a.width, b.x + b.width)
@@ -65,6 +65,12 @@ test "after any one new strand on the island, no Full tag covers another or a la
         camera = Camera(map_width, map_height).unpanned()
         labels = labels_to_avoid(sites, camera)
         spots = place(country, full, camera, labels)
+        for i, spot in spots {
+          (x, y) = spot.middle()
+          expect miles_outside(country, full[i], camera.to_map(x, y)) * camera.pixels_per_mile()
+            < 50
+        }
+
         all = spots + labels
         if spots.any(spot => all.count(other => overlap(spot, other)) > 1) {
           unreadable.push("{sites[earlier].name} to {sites[later].name}")

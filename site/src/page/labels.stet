@@ -84,7 +84,8 @@ view Quote(camera: Camera, at: Vec2, words: Str) {
 pub fn part_at(x: F64, y: F64) -> LabelPart? {
   map = document.element(".labels").get_bounding_client_rect()
   (across, down) = (map.x + x, map.y + y)
-  label = try document.query_selector_all(".labels .site").last_where(site => has_point(site, across, down))
+  label = try document.query_selector_all(".labels .site")
+    .last_where(site => has_point(site, across, down))
   LabelPart {
     site: try label.get_attribute("data-site"),
     is_name: label.query_selector_all(".name").any(name => has_point(name, across, down)),
@@ -107,7 +108,12 @@ view SiteLabel(
   on.choose,
 ) {
   <Pin camera={camera} at={site.at + down_to_label(site)}>
-    <button class="plain site" aria-label="{site.name}, {dollars(price)}" data-site={site.name} on.click={on.choose()}>
+    <button
+      class="plain site"
+      aria-label="{site.name}, {dollars(price)}"
+      data-site={site.name}
+      on.click={on.choose()}
+    >
       <PriceTag price={price}/><span class="name" class.suggested={is_suggested}>{site.name}</span>
     </button>
   </Pin>

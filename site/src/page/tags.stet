@@ -5,7 +5,7 @@ pub const width = 58
 pub const height = 15
 
 // A tag's outline needs this much room around it.
-const gap = 2
+pub const gap = 2
 
 // The top left corner of a tag.
 pub data Spot { x: Int, y: Int }
@@ -141,7 +141,7 @@ const short_nudges =
   nudges.filter(((across, down)) => across * across + down * down <= longest_step * longest_step)
 
 // Whether there's less than this much room between a tag that has been moved and a label.
-spec fn comes_within(pixels: Int, tag: Label, nudge: (Int, Int), label: Label) -> Bool {
+pub spec fn comes_within(pixels: Int, tag: Label, nudge: (Int, Int), label: Label) -> Bool {
   max(tag.x + nudge.0 - label.x - label.width, label.x - tag.x - nudge.0 - tag.width) < pixels
     and max(tag.y + nudge.1 - label.y - label.height, label.y - tag.y - nudge.1 - tag.height)
       < pixels
@@ -168,7 +168,7 @@ pub fn step_aside(tag: Label, labels: [Label]) -> (Int, Int) {
   }) else (0, 0)
 }
 
-fn is_near(tag: Label, label: Label, pixels: Int) -> Bool {
+pub fn is_near(tag: Label, label: Label, pixels: Int) -> Bool {
   -tag.width - pixels < tag.x - label.x < label.width + pixels
     and -tag.height - pixels < tag.y - label.y < label.height + pixels
 }

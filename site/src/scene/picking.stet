@@ -26,8 +26,17 @@ pub fn site_near(country: Country, at: Vec2) -> Size? {
   country.sites.find_where(site => site.at == nearest.at)
 }
 
-fn miles_outside(country: Country, wire: Wire, at: Vec2) -> F32 {
+pub fn miles_outside(country: Country, wire: Wire, at: Vec2) -> F32 {
   (from, to) = (country.sites[wire.from].at, country.sites[wire.to].at)
   along = saturate((at - from).dot(to - from) / (to - from).length_squared())
   (at - from.mix(to, along)).length() - wires.half_width(F32(wire.strands))
+}
+
+// Most lines are nowhere near, and the box around their ends is quicker to rule them out by.
+pub fn is_line_within(miles: F32, country: Country, wire: Wire, at: Vec2) -> Bool {
+  (from, to) = (country.sites[wire.from].at, country.sites[wire.to].at)
+  reach = miles + wires.half_width(F32(wire.strands))
+  min(from.x, to.x) - reach < at.x < max(from.x, to.x) + reach
+    and min(from.y, to.y) - reach < at.y < max(from.y, to.y) + reach
+    and miles_outside(country, wire, at) < miles
 }
