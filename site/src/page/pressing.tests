@@ -2,7 +2,9 @@
 import shading { vec2 }
 import test_tabs { BoundingBox, BrowserTab, css }
 import ../land/maps { Start }
-import ./steps { canvas, click_at, drag, is_inside, net, open_paused, switch_to }
+import ./steps {
+  canvas, click_at, drag, is_inside, net, open_card, open_paused, place_of, switch_to, tap_at,
+}
 
 with test_tabs
 
@@ -151,4 +153,34 @@ test "where a label lies over a disc or another label, the one that's on top is 
   tab.click("Cut")
   click_at(tab, rim)
   expect tab.count(css(".site")) == 3
+}
+
+test "with Cut, a tap on the short line to Little Holm takes the line, and one on the town demolishes" {
+  set_time_limit(2m)
+  is_phone = each(true, false)
+  tab = if is_phone { open_paused(390, 800, has_touch: true) } else { open_paused(1280, 780) }
+  middle = (place_of("Holm Diesel") + place_of("Little Holm")) / 2
+  tab.click("Cut")
+  if is_phone { tap_at(tab, middle) } else { click_at(tab, middle) }
+  expect tab.count(css(".site")) == 20 and net(tab) == "−$379"
+
+  tab.click("Undo")
+  if is_phone {
+    tap_at(tab, place_of("Little Holm"))
+  } else {
+    click_at(tab, place_of("Little Holm"))
+  }
+
+  expect tab.count(css(".site")) == 19 and tab.count(css("[aria-label^='Little Holm,']")) == 0
+}
+
+test "on the smallest maps, a tap with Cut on Tarn's line to West Gap takes a strand" {
+  (width, height) = each((320, 568), (844, 390))
+  tab = open_paused(width, height, has_touch: true)
+  tab.click("Cut")
+  tap_at(tab, (place_of("Tarn") + place_of("West Gap")) / 2)
+  expect tab.count(css(".site")) == 20 and net(tab) == "+$1,697"
+  open_card(tab, "Tarn")
+  tab.click("Line to West Gap")
+  expect tab.has_text(css(".doing"), " 20 units")
 }
