@@ -3,7 +3,8 @@ import shading { vec2 }
 import test_tabs { BoundingBox, BrowserTab, css }
 import ../land/maps { Start }
 import ./steps {
-  canvas, click_at, drag, is_inside, net, open_card, open_paused, place_of, switch_to, tap_at,
+  canvas, click_at, drag, drag_finger, is_inside, net, open_card, open_paused, place_of, switch_to,
+  tap_at,
 }
 
 with test_tabs
@@ -183,4 +184,14 @@ test "on the smallest maps, a tap with Cut on Tarn's line to West Gap takes a st
   open_card(tab, "Tarn")
   tab.click("Line to West Gap")
   expect tab.has_text(css(".doing"), " 20 units")
+}
+
+// The line shows for only 19 pixels between its two discs.
+test "a press with Cut is where it lands, though it slips onto a disc before it lifts" {
+  tab = open_paused(390, 800, has_touch: true)
+  tab.click("Cut")
+  (town, station) = (place_of("Little Holm"), place_of("Holm Diesel"))
+  (landing, lifting) = (town.mix(station, 0.28), town.mix(station, 0.2))
+  if each(true, false) { drag_finger(tab, landing, lifting) } else { drag(tab, landing, lifting) }
+  expect tab.count(css(".site")) == 20 and net(tab) == "−$379"
 }

@@ -4,7 +4,7 @@ import ../land/country { Country }
 import ../land/maps { Start }
 import ../land/sites { Kind, Site }
 import ../scene/marks { Marks }
-import ../scene/picking { Target, target_at }
+import ../scene/picking { Target, cut_target_at, target_at }
 import ./draft { Draft }
 import ./selection
 import ./session
@@ -28,8 +28,8 @@ pub live hovered = @pointer.map(seen => target_of(session.country, @tool, seen))
 
 fn target_of(country: Country, chosen: Tool, seen: Pointer) -> Target? {
   if chosen == :string and labeled_site(country, seen) is some(j) { return :site(j) }
-  if chosen == :cut and seen.label?.is_name == true { return none }
-  target_at(country, seen.at, seen.slack)
+  if chosen != :cut { return target_at(country, seen.at, seen.slack) }
+  if seen.label?.is_name == true { none } else { cut_target_at(country, seen.at, seen.slack) }
 }
 
 fn labeled_site(country: Country, seen: Pointer) -> Size? {

@@ -1,6 +1,7 @@
 // Finds what's drawn at a place on the map.
 import shading { Vec2, saturate }
 import ../land/country { Country, Wire, site_spacing }
+import ../land/sites { Site }
 import ./tokens
 import ./wires
 
@@ -18,6 +19,25 @@ pub fn target_at(country: Country, at: Vec2, slack: F32) -> Target? {
   if miles_outside(country, nearest, at) > slack { return none }
   :wire(try country.wire_between(nearest.from, nearest.to))
 }
+
+// What Cut takes at a place.
+pub fn cut_target_at(country: Country, at: Vec2, slack: F32) -> Target? {
+  // A press that's on a line never demolishes a site, unless it's on that site's disc.
+  claim if result is some(:site(j))
+      and any wire in country.wires { miles_outside(country, wire, at) <= 0 } {
+    miles_off(country.sites[j], at) <= 0
+  }
+
+  // A press on a disc always demolishes, and what it demolishes is a site whose disc it's on.
+  claim if any site in country.sites { miles_off(site, at) <= 0 } {
+    result is some(:site(j)) and miles_off(country.sites[j], at) <= 0
+  }
+
+  target_at(country, at, slack)
+}
+
+// How far a place is outside a site's disc.
+fn miles_off(site: Site, at: Vec2) -> F32 { (site.at - at).length() - tokens.radius(site) }
 
 // The nearest site, unless there's room to build another here.
 pub fn site_near(country: Country, at: Vec2) -> Size? {

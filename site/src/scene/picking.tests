@@ -24,3 +24,35 @@ test "wherever sites are built, each is picked at its own place" (places: List<(
 
   for j, site in country.sites { expect target_at(country, site.at, 0) == :site(j) }
 }
+
+// From a mouse's on a large map to a finger's on the smallest.
+const slacks: [F32; 4] = [0.3, 1, 5, 9]
+
+// Going out from a site along its line, the disc ends at its radius.
+test "Cut takes a site on its disc, and a line at every other place along that line" {
+  (country, slack) = (Start.island.country(), each(slacks))
+  for wire in country.wires {
+    (from, to) = (country.sites[wire.from], country.sites[wire.to])
+    length = country.miles(wire)
+    for step in 0..=200 {
+      miles = length * F32(step) / 200
+      found = cut_target_at(country, from.at.mix(to.at, miles / length), slack)
+      if miles < tokens.radius(from) - 0.01 { expect found == :site(wire.from) }
+      if length - miles < tokens.radius(to) - 0.01 { expect found == :site(wire.to) }
+      if tokens.radius(from) + 0.01 < miles < length - tokens.radius(to) - 0.01 {
+        expect found is some(:wire(k))
+          and (k == country.wire_between(wire.from, wire.to) or min(miles, length - miles) < 7)
+      }
+    }
+  }
+}
+
+// Holm Diesel is site 19, at (147, 78), and has a radius of 3.4. Its line, 23, leaves to the
+// southwest.
+test "Cut takes whichever of a disc and a line a near miss is nearer to" {
+  country = Start.island.country()
+  expect cut_target_at(country, vec2(142.5, 84), 5) == :wire(23)
+  expect cut_target_at(country, vec2(146, 82), 5) == :site(19)
+  expect cut_target_at(country, vec2(152, 78), 5) == :site(19)
+  expect cut_target_at(country, vec2(152, 78), 1) is none
+}
