@@ -84,6 +84,8 @@ zoomed in. Of two full lines that run side by side, one's tag may be as near to 
   isn't shown takes no press.
 - **Where a label lies over another label or a disc, the one that's drawn on top counts.** Labels are
   over discs, and a newer site's label is over an older one's.
+- **With Cut, a press on a site's disc demolishes it.** One that's just off the discs takes whichever
+  is nearer, a line or a disc. A press counts where it lands, even if it slips a little before it lifts.
 
 ## Keeping a map
 The browser keeps one map and its baseline, after each change, undo and redo. The next visit opens on
@@ -189,6 +191,11 @@ stored, and is accepted, is only tested.
 **The bar's words** (page/words.stet) tell of a blackout exactly when some demand is unmet, and give
 the total.
 
+**Cut** (scene/picking.stet) never picks a site for a place that's on a line, unless it's on that site's
+disc too. For a place that's on a disc, it always picks a site whose disc that is. Which line it picks,
+what a near miss takes, and the names that it leaves alone are only tested. The proof takes the sizes of
+the discs and the lines from the code that draws them.
+
 **The map's tags** (page/tags.stet and page/full_tags.stet) each try a few spots nearby, to keep off the sites' labels.
 
 - "Unmet" tags never overlap each other, and lie wholly on any map that has room for one. One is only
@@ -246,8 +253,8 @@ everything reads the same afterward, prices included, is only tested.
 - Every map that a student makes is stored with its baseline, and accepted again. So is one from before
   there were baselines. A pair that they couldn't have made is refused, but a name such as "Ashby 30"
   passes without a check that the land has room for all the towns that would have come before it.
-- Where a site may be built, which site or line the pointer picks, the amounts of upkeep, undoing, and
-  asking before the page is left.
+- Where a site may be built, the rest of which site or line the pointer picks, the amounts of upkeep,
+  undoing, and asking before the page is left.
 - In each of those windows, Undo and Redo show without scrolling, the advice covers no label, and a
   resize keeps the view. A small map names only the sites in the advice. It still tags its full lines
   at 1024×600, but not on a phone until it's zoomed in.
@@ -273,4 +280,5 @@ The page uses Stet's look, data table, gestures, undo, storage slot, icons, shor
 tooltips. It leaves out zoomable, since the GPU draws the map again at each zoom and a drag may be a
 new line; combobox, since a plain select is enough for a few dozen sites; panes, since the side
 panel has no use for more room; and dialog, since every change can be undone. Stet has no part for
-charts, so the day's and the cards' are drawn by hand.
+charts, so the day's and the cards' are drawn by hand. Its range_slider has two thumbs, so the sliders
+are the browser's, by way of page/range_input.stet.

@@ -91,12 +91,12 @@ fn press(event: PointerEvent) {
   if @pointers.count() == 1 { tools.press() } else { tools.drop_line() }
 }
 
-// A map that's being panned keeps the same place under the pointer.
+// A press that may still be a tap stays where it landed, so that it can't slip from a line to a
+// disc. A map that's being panned keeps the same place under the pointer.
 fn move(event: PointerEvent) {
-  if @pointers.move(event) is some(motion) and not tools.is_stringing {
-    @camera.follow(motion)
-  } else {
-    follow(event)
+  match @pointers.move(event) {
+    none => if @pointers.count() == 0 { follow(event) }
+    some(motion) => if tools.is_stringing { follow(event) } else { @camera.follow(motion) }
   }
 }
 

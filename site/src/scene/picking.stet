@@ -15,12 +15,17 @@ pub fn target_at(country: Country, at: Vec2, slack: F32) -> Target? {
     if (site.at - at).length() < tokens.radius(site) + slack { return :site(j) }
   }
 
+  wire_at(country, at, slack)
+}
+
+fn wire_at(country: Country, at: Vec2, slack: F32) -> Target? {
   nearest = try country.wires.min_by(wire => miles_outside(country, wire, at))
   if miles_outside(country, nearest, at) > slack { return none }
   :wire(try country.wire_between(nearest.from, nearest.to))
 }
 
-// What Cut takes at a place.
+// What Cut takes at a place. On a small map the slack around two discs can cover all of the line
+// between them, so a press that's off the discs takes whichever is nearer.
 pub fn cut_target_at(country: Country, at: Vec2, slack: F32) -> Target? {
   // A press that's on a line never demolishes a site, unless it's on that site's disc.
   claim if result is some(:site(j))
@@ -33,7 +38,15 @@ pub fn cut_target_at(country: Country, at: Vec2, slack: F32) -> Target? {
     result is some(:site(j)) and miles_off(country.sites[j], at) <= 0
   }
 
-  target_at(country, at, slack)
+  if country.sites.find_where(site => miles_off(site, at) <= 0) is some(j) { return :site(j) }
+  nearest = try country.sites.min_by(site => miles_off(site, at))
+  miss = miles_off(nearest, at)
+  is_line_nearer = country.wires.any(wire => miles_outside(country, wire, at) < miss)
+  if 0 < miss < slack and not is_line_nearer and site_near(country, at) is not none {
+    return :site(try country.site_named(nearest.name))
+  }
+
+  wire_at(country, at, slack)
 }
 
 // How far a place is outside a site's disc.
