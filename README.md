@@ -72,7 +72,7 @@ zoomed in. Of two full lines that run side by side, one's tag may be as near to 
 ## What a swipe or a click means
 - **Off the map, a swipe up or down only scrolls.** A slider or a chart waits until a finger has lifted
   where it landed, or has gone 16 pixels, and further across than up or down. A finger that lands to
-  stop a scroll isn't a tap, in a browser that tells when a scroll ends.
+  stop a page that's coasting sets no slider, and cuts or builds nothing.
 - **Choosing a site or a line, or building a site, scrolls its card's title and explanation into
   sight,** and no further. One that's chosen in "Map only" does so once the rest is back. The clock,
   the sliders, undo and redo scroll nothing.
@@ -84,8 +84,9 @@ zoomed in. Of two full lines that run side by side, one's tag may be as near to 
   isn't shown takes no press.
 - **Where a label lies over another label or a disc, the one that's drawn on top counts.** Labels are
   over discs, and a newer site's label is over an older one's.
-- **With Cut, a press on a site's disc demolishes it.** One that's just off the discs takes whichever
-  is nearer, a line or a disc. A press counts where it lands, even if it slips a little before it lifts.
+- **With Cut, a press on a site's disc demolishes it,** unless a name is over that spot. One that's just
+  off the discs takes whichever is nearer, a line or a disc. A press counts where it lands, even if it
+  slips a little before it lifts.
 
 ## Keeping a map
 The browser keeps one map and its baseline, after each change, undo and redo. The next visit opens on
@@ -196,7 +197,8 @@ disc too. For a place that's on a disc, it always picks a site whose disc that i
 what a near miss takes, and the names that it leaves alone are only tested. The proof takes the sizes of
 the discs and the lines from the code that draws them.
 
-**The map's tags** (page/tags.stet and page/full_tags.stet) each try a few spots nearby, to keep off the sites' labels.
+**The map's tags** (page/tags.stet and page/full_tags.stet) each try a few spots nearby, to keep off
+the sites' labels.
 
 - "Unmet" tags never overlap each other, and lie wholly on any map that has room for one. One is only
   left out if another is in its way. That each stays near its town is only tested.
@@ -259,8 +261,8 @@ everything reads the same afterward, prices included, is only tested.
   resize keeps the view. A small map names only the sites in the advice. It still tags its full lines
   at 1024×600, but not on a phone until it's zoomed in.
 - Scrolling never changes the map, what's kept, the steps or the time. Swipes of six shapes are tried
-  from every slider, with touches that Chromium emulates. Stopping a page that coasts was only tried
-  by hand.
+  from every slider, with touches that Chromium emulates. A test's page can't coast, so stopping
+  one was only tried on the built site.
 - A chosen card comes into sight in all seven windows, from either end of the scroll, and the tap that
   brings it presses nothing else.
 - A label is its site from corner to corner, as the browser has drawn it, zoomed or not.

@@ -9,6 +9,7 @@ import ../scene/scene { Scene, Subject }
 import ./clock
 import ./labels { Labels }
 import ./projector { Strip }
+import ./scrolling
 import ./session
 import ./tools { Pointer }
 
@@ -100,8 +101,10 @@ fn move(event: PointerEvent) {
   }
 }
 
+// A finger that only came to stop a scroll mustn't cut or build.
 fn lift(event: PointerEvent) {
-  if @pointers.lift(event) { tools.tap() } else { tools.release() }
+  may_tap = tools.tool == :string or not scrolling.was_caught
+  if @pointers.lift(event) and may_tap { tools.tap() } else { tools.release() }
 }
 
 // A tap may scroll the page to a card, and the click that a browser sends after it would press

@@ -1,22 +1,13 @@
 // The browser's slider, made safe to scroll from. By itself it jumps to a finger as soon as that
 // lands, before anyone can know whether it's a tap, a drag or a swipe up or down.
-import browser
+import ./scrolling
 
 // A finger's way is told once it has gone this many pixels. By then a browser that's going to
 // scroll has said so.
 const pixels_to_tell = 16.0
 
-// `unsure` has the place where the finger landed. One that lands to stop a scroll isn't a tap.
-type Finger = absent | unsure(x: F64, y: F64, may_tap: Bool) | sliding | scrolling
-
-var is_scrolling = false
-
-task watch_scrolling {
-  if not document.supports("onscrollend") { return }
-  document.on_scroll(_ => @is_scrolling = true, capture: true)
-  document.on_scrollend(_ => @is_scrolling = false, capture: true)
-  await sleep(forever)
-}
+// `unsure` has the place where the finger landed.
+type Finger = absent | unsure(x: F64, y: F64) | sliding | scrolling
 
 // A pen can scroll as a finger does.
 fn is_mouse(event: PointerEvent) -> Bool { not event.touch and not event.pen }
@@ -28,24 +19,20 @@ pub view RangeInput(amount: Int, on.slide: Int, ...input) {
   var held: Int? = none
 
   fn land(event: PointerEvent) {
-    @finger = if is_mouse(event) {
-      :absent
-    } else {
-      :unsure(event.client_x, event.client_y, not @is_scrolling)
-    }
+    @finger = if is_mouse(event) { :absent } else { :unsure(event.client_x, event.client_y) }
 
     @held = none
   }
 
   fn move(event: PointerEvent) {
-    :unsure(x, y, _) = @finger else return
+    :unsure(x, y) = @finger else return
     (across, down) = ((event.client_x - x).abs(), (event.client_y - y).abs())
     if max(across, down) < pixels_to_tell { return }
     if across > down { begin_sliding() } else { @finger = :scrolling }
   }
 
   fn lift() {
-    if @finger is :unsure(_, _, true) { begin_sliding() }
+    if @finger is :unsure(_, _) and not scrolling.was_caught { begin_sliding() }
     @finger = :absent
   }
 
