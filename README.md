@@ -77,7 +77,7 @@ zoomed in. Of two full lines that run side by side, one's tag may be as near to 
   sight,** and no further. One that's chosen in "Map only" does so once the rest is back. The clock,
   the sliders, undo and redo scroll nothing.
 - **On a phone the card is below the tools and the chart,** so what was tapped stays in sight only if
-  it and the explanation both fit under the bar. At 430×932 all of the map stays. At 390×800 the part
+  it and the explanation both fit under the bar. At 430×932 the whole island stays. At 390×800 the part
   from Saltmarsh southward does, and at 320×568 or 667×375 none of it.
 - **With the copper tool, a site's price and name are the site,** to click, to drag from and to let go
   on. With Cut, a name does nothing, and a price lets the press through to what's beneath. A name that

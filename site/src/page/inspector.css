@@ -1,5 +1,5 @@
 .inspector { background: #131c31; }
-#card-summary { display: grid; gap: 0.5rem; scroll-margin-block: calc(var(--stuck-bar, 0rem) + 0.8rem) 2px; }
+#card-summary { scroll-margin-block: calc(var(--stuck-bar, 0rem) + 0.8rem) 2px; }
 header { display: flex; align-items: center; justify-content: space-between; }
 small { color: var(--muted-foreground); font-weight: 400; }
 

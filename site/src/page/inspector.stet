@@ -32,7 +32,7 @@ pub view Inspector() {
 
 // The top of a card: its title, and what explains it.
 view Summary(doing: Str, why: Str, children: view()) {
-  <div id="card-summary">
+  <section id="card-summary">
     <header>
       <h2>children()</h2>
       <button class="ghost icon small" aria-label="Close" on.click={selection.select(none)}>
@@ -41,7 +41,7 @@ view Summary(doing: Str, why: Str, children: view()) {
     </header>
     <p class="doing">{doing}</p>
     <p class="why">{why}</p>
-  </div>
+  </section>
 }
 
 view SiteCard(j: Size) {

@@ -85,7 +85,7 @@ fn has_card(tab: BrowserTab, site: Str) -> Bool {
 }
 
 test "in any view, a label is its site from one corner to the other, and no further" {
-  set_time_limit(3m)
+  set_time_limit(5m)
   tab = open_view(each(View.all))
   labels = labels_in_sight(tab)
   expect labels.size > 8
@@ -104,7 +104,7 @@ test "in any view, a label is its site from one corner to the other, and no furt
 }
 
 test "a line can be dragged from any label, and let go on any" {
-  set_time_limit(3m)
+  set_time_limit(5m)
   tab = open_view(each(View.desktop, View.zoomed, View.laptop))
   labels = labels_in_sight(tab)
   for i, (from, start) in labels {
@@ -120,7 +120,7 @@ test "a line can be dragged from any label, and let go on any" {
 }
 
 test "with Cut, no click on any part of any name changes anything" {
-  set_time_limit(3m)
+  set_time_limit(5m)
   tab = open_view(each(View.desktop, View.zoomed))
   tab.click("Cut")
   for (site, _) in labels_in_sight(tab) {

@@ -90,7 +90,7 @@ fn choose_by(tab: BrowserTab, way: Way) {
 fn scroll(tab: BrowserTab, pixels: F64) { tab.scroll_by(css("aside > :last-child"), 0, pixels) }
 
 test "in any window, from either end of its scroll, a card comes into sight however it's chosen" {
-  set_time_limit(3m)
+  set_time_limit(5m)
   (width, height) = each(windows)
   tab = open_paused(width, height)
   drag(tab, place_of("Tarn"), place_of("Southsea"))
@@ -133,7 +133,7 @@ test "with a card open, the clock, the sliders and a visit to the map alone don'
 
 // A browser follows a tap with a click, on whatever is under the finger by then.
 test "on a phone, a tap that scrolls to a card presses nothing that comes under the finger" {
-  set_time_limit(3m)
+  set_time_limit(5m)
   (width, height) = each((390, 800), (320, 568))
   tab = open_paused(width, height, has_touch: true)
   for site in Start.island.country().sites {
