@@ -5,20 +5,27 @@ import ../land/sites { Site }
 import ../scene/camera { Camera }
 import ../scene/picking { is_line_within, miles_outside }
 import ../scene/tokens
-import ./tags { Label, comes_within, gap, is_near }
+import ./label_sizes { text_height }
+import ./nudges { step_aside }
+import ./rects { Rect, gap, is_within }
 
 // This allows for a wide font.
-const width = 64
+const tag_width = 64
 
-// How far along its line a tag may be, from the middle outward. The ends belong to the sites.
+// How far along its line a tag may be, from the middle outward. They're a twentieth of the line
+// apart, and leave out a tenth at each end, which belongs to the site there.
 const shares = List.filled_by(17, k => F32(k + 2) / 20).sorted_by(share => (share - 0.5).abs())
+
+// How many miles a tag's middle is from a line that runs north and south, and from one that runs
+// east and west. A tag is wider than it's tall, so it needs more to be clear of the first.
+const miles_aside: Vec2 = vec2(6.5, 3.6)
 
 // A tag reads as its own line's if any other is this many miles further from it.
 const lead: F32 = 1.5
 
 // Finds a spot for the tag of each line in `full`, off the labels and the other tags. Where its
 // line has no such spot, it keeps its usual one.
-pub fn place(country: Country, full: [Wire], camera: Camera, labels: [Label]) -> List<Label> {
+pub fn place(country: Country, full: [Wire], camera: Camera, labels: [Rect]) -> List<Rect> {
   claim result.size == full.size
 
   // A tag is always at one of its own line's spots.
@@ -37,10 +44,10 @@ pub fn place(country: Country, full: [Wire], camera: Camera, labels: [Label]) ->
     country,
     full,
     camera,
-    sites: country.sites.map(site => room_of(site, camera)),
+    sites: country.sites.map(site => room_around(site, camera)),
   }
 
-  var placed = List<Label>()
+  var placed = List<Rect>()
   for wire in full {
     placed.push(surroundings.choose(wire, spots_by(country, wire, camera, labels), labels, placed))
   }
@@ -49,16 +56,10 @@ pub fn place(country: Country, full: [Wire], camera: Camera, labels: [Label]) ->
 }
 
 // What makes one free spot better than another. `sites` has the room around each site.
-data Surroundings { country: read Country, full: [Wire], camera: Camera, sites: List<Label> }
+data Surroundings { country: read Country, full: [Wire], camera: Camera, sites: List<Rect> }
 
 // A tag only leaves the first of its spots if that's taken, or would read as another full line's.
-fn Surroundings.choose(
-  self,
-  wire: Wire,
-  spots: [Label],
-  labels: [Label],
-  placed: [Label],
-) -> Label {
+fn Surroundings.choose(self, wire: Wire, spots: [Rect], labels: [Rect], placed: [Rect]) -> Rect {
   require spots.size > 0
   claim spots.has(result)
   claim if is_within(0, result, labels) or is_within(0, result, placed) {
@@ -66,7 +67,7 @@ fn Surroundings.choose(
   }
 
   usual = spots[0]
-  if is_clear(usual, labels) and is_clear(usual, placed) and @is_own(usual, wire, @full) {
+  if usual.is_clear_of(labels) and usual.is_clear_of(placed) and @is_own(usual, wire, @full) {
     return usual
   }
 
@@ -74,7 +75,7 @@ fn Surroundings.choose(
 }
 
 // The best is off the sites and away from all other lines, but the full ones matter most.
-fn Surroundings.best_of(self, free: [Label], wire: Wire) -> Label? {
+fn Surroundings.best_of(self, free: [Rect], wire: Wire) -> Rect? {
   claim if result is some(spot) { free.has(spot) } else { free.is_empty() }
 
   open = clear_ones(free, @sites)
@@ -85,39 +86,31 @@ fn Surroundings.best_of(self, free: [Label], wire: Wire) -> Label? {
 }
 
 // Whether a tag here would read as this line's, and not as one of the others'.
-fn Surroundings.is_own(self, spot: Label, wire: Wire, others: [Wire]) -> Bool {
+fn Surroundings.is_own(self, spot: Rect, wire: Wire, others: [Wire]) -> Bool {
   (x, y) = spot.middle()
   at = @camera.to_map(x, y)
   reach = miles_outside(@country, wire, at) + lead
   not others.any(other => other != wire and is_line_within(reach, @country, other, at))
 }
 
-spec fn is_within(pixels: Int, tag: Label, others: [Label]) -> Bool {
-  any other in others { comes_within(pixels, tag, (0, 0), other) }
-}
-
-fn is_clear(spot: Label, others: [Label]) -> Bool {
-  not others.any(other => is_near(spot, other, gap))
-}
-
 // It only looks at the others that are near some spot, or a packed map would be slow to zoom.
-fn clear_ones(spots: [Label], others: [Label]) -> List<Label> {
+fn clear_ones(spots: [Rect], others: [Rect]) -> List<Rect> {
   claim every spot in result { spots.has(spot) and not is_within(gap, spot, others) }
   claim every spot in spots { result.has(spot) or is_within(gap, spot, others) }
 
   (left, top) = (spots.map(spot => spot.x).min() else 0, spots.map(spot => spot.y).min() else 0)
   right = spots.map(spot => spot.x + spot.width).max() else 0
   bottom = spots.map(spot => spot.y + spot.height).max() else 0
-  all = Label { x: left, y: top, width: right - left, height: bottom - top }
-  near = others.filter(other => is_near(all, other, gap))
-  spots.filter(spot => is_clear(spot, near))
+  bounds = Rect { x: left, y: top, width: right - left, height: bottom - top }
+  near = others.filter(other => bounds.is_near(other, gap))
+  spots.filter(spot => spot.is_clear_of(near))
 }
 
 // A site's price and its + or − are within a label's height of its disc.
-fn room_of(site: Site, camera: Camera) -> Label {
+fn room_around(site: Site, camera: Camera) -> Rect {
   (x, y) = camera.to_screen(site.at)
-  reach = (tokens.radius(site) * camera.pixels_per_mile()).to_int_clamped() + tags.label_height
-  Label {
+  reach = (tokens.radius(site) * camera.pixels_per_mile()).to_int_clamped() + text_height
+  Rect {
     x: x.to_int_clamped() - reach,
     y: y.to_int_clamped() - reach,
     width: 2 * reach,
@@ -127,23 +120,24 @@ fn room_of(site: Site, camera: Camera) -> Label {
 
 // The usual spot comes first. It's halfway along and a little above, where a tag won't hide the
 // pulses. The others are on both sides of the line.
-fn spots_by(country: Country, wire: Wire, camera: Camera, labels: [Label]) -> List<Label> {
+fn spots_by(country: Country, wire: Wire, camera: Camera, labels: [Rect]) -> List<Rect> {
   (from, to) = (country.sites[wire.from].at, country.sites[wire.to].at)
   up = upward(from, to)
-  middle = Label.around(camera.to_screen((from + to) / 2 + up), width)
-  (across, down) = tags.step_aside(middle, labels)
-  var spots: List<Label> = [Label { ..middle, x: middle.x + across, y: middle.y + down }]
+  middle = tag_at((from + to) / 2 + up, camera)
+  var spots: List<Rect> = [middle.moved(step_aside(middle, labels))]
   for share in shares {
-    for side in [up, -up] {
-      spots.push(Label.around(camera.to_screen(from.mix(to, share) + side), width))
-    }
+    for side in [up, -up] { spots.push(tag_at(from.mix(to, share) + side, camera)) }
   }
 
   spots
 }
 
+fn tag_at(middle: Vec2, camera: Camera) -> Rect {
+  Rect.around(camera.to_screen(middle), tag_width, text_height)
+}
+
 // From a line to the middle of a tag on its upper side.
 fn upward(from: Vec2, to: Vec2) -> Vec2 {
-  side = (to - from).normalize_or_zero().perpendicular() * vec2(6.5, 3.6)
+  side = (to - from).normalize_or_zero().perpendicular() * miles_aside
   if side.y > 0 { -side } else { side }
 }

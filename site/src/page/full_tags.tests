@@ -2,7 +2,7 @@ import shading { saturate, vec2 }
 import test_tabs { BoundingBox, BrowserTab, css }
 import ../land/maps { Start }
 import ../land/weather { Weather, Wind }
-import ./labels { labels_to_avoid }
+import ./label_sizes { labels_to_avoid }
 import ./words
 import ./steps { canvas, is_inside, island_with, drag, open_paused, pixel_of, place_of, switch_to }
 
@@ -47,7 +47,7 @@ test "a full line that crosses the main one leaves both tags readable, each by i
 // The map's size at 1280×780, in "Map only" at 1024×600, and at 1280×780 with a touch screen.
 const rooms = [(914.0, 569.0), (1024.0, 600.0), (902.0, 557.0)]
 
-fn overlap(a: Label, b: Label) -> Bool {
+fn overlap(a: Rect, b: Rect) -> Bool {
   max(a.x, b.x) < min(a.x + a.width, b.x + b.width)
     and max(a.y, b.y) < min(a.y + a.height, b.y + b.height)
 }

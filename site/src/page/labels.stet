@@ -7,19 +7,17 @@ import ../scene/camera { Camera }
 import ../scene/palette
 import ../scene/tokens
 import ./full_tags
+import ./label_sizes { down_to_label, is_crowded, labels_to_avoid, text_height }
+import ./nudges { step_aside }
+import ./rects { Rect }
 import ./selection
 import ./session
-import ./tags { Label, Room, Spot, label_height }
 import ./tools { LabelPart }
+import ./unmet_tags
 import ./words { dollars }
-
-// With less room than this the names would overlap, so only those in the advice are shown.
-const least_pixels_per_mile_for_names = 4.2
 
 // With less than this, as on a phone, a full line's tag would run under the prices at its ends.
 const least_pixels_per_mile_for_full_tags = 3.0
-
-fn is_crowded(camera: Camera) -> Bool { camera.pixels_per_mile() < least_pixels_per_mile_for_names }
 
 // This allows for a wide font, in pixels.
 const outcome_width = 16
@@ -126,28 +124,9 @@ view SiteLabel(
   }
 }
 
-fn down_to_label(site: Site) -> Vec2 { vec2(0, tokens.radius(site) + 0.3) }
-
-// This allows for the longest price and a wide font, so a tag doesn't move as the prices change.
-fn label_of(site: Site, camera: Camera) -> Label {
-  (x, y) = camera.to_screen(site.at + down_to_label(site))
-  width = 46 + 8 * site.name.size
-  Label {
-    x: x.round().to_int_clamped() - width / 2,
-    y: y.round().to_int_clamped(),
-    width,
-    height: label_height,
-  }
-}
-
-// On a small map, a tag that kept off the labels would be too far from what it belongs to.
-pub fn labels_to_avoid(sites: [Site], camera: Camera) -> List<Label> {
-  if is_crowded(camera) { [] } else { sites.map(site => label_of(site, camera)) }
-}
-
 // Where to put the middle of a tag that would like to be at this place.
-fn clear_of(labels: [Label], at: Vec2, width: Int, camera: Camera) -> Vec2 {
-  (across, down) = tags.step_aside(Label.around(camera.to_screen(at), width), labels)
+fn clear_of(labels: [Rect], at: Vec2, width: Int, camera: Camera) -> Vec2 {
+  (across, down) = step_aside(Rect.around(camera.to_screen(at), width, text_height), labels)
   at + vec2(F32(across), F32(down)) / camera.pixels_per_mile()
 }
 
@@ -158,9 +137,16 @@ view Shortages(camera: Camera) {
     .filled_by(sites.size, j => Size(j))
     .filter(j => unmet[j] > 0 and camera.shows(sites[j].at, tokens.radius(sites[j])))
     .sorted_by(j => sites[j].at.x)
-  room = Room { width: camera.width.to_int_clamped(), height: camera.height.to_int_clamped() }
+  map = Rect {
+    x: 0,
+    y: 0,
+    width: camera.width.to_int_clamped(),
+    height: camera.height.to_int_clamped(),
+  }
+
   labels = labels_to_avoid(sites, camera)
-  spots = tags.place(towns.map(j => spot_over(sites[j], camera)), room, labels: labels)
+  spots =
+    unmet_tags.place(towns.map(j => unmet_tags.spot_over(sites[j], camera)), map, labels: labels)
 
   for i, j in towns key j {
     spot = spots[i] else continue
@@ -168,19 +154,11 @@ view Shortages(camera: Camera) {
       class="short"
       style.left="{spot.x}px"
       style.top="{spot.y}px"
-      style.width="{tags.width}px"
-      style.line-height="{tags.height}px"
+      style.width="{spot.width}px"
+      style.line-height="{spot.height}px"
     >
       "{unmet[j]} unmet"
     </strong>
-  }
-}
-
-fn spot_over(site: Site, camera: Camera) -> Spot {
-  (x, y) = camera.to_screen(site.at - vec2(0, tokens.radius(site) + 1))
-  Spot {
-    x: x.round().to_int_clamped() - tags.width / 2,
-    y: y.round().to_int_clamped() - tags.height,
   }
 }
 
