@@ -1,3 +1,4 @@
+import shading { vec2 }
 import test_tabs { BrowserTab, css }
 import ./steps { canvas, open_paused, pixel_of, place_of }
 
@@ -20,4 +21,20 @@ test "a finger that stops a scroll sets no time and cuts nothing, and the next o
     expect tab.has_text(css(".time"), "16:00") == is_coasting
     expect tab.is_disabled("Undo") == is_coasting
   }
+}
+
+test "a finger that stops a scroll builds nothing, but it opens a card, and the keys still build" {
+  tab = open_paused(390, 800, has_touch: true)
+  tab.click("Bare land")
+  tab.tap("Town")
+  touch(tab, canvas, pixel_of(tab, vec2(40, 50)), true)
+  expect tab.count(css(".site")) == 0
+
+  // The sight is in the middle of the map.
+  tab.press_in("Aim at the map", "enter")
+  expect tab.count(css(".site")) == 1
+  tab.press_in("Close", "enter")
+  expect tab.count(css(".inspector")) == 0
+  touch(tab, canvas, pixel_of(tab, vec2(80, 50)), true)
+  expect tab.has_text(css(".inspector h2"), "Ashby")
 }

@@ -10,6 +10,14 @@ test "a site comes before its lines, and open ground is nothing" {
   expect target_at(Start.bare.country(), vec2(80, 52), 1) is none
 }
 
+// A pylon's radius is 2.4, and at ten pixels to the mile a mouse's slack is 0.6.
+test "a press that's exactly the slack away from a disc misses it" {
+  var country = Start.bare.country()
+  pylon = country.build(:pylon, vec2(50, 36))
+  expect target_at(country, vec2(52.9, 36), 0.6) == :site(pylon)
+  expect target_at(country, vec2(53, 36), 0.6) is none
+}
+
 test "a line's end snaps to a site wherever there's no room for a pylon" {
   country = Start.two_towns.country()
   expect site_near(country, vec2(56, 39.1)) == 2
