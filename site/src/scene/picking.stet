@@ -10,18 +10,16 @@ pub type Target = site(Size) | wire(Size)
 // `slack` is how many miles the pointer may miss by. Sites are drawn over lines, so they come
 // first.
 pub fn target_at(country: Country, at: Vec2, slack: F32) -> Target? {
-  if site_near(country, at) is some(j) {
-    site = country.sites[j]
-    if (site.at - at).length() < tokens.radius(site) + slack { return :site(j) }
+  if site_near(country, at) is some(j) and miles_off(country.sites[j], at, margin: slack) < 0 {
+    return :site(j)
   }
 
   wire_at(country, at, slack)
 }
 
 fn wire_at(country: Country, at: Vec2, slack: F32) -> Target? {
-  nearest = try country.wires.min_by(wire => miles_outside(country, wire, at))
-  if miles_outside(country, nearest, at) > slack { return none }
-  :wire(try country.wire_between(nearest.from, nearest.to))
+  nearest = try country.wires.find_min_by(wire => miles_outside(country, wire, at))
+  if miles_outside(country, country.wires[nearest], at) > slack { none } else { :wire(nearest) }
 }
 
 // What Cut takes at a place. On a small map the slack around two discs can cover all of the line
@@ -39,24 +37,25 @@ pub fn cut_target_at(country: Country, at: Vec2, slack: F32) -> Target? {
   }
 
   if country.sites.find_where(site => miles_off(site, at) <= 0) is some(j) { return :site(j) }
-  nearest = try country.sites.min_by(site => miles_off(site, at))
-  miss = miles_off(nearest, at)
+  nearest = try country.sites.find_min_by(site => miles_off(site, at))
+  miss = miles_off(country.sites[nearest], at)
   is_line_nearer = country.wires.any(wire => miles_outside(country, wire, at) < miss)
   if 0 < miss < slack and not is_line_nearer and site_near(country, at) is not none {
-    return :site(try country.site_named(nearest.name))
+    return :site(nearest)
   }
 
   wire_at(country, at, slack)
 }
 
-// How far a place is outside a site's disc.
-fn miles_off(site: Site, at: Vec2) -> F32 { (site.at - at).length() - tokens.radius(site) }
+// How far a place is outside a site's disc, and any margin around that.
+fn miles_off(site: Site, at: Vec2, margin: F32 = 0) -> F32 {
+  (site.at - at).length() - (tokens.radius(site) + margin)
+}
 
 // The nearest site, unless there's room to build another here.
 pub fn site_near(country: Country, at: Vec2) -> Size? {
-  nearest = try country.sites.min_by(site => (site.at - at).length())
-  if (nearest.at - at).length() >= site_spacing { return none }
-  country.sites.find_where(site => site.at == nearest.at)
+  nearest = try country.sites.find_min_by(site => (site.at - at).length())
+  if (country.sites[nearest].at - at).length() >= site_spacing { none } else { nearest }
 }
 
 pub fn miles_outside(country: Country, wire: Wire, at: Vec2) -> F32 {
