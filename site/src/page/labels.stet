@@ -1,6 +1,5 @@
 // The words on the map: each site's price and name, any shortage, whether it gains from
 // the student's changes, and which lines are full.
-import browser
 import shading { Rgb, Vec2, direction, vec2, white }
 import ../land/sites { Site }
 import ../scene/camera { Camera }
@@ -12,7 +11,7 @@ import ./nudges { step_aside }
 import ./rects { Rect }
 import ./selection
 import ./session
-import ./tools { LabelPart }
+import ./tools
 import ./unmet_tags
 import ./words { dollars }
 
@@ -75,24 +74,6 @@ view Quote(camera: Camera, at: Vec2, words: Str) {
   >
     {words}
   </span>
-}
-
-// The price or the name that's on top, this many pixels from the map's corner. It goes by what the
-// browser has drawn, since that depends on the font, and a name may be hidden.
-pub fn part_at(x: F64, y: F64) -> LabelPart? {
-  map = document.element(".labels").get_bounding_client_rect()
-  (across, down) = (map.x + x, map.y + y)
-  label = try document.query_selector_all(".labels .site")
-    .last_where(site => has_point(site, across, down))
-  LabelPart {
-    site: try label.get_attribute("data-site"),
-    is_name: label.query_selector_all(".name").any(name => has_point(name, across, down)),
-  }
-}
-
-fn has_point(element: Element, x: F64, y: F64) -> Bool {
-  box = element.get_bounding_client_rect()
-  box.left <= x < box.right and box.top <= y < box.bottom
 }
 
 // The pointer goes through a label to the map, which asks `part_at`. The keyboard can press it.

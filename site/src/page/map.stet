@@ -7,11 +7,13 @@ import extra/gestures
 import ../scene/camera { Camera }
 import ../scene/scene { Scene, Subject }
 import ./clock
+import ./label_parts { part_at }
 import ./labels { Labels }
+import ./pressing { Pointer }
 import ./projector { Strip }
 import ./scrolling
 import ./session
-import ./tools { Pointer }
+import ./tools
 
 // How far a mouse or a finger may miss by, in pixels.
 const mouse_slack: F32 = 6
@@ -76,7 +78,7 @@ fn fit_to(canvas: HTMLCanvasElement) {
 fn point_to(x: F64, y: F64, slack_pixels: F32) {
   (at, slack) = (@camera.to_map(x, y), slack_pixels / @camera.pixels_per_mile())
   tools.point(
-    if @camera.shows(at, slack) { Pointer { at, slack, label: labels.part_at(x, y) } } else { none }
+    if @camera.shows(at, slack) { Pointer { at, slack, label: part_at(x, y) } } else { none }
   )
 }
 
@@ -101,10 +103,12 @@ fn move(event: PointerEvent) {
   }
 }
 
-// A finger that only came to stop a scroll mustn't cut or build.
 fn lift(event: PointerEvent) {
-  may_tap = tools.tool == :string or not scrolling.was_caught
-  if @pointers.lift(event) and may_tap { tools.tap() } else { tools.release() }
+  if @pointers.lift(event) {
+    tools.tap(stops_a_scroll: scrolling.was_caught)
+  } else {
+    tools.release()
+  }
 }
 
 // A tap may scroll the page to a card, and the click that a browser sends after it would press

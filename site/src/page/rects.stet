@@ -18,7 +18,8 @@ pub fn Rect.middle(self) -> (F64, F64) { (F64(@x + @width / 2), F64(@y + @height
 
 pub fn Rect.moved(self, step: (Int, Int)) -> Rect {
   // The tags' claims call this too, so it has to be right for them to say anything.
-  claim (result.x - @x, result.y - @y) == step and (result.width, result.height) == (@width, @height)
+  claim (result.x - @x, result.y - @y) == step
+    and (result.width, result.height) == (@width, @height)
 
   Rect { ..self, x: @x + step.0, y: @y + step.1 }
 }

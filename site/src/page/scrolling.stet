@@ -1,23 +1,31 @@
 // A page coasts after a swipe, and the finger that lands to stop it looks just like a tap.
 import browser
 
-// Whether the latest finger landed during a scroll, and so is no tap.
-pub var was_caught = false
+// How the page was when the latest finger landed. Not every browser tells of a scroll's end, so
+// it's only `maybe_moving` until that scroll has been heard of after the landing too.
+type Landing = still | maybe_moving | moving
 
-var is_moving = false
-var landed_on_the_move = false
+var landing = Landing.still
+
+// Whether a scroll has begun, and hasn't been heard to end.
+var is_scrolling = false
+
+// Whether the latest finger landed during a scroll, and so is no tap.
+pub live was_caught = @landing == :moving
 
 task watch {
-  document.on_pointerdown(
-    event => (@landed_on_the_move, @was_caught) =
-      (@is_moving and event.pointer_type != "mouse", false),
-    capture: true,
-  )
-  document.on_scroll(_ => note_scroll(true), capture: true)
-  document.on_scrollend(_ => note_scroll(false), capture: true)
+  document.on_pointerdown(event => land(event.pointer_type == "mouse"), capture: true)
+  document.on_scroll(_ => hear_of_scroll(true), capture: true)
+  document.on_scrollend(_ => hear_of_scroll(false), capture: true)
   await sleep(forever)
 }
 
-// Not every browser tells of a scroll's end, so one only counts if it's heard of after the landing
-// too.
-fn note_scroll(goes_on: Bool) { (@is_moving, @was_caught) = (goes_on, @landed_on_the_move) }
+// A mouse can't stop a scroll.
+fn land(is_mouse: Bool) {
+  @landing = if @is_scrolling and not is_mouse { :maybe_moving } else { :still }
+}
+
+fn hear_of_scroll(goes_on: Bool) {
+  @is_scrolling = goes_on
+  if @landing == :maybe_moving { @landing = :moving }
+}

@@ -1,8 +1,9 @@
 // The buttons beside the map.
 import icons { Drawing, Icon }
 import ../land/sites { Kind }
+import ./pressing { Tool }
 import ./session
-import ./tools { Tool }
+import ./tools
 
 fn icon_of(kind: Kind) -> Drawing {
   match kind {

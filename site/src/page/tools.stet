@@ -1,21 +1,13 @@
-// What the pointer does on the map, which depends on the tool that's chosen.
+// The tool that's in hand, and what it does to the map. pressing.stet says what a press means.
 import shading { Vec2 }
 import ../land/country { Country }
 import ../land/maps { Start }
 import ../land/sites { Kind, Site }
 import ../scene/marks { Marks }
-import ../scene/picking { Target, cut_target_at, target_at }
 import ./draft { Draft }
+import ./pressing { Pointer, Tool, meaning_of }
 import ./selection
 import ./session
-
-pub type Tool = string | cut | build(Kind)
-
-// The price or the name of the site that's called `site`.
-pub data LabelPart { site: Text, is_name: Bool }
-
-// `slack` is how many miles the pointer may miss by, and `label` is what's drawn over its place.
-pub data Pointer { at: Vec2, slack: F32, label: LabelPart? }
 
 pub var tool = Tool.string
 var pointer: Pointer? = none
@@ -24,24 +16,15 @@ var pointer: Pointer? = none
 var anchor: Text? = none
 
 pub live is_stringing = @anchor is not none
-pub live hovered = @pointer.map(seen => target_of(session.country, @tool, seen)) else none
-
-fn target_of(country: Country, chosen: Tool, seen: Pointer) -> Target? {
-  if chosen == :string and labeled_site(country, seen) is some(j) { return :site(j) }
-  if chosen != :cut { return target_at(country, seen.at, seen.slack) }
-  if seen.label?.is_name == true { none } else { cut_target_at(country, seen.at, seen.slack) }
-}
-
-fn labeled_site(country: Country, seen: Pointer) -> Size? {
-  country.site_named(try seen.label?.site)
-}
+live meaning = meaning_of(session.country, @tool, @pointer)
+pub live hovered = @meaning.target()
 
 pub fn choose(chosen: Tool) { (@tool, @anchor) = (chosen, none) }
 
 pub fn point(seen: Pointer?) { @pointer = seen }
 
 pub fn press() {
-  if @tool == :string and @hovered is some(:site(j)) { @anchor = session.country.sites[j].name }
+  if @meaning is :choose(some(:site(j))) { @anchor = session.country.sites[j].name }
 }
 
 pub fn drop_line() { @anchor = none }
@@ -55,14 +38,16 @@ pub fn release() {
   @anchor = none
 }
 
-pub fn tap() {
+// A finger that only came to stop a scroll mustn't cut or build.
+pub fn tap(stops_a_scroll: Bool = false) {
   @anchor = none
-  match (@tool, @hovered) {
-    (:cut, some(:wire(k))) => _ = session.change((edit country) => country.cut(k))
-    (:cut, some(:site(j))) => _ = session.change((edit country) => country.demolish(j))
-    (:build(kind), _) => if @pointer is some(seen) { build(kind, seen.at) }
-    (:string, _) => selection.select(@hovered)
-    (:cut, none) => {}
+  if stops_a_scroll and @meaning.changes_the_map() { return }
+  match @meaning {
+    :nothing => {}
+    :choose(target) => selection.select(target)
+    :cut(:wire(k)) => _ = session.change((edit country) => country.cut(k))
+    :cut(:site(j)) => _ = session.change((edit country) => country.demolish(j))
+    :build(kind, at, _) => build(kind, at)
   }
 }
 
@@ -77,9 +62,7 @@ fn build(kind: Kind, at: Vec2) {
 pub live draft = find_draft(session.country, @anchor, @pointer)
 
 fn find_draft(country: Country, start: Text?, seen: Pointer?) -> Draft? {
-  end = try seen
-  at = labeled_site(country, end).map(j => country.sites[j].at) else end.at
-  Draft.toward(country, try country.site_named(try start), at)
+  Draft.toward(country, try country.site_named(try start), (try seen).line_end(country))
 }
 
 pub live quote = @draft.map(dragged => dragged.quote(session.country, session.today)) else none
