@@ -2,7 +2,7 @@
 .bar { display: flex; flex-direction: column-reverse; height: 3rem; margin-bottom: 2px; }
 .bar > * { flex: none; transition: height 0.4s; }
 .bar .part-unmet { min-height: 3px; }
-.price { height: 0.75rem; overflow: hidden; color: #0a0f1c; font-size: 0.6rem; line-height: 0.75rem; text-align: center; }
+.price.band { display: block; height: 0.75rem; padding: 0; overflow: hidden; border-radius: 0; font: inherit; font-size: 0.6rem; line-height: 0.75rem; text-align: center; }
 small { display: block; height: 0.9rem; color: var(--muted-foreground); font-size: 0.65rem; }
 
 .key { display: flex; flex-wrap: wrap; gap: 0 0.55rem; margin-left: auto; color: var(--muted-foreground); font-size: 0.72rem; }
@@ -18,9 +18,9 @@ small { display: block; height: 0.9rem; color: var(--muted-foreground); font-siz
 .part-unmet { background: #ff2442; }
 
 @media (max-width: 58rem) {
-  .price { font-size: 0.48rem; }
+  .price.band { font-size: 0.48rem; }
 }
 
 @media (max-width: 50rem) {
-  .price { height: 0.4rem; font-size: 0; }
+  .price.band { height: 0.4rem; font-size: 0; }
 }

@@ -2,7 +2,7 @@
 // and cheapest prices then. On top of it is the worst shortage at any time in the hour.
 import ../land/day
 import ../land/sites { Kind }
-import ./labels { price_color }
+import ./price_tag { PriceTag }
 import ./session
 
 const generators = Kind.all.filter(kind => kind.is_generator())
@@ -42,8 +42,7 @@ pub view DayChart() {
 
 view PriceRange(prices: List<Int>) {
   for i, price in [prices.max(), prices.min()].filter_map(found => found) key i {
-    color = price_color(price)
-    <div class="price" style.background-color="rgb({color.r} {color.g} {color.b})">"${price}"</div>
+    <PriceTag class="band" price={price}/>
   }
 }
 

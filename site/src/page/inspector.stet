@@ -3,12 +3,12 @@ import icons { Icon }
 import ../land/sites { Units, most_cost }
 import ../rules/grid { Cost }
 import ./draft { Draft }
-import ./labels { PriceTag }
+import ./price_tag { PriceTag }
 import ./prices { PriceChart }
-import ./selection
-import ./session
 import ./projector
 import ./range_input { RangeInput }
+import ./selection
+import ./session
 import ./words { dollars }
 
 // It scrolls no further than it must, so that a phone keeps as much of the map as it can.

@@ -2,7 +2,6 @@
 .pin { position: absolute; display: flex; justify-content: center; width: 0; white-space: nowrap; }
 .pin > * { flex: none; }
 
-.price { display: inline-block; padding: 0 0.35em; border-radius: 0.3em; color: #0a0f1c; font-variant-numeric: tabular-nums; }
 .site { display: flex; gap: 0; width: auto; min-height: 0; padding: 0; font: inherit; border-radius: 0.3em; color: #eef3fb; background: #0b1120d9; }
 .name { padding: 0 0.4em; }
 

@@ -1,13 +1,13 @@
 // The words on the map: each site's price and name, any shortage, whether it gains from
 // the student's changes, and which lines are full.
-import shading { Rgb, Vec2, direction, vec2, white }
+import shading { Vec2, direction, vec2 }
 import ../land/sites { Site }
 import ../scene/camera { Camera }
-import ../scene/palette
 import ../scene/tokens
 import ./full_tags
 import ./label_sizes { down_to_label, is_crowded, labels_to_avoid, text_height }
 import ./nudges { step_aside }
+import ./price_tag { PriceTag }
 import ./rects { Rect }
 import ./selection
 import ./session
@@ -141,18 +141,6 @@ view Shortages(camera: Camera) {
       "{unmet[j]} unmet"
     </strong>
   }
-}
-
-// Each channel is from 0 to 255, as CSS wants it.
-pub fn price_color(price: Int) -> Rgb {
-  palette.color(palette.level(price)).mix(white, 0.15).to_srgb() * 255
-}
-
-// A price, on the color that the map gives it.
-pub view PriceTag(price: Int) {
-  color = price_color(price)
-
-  <b class="price" style.background-color="rgb({color.r} {color.g} {color.b})">{dollars(price)}</b>
 }
 
 view Pin(camera: Camera, at: Vec2, children: view()) {

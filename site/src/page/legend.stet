@@ -1,5 +1,5 @@
 // How to read the map.
-import ./labels { PriceTag }
+import ./price_tag { PriceTag }
 
 const sample_prices: List<Int> = [0, 10, 20, 35, 60, 120, 300]
 

@@ -16,9 +16,7 @@ rect { fill: #ffffff30; }
 svg { position: absolute; top: calc(100% / 12); width: 100%; height: calc(100% * 10 / 12); overflow: visible; }
 
 /* The thumb is one hour wide, so a touch picks the hour that's under it. The drawing marks that. */
-.cursor { position: absolute; inset: 0; width: 100%; height: 100%; min-height: 0; margin: 0; padding: 0; appearance: none; border-radius: 0; background: none; cursor: ew-resize; }
-.cursor::-webkit-slider-runnable-track { height: 100%; background: none; }
-.cursor::-webkit-slider-thumb { width: calc(100cqw / 24); height: 100%; margin: 0; appearance: none; border: none; opacity: 0; }
-.cursor::-moz-range-track { background: none; }
-.cursor::-moz-range-thumb { width: calc(100cqw / 24); height: 100%; border: none; opacity: 0; }
+.cursor { min-height: 0; border-radius: 0; }
+.cursor::-webkit-slider-thumb { width: calc(100cqw / 24); opacity: 0; }
+.cursor::-moz-range-thumb { width: calc(100cqw / 24); opacity: 0; }
 .cursor:focus-visible { outline: 2px solid white; }

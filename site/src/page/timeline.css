@@ -3,10 +3,7 @@ footer { grid-area: timeline; display: grid; gap: 0.4rem; padding: 0.5rem 1rem; 
 .time { min-width: 6.4rem; font-size: 0.9rem; font-variant-numeric: tabular-nums; }
 .day { position: relative; }
 
-/* The slider lies over the chart, and only its thumb shows, as a cursor. */
-.cursor { position: absolute; inset: 0; width: 100%; height: 100%; margin: 0; padding: 0; appearance: none; background: none; cursor: ew-resize; }
-.cursor::-webkit-slider-runnable-track { height: 100%; background: none; }
-.cursor::-webkit-slider-thumb { width: 3px; height: 100%; margin: 0; appearance: none; border: none; border-radius: 2px; background: white; box-shadow: 0 0 0 1.5px #0b1120; }
-.cursor::-moz-range-track { background: none; }
-.cursor::-moz-range-thumb { width: 3px; height: 100%; border: none; border-radius: 2px; background: white; }
+/* The thumb is a thin line across the chart, at the time of day. */
+.cursor::-webkit-slider-thumb { width: 3px; border-radius: 2px; background: white; box-shadow: 0 0 0 1.5px #0b1120; }
+.cursor::-moz-range-thumb { width: 3px; border-radius: 2px; background: white; }
 .segmented > span { align-self: center; padding: 0 0.5rem; color: var(--muted-foreground); font-style: italic; }
