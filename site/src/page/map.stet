@@ -8,7 +8,7 @@ import ../scene/camera { Camera }
 import ../scene/scene { Scene, Subject }
 import ./clock
 import ./label_parts { part_at }
-import ./labels { Labels }
+import ./overlay { Overlay }
 import ./pressing { Pointer }
 import ./projector { Strip }
 import ./scrolling
@@ -171,7 +171,7 @@ pub view IslandMap() {
       ></canvas>
       if projector.is_map_only { <Strip/> }
       <Sight/>
-      <Labels camera={@camera}/>
+      <Overlay camera={@camera}/>
       if @has_gpu == false {
         <p class="no-gpu" role="alert">"The map needs a browser that has WebGPU."</p>
       }
