@@ -170,7 +170,7 @@ rule out a panic, as on numbers far larger than the page allows.
   than their size. A generator offers no more than its size, at its own cost, and all of it unless
   it's a wind or solar farm.
 
-**Who gains** (rules/gains.stet and land/day.stet):
+**Who gains** (rules/tally.stet and land/gains.stet):
 
 - Over the day's 24 markets, each site gains the rise in its profit and the fall in its bill, with
   unmet units billed at $300. A site earns nothing on a side that lacks it. The lines together gain
@@ -197,7 +197,7 @@ disc too. For a place that's on a disc, it always picks a site whose disc that i
 what a near miss takes, and the names that it leaves alone are only tested. The proof takes the sizes of
 the discs and the lines from the code that draws them.
 
-**The map's tags** (page/tags.stet and page/full_tags.stet) each try a few spots nearby, to keep off
+**The map's tags** (page/unmet_tags.stet, page/nudges.stet and page/full_tags.stet) each try a few spots nearby, to keep off
 the sites' labels.
 
 - "Unmet" tags never overlap each other, and lie wholly on any map that has room for one. One is only

@@ -1,5 +1,6 @@
 import shading { vec2 }
-import ./day { Gains, forecast, gains }
+import ./day { forecast }
+import ./gains { Gains }
 import ./likeness { are_alike, have_same_works }
 import ./maps { Start }
 import ./weather { Wind }
@@ -99,7 +100,7 @@ test "after any changes, every unit that's wanted is made or unmet" (
 }
 
 fn gains_of(country: Country, wind: Wind) -> Gains {
-  gains(forecast(country.baseline_side(), 0, wind), forecast(country, 0, wind))
+  Gains.between(forecast(country.baseline_side(), 0, wind), forecast(country, 0, wind))
 }
 
 // Whether the totals are hidden, the totals and the lines' gain, and each site that gains or loses.

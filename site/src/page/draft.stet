@@ -2,6 +2,7 @@
 import shading { Vec2 }
 import ../land/country { Country, explain }
 import ../land/day { Forecast }
+import ../land/gains { saving_with }
 import ../scene/picking { site_near }
 import ./words { dollars }
 
@@ -41,5 +42,5 @@ pub fn Draft.quote(self, country: Country, today: Forecast) -> Text? {
   var strung = copy country
   @add_to(edit strung) catch refusal { return explain(refusal) }
   upkeep = strung.copper_upkeep() - country.copper_upkeep()
-  "Saves {dollars(today.saving_with(strung))} today, for {dollars(upkeep)}"
+  "Saves {dollars(saving_with(strung, today))} today, for {dollars(upkeep)}"
 }

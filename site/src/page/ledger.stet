@@ -3,7 +3,7 @@
 import fields
 import extra/data_table { Table }
 import ../land/country { Country }
-import ../land/day { Gains }
+import ../land/gains { Gains }
 import ../land/likeness { are_alike, have_same_works, start_like }
 import ./session
 import ./words { dollars, signed_dollars }

@@ -4,6 +4,7 @@ import extra/undo { History }
 import widgets/toasts
 import ../land/country { Country, Refusal, explain }
 import ../land/day
+import ../land/gains { Gains }
 import ../land/maps { Start }
 import ../land/sites { Setting }
 import ./clock
@@ -23,7 +24,7 @@ pub live baseline = @country.baseline()
 // The other side of "Who gains". The baseline's sites have their own numbers in it.
 live baseline_side = @country.baseline_side()
 pub live baseline_today = day.forecast(@baseline_side, clock.day, clock.wind)
-pub live gains = day.gains(@baseline_today, @today)
+pub live gains = Gains.between(@baseline_today, @today)
 
 // ## Changing the country
 
