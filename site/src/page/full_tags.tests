@@ -3,7 +3,6 @@ import test_tabs { BoundingBox, BrowserTab, css }
 import ../land/maps { Start }
 import ../land/weather { Weather, Wind }
 import ./label_sizes { labels_to_avoid }
-import ./words
 import ./steps { canvas, is_inside, island_with, drag, open_paused, pixel_of, place_of, switch_to }
 
 fn open_island(is_projector: Bool) -> BrowserTab {
@@ -60,7 +59,7 @@ test "after any one new strand on the island, no Full tag covers another or a la
   for later in 0..sites.size {
     for earlier in 0..later {
       country = island_with(sites[earlier].name, sites[later].name)
-      full = words.bottlenecks(country.market(weather)).map(k => country.wires[k])
+      full = country.market(weather).bottlenecks().map(k => country.wires[k])
       for (map_width, map_height) in rooms {
         camera = Camera(map_width, map_height).unpanned()
         labels = labels_to_avoid(sites, camera)
@@ -91,7 +90,7 @@ test "those sizes are the page's, and it draws each tag within the room that it'
 
   drag(tab, place_of("Sealsand"), place_of("Eastleigh"))
   country = island_with("Sealsand", "Eastleigh")
-  full = words.bottlenecks(country.market(Weather.new(16))).map(k => country.wires[k])
+  full = country.market(Weather.new(16)).bottlenecks().map(k => country.wires[k])
   camera = Camera(map.width, map.height)
   spots = place(country, full, camera.unpanned(), labels_to_avoid(country.sites, camera.unpanned()))
   (left, top) = (map.x + camera.placement.x, map.y + camera.placement.y)

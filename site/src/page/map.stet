@@ -10,9 +10,10 @@ import ./clock
 import ./label_parts { part_at }
 import ./overlay { Overlay }
 import ./pressing { Pointer }
-import ./projector { Strip }
+import ./projector
 import ./scrolling
 import ./session
+import ./strip { Strip }
 import ./tools
 
 // How far a mouse or a finger may miss by, in pixels.

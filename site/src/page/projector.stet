@@ -1,8 +1,6 @@
 // "Map only", which puts the rest of the page away so that a class can read the map.
 import ./clock
-import ./headline { Supply }
 import ./session
-import ./timeline { TimeAndSpeed }
 import ./tools
 
 pub var is_map_only = false
@@ -26,18 +24,4 @@ pub fn set_map_only(is_wanted: Bool) {
 
 pub view MapOnlyButton() {
   <button id="map-only" class="small" on.click={set_map_only(true)}>"Map only"</button>
-}
-
-// Unmet demand is always shown, and its town may be out of sight, so the strip stands in for the
-// bar.
-pub view Strip() {
-  <div class="strip">
-    <div class="controls">
-      <TimeAndSpeed/>
-      <button id="show-everything" class="small" on.click={set_map_only(false)}>
-        "Show everything"
-      </button>
-    </div>
-    if session.market.has_shortage() { <Supply/> }
-  </div>
 }

@@ -9,11 +9,10 @@ import ./pin { Pin }
 import ./rects { Rect }
 import ./session
 import ./unmet_tags
-import ./words
 
 // A tag by each line that splits the price. `labels` are where `unpanned` would show them.
 pub view FullTags(camera: Camera, unpanned: Camera, labels: List<Rect>) {
-  live full = words.bottlenecks(session.market).map(k => session.country.wires[k])
+  live full = session.market.bottlenecks().map(k => session.country.wires[k])
   live spots = full_tags.place(session.country, @full, unpanned, labels)
 
   for i, wire in @full key (wire.from, wire.to) {

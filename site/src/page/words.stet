@@ -10,22 +10,13 @@ pub fn signed_dollars(amount: Int) -> Text {
   "{if amount > 0 { "+" } else { "" }}{dollars(amount)}"
 }
 
-pub fn bottlenecks(market: Market) -> List<Size> {
-  claim every k in result { k < market.grid.lines.size }
-  claim every k, line in market.grid.lines {
-    result.has(k) == (market.price(line.from) != market.price(line.to))
-  }
-
-  List.filled_by(market.grid.lines.size, k => Size(k)).filter(k => market.is_bottleneck(k))
-}
-
 pub fn headline(country: Country, market: Market) -> Text {
   prices = market.offers.map(offer => offer.price)
   (some(lowest), some(highest)) = (prices.min(), prices.max())
     else return "Build a town and a generator, and string a line between them."
 
   span = "from {dollars(lowest)} to {dollars(highest)}"
-  match bottlenecks(market) {
+  match market.bottlenecks() {
     [] if lowest == highest => "One price everywhere: {dollars(lowest)}."
     [] => "Prices run {span}, in places that no line joins."
     [k] => "One full line splits the country: {both_ends(country, market, k)}."

@@ -128,6 +128,14 @@ pub fn Market.is_bottleneck(self, k: Size) -> Bool {
   @price(@grid.lines[k].from) != @price(@grid.lines[k].to)
 }
 
+// The numbers of the lines that split the price.
+pub fn Market.bottlenecks(self) -> List<Size> {
+  claim every k in result { k < @grid.lines.size }
+  claim every k, line in @grid.lines { result.has(k) == (@price(line.from) != @price(line.to)) }
+
+  List.filled_by(@grid.lines.size, k => Size(k)).filter(k => @is_bottleneck(k))
+}
+
 // Adds one unit to a junction's demand, and takes up its offer.
 pub fn Market.add_unit(edit self, junction: Size) {
   require junction < @demands.size
