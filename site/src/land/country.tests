@@ -193,7 +193,7 @@ test "the account is the same whichever way the lines were strung, and empty if 
   if is_hidden { expect totals == [0, 0, 0, 0, 0] and sites.is_empty() }
 }
 
-test "a site that a student built leaves no ruin" {
+test "a site that a student builds and demolishes leaves no trace" {
   var country = Start.two_towns.country()
   country.string(tarn, country.build(:coal, vec2(40, 50)))
   country.demolish(5)

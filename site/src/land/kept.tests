@@ -45,7 +45,7 @@ test "every map that a student makes comes back" (start: Start, moves: List<Move
   expect read_back(KeptMap.of(country)) == country
 }
 
-test "a map comes back with a name that's out of turn, and a site on a ruin's ground" {
+test "a map comes back with a name that's out of turn, and a site where a demolished one stood" {
   var country = Start.two_towns.country()
   _ = country.build(:town, vec2(40, 50))
   country.demolish(2)

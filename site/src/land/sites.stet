@@ -17,7 +17,10 @@ pub table Kind | label: Str        | cost: Cost | size: Units | upkeep: Size {
   oil          | "Oil station"     | 120        | 10          | 100
 }
 
-pub type Units = Int where 0 <= it <= 80
+// The largest that a town or a generator can be.
+pub const most_units = 80
+
+pub type Units = Int where 0 <= it <= most_units
 
 // `size` is a town's peak demand or a generator's full capacity, and `cost` is for each unit made.
 pub data Site { name: Text, kind: Kind, at: Vec2, size: Units, cost: Cost }

@@ -1,6 +1,6 @@
 // Describes what's selected, and has the controls that change it.
 import icons { Icon }
-import ../land/sites { Units, most_cost }
+import ../land/sites { Units, most_cost, most_units }
 import ../rules/grid { Cost }
 import ./draft { Draft }
 import ./price_tag { PriceTag }
@@ -68,7 +68,7 @@ view SiteCard(j: Size) {
       label={if site.kind == :town { "Peak demand" } else { "Capacity" }}
       amount={site.size}
       shown="{site.size}"
-      most={80}
+      most={most_units}
       on.slide={resize(value)}
     />
   }
@@ -126,7 +126,7 @@ view Joiner(j: Size) {
 
   fn join() {
     to = @target else return
-    _ = session.change((edit country) => country.string(j, to))
+    session.change((edit country) => country.string(j, to))
   }
 
   <div class="buttons">
@@ -141,7 +141,7 @@ view Joiner(j: Size) {
       }
     </select>
     <button class="small" disabled={@target is none} on.click={join()}>"String"</button>
-    <button class="small" on.click={_ = session.change((edit country) => country.demolish(j))}>
+    <button class="small" on.click={session.change((edit country) => country.demolish(j))}>
       "Demolish"
     </button>
   </div>
@@ -160,11 +160,11 @@ view WireCard(k: Size) {
   <div class="buttons">
     <button
       class="small"
-      on.click={_ = session.change((edit country) => country.string(wire.from, wire.to))}
+      on.click={session.change((edit country) => country.string(wire.from, wire.to))}
     >
       "Add a strand"
     </button>
-    <button class="small" on.click={_ = session.change((edit country) => country.cut(k))}>
+    <button class="small" on.click={session.change((edit country) => country.cut(k))}>
       "Take one off"
     </button>
   </div>

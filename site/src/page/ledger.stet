@@ -34,8 +34,8 @@ fn parties(country: Country, found: Gains) -> List<Party> {
 
 fn role_of(name: Str, country: Country) -> Text {
   if country.site_named(name) is some(j) { return country.sites[j].kind.name }
-  ruin = country.baseline_sites.first_where(site => site.name == name) else panic("no such site")
-  "{ruin.kind.name}, demolished"
+  gone = country.baseline_sites.first_where(site => site.name == name) else panic("no such site")
+  "{gone.kind.name}, demolished"
 }
 
 pub view Ledger() {
@@ -69,14 +69,14 @@ view Baseline() {
     <button
       class="small"
       disabled={@is_at_baseline}
-      on.click={_ = session.change((edit country) => country.judge_from_here())}
+      on.click={session.change((edit country) => country.judge_from_here())}
     >
       "Judge from here"
     </button>
     <button
       class="small"
       disabled={@is_at_baseline}
-      on.click={_ = session.change((edit country) => country.back_to_baseline())}
+      on.click={session.change((edit country) => country.back_to_baseline())}
     >
       "Back to baseline"
     </button>

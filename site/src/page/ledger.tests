@@ -239,7 +239,7 @@ test "whatever is done before and after, a demolished site reads as one that's c
   expect tab.count(css(".labels .site")) == twin.sites.size - gone.size
 }
 
-test "a ruin's ground can be built on, and its loss still counts" {
+test "a demolished site's ground can be built on, and its loss still counts" {
   tab = open_page()
   demolish(tab, "Saltmarsh")
   tab.click("Gas station")
@@ -423,7 +423,7 @@ test "a new station isn't taken for the baseline's that stood on its ground" {
   expect tab.has_text(css(".inspector h2"), "Gas station") and tab.count(css(".labels .site")) == 2
 }
 
-test "judging from here forgets the ruins, and neither button moves the clock or the wind" {
+test "judging from here forgets what was demolished, and neither button moves the clock or the wind" {
   tab = open_tab("/")
   tab.type("Time of day", "1110")
   tab.click("Gale")

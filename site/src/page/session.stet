@@ -44,17 +44,16 @@ task guard_work {
   await router.ask_before_leaving("Leave, and lose your changes to the map?")
 }
 
-// Makes a change as one step that can be undone. If it's refused, this says why and returns false.
-pub fn change(make: fn(edit Country) fails Refusal) -> Bool {
+// Makes a change as one step that can be undone. If it's refused, this says why.
+pub fn change(make: fn(edit Country) fails Refusal) {
   before = copy @country
   @history.change(edit @country, make) catch refusal {
     toasts.show(explain(refusal), kind: :warning)
-    return false
+    return
   }
 
   @adjusting = none
   if @country != before { keeper.keep(@country) }
-  true
 }
 
 // A slider sends many small changes, and those in a row are undone as one.

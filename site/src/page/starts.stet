@@ -9,7 +9,7 @@ pub view Starts() {
       for start in Start.all {
         <button
           class="small"
-          on.click={_ = session.change((edit country) => country = start.country())}
+          on.click={session.change((edit country) => country = start.country())}
         >
           {start.label}
         </button>

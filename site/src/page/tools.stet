@@ -31,9 +31,7 @@ pub fn drop_line() { @anchor = none }
 
 // Ends a drag, and strings the line if there is one.
 pub fn release() {
-  if @draft is some(draft) {
-    _ = session.change((edit country) => draft.add_to(edit country))
-  }
+  if @draft is some(draft) { session.change((edit country) => draft.add_to(edit country)) }
 
   @anchor = none
 }
@@ -45,17 +43,20 @@ pub fn tap(stops_a_scroll: Bool = false) {
   match @meaning {
     :nothing => {}
     :choose(target) => selection.select(target)
-    :cut(:wire(k)) => _ = session.change((edit country) => country.cut(k))
-    :cut(:site(j)) => _ = session.change((edit country) => country.demolish(j))
+    :cut(:wire(k)) => session.change((edit country) => country.cut(k))
+    :cut(:site(j)) => session.change((edit country) => country.demolish(j))
     :build(kind, at, _) => build(kind, at)
   }
 }
 
 // A new site needs a line next, so that tool comes back.
 fn build(kind: Kind, at: Vec2) {
-  if session.change((edit country) => _ = country.build(kind, at)) {
+  newest = session.country.sites.size
+  session.change((edit country) => _ = country.build(kind, at))
+  was_built = session.country.sites.size > newest
+  if was_built {
     @tool = :string
-    selection.select(:site(session.country.sites.size - 1))
+    selection.select(:site(newest))
   }
 }
 
