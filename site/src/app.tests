@@ -68,7 +68,7 @@ fn gap_line(tab: BrowserTab) -> List<Int> {
 }
 
 // How far a pattern has slid to the right, in samples.
-fn slide(before: [Int], after: [Int]) -> Int {
+fn shift_between(before: [Int], after: [Int]) -> Int {
   shifts: List<Int> = [-4, -3, -2, -1, 0, 1, 2, 3, 4]
   shifts.min_by(
     shift => List.filled_by(12, k => (before[k + 4] - after[k + 4 + shift]).abs()).sum()
@@ -80,7 +80,7 @@ test "pulses stream from the cheap end of a line to the dear end" {
   tab = open_map()
   before = gap_line(tab)
   wait(67ms)
-  expect 1 <= slide(before, gap_line(tab)) <= 3
+  expect 1 <= shift_between(before, gap_line(tab)) <= 3
 }
 
 test "an idle line is bare copper, and only a full one has a bright rim" {

@@ -3,14 +3,7 @@ import test_tabs { BoundingBox, BrowserTab, css }
 import ../land/maps { Start }
 import ../land/weather { Weather, Wind }
 import ./label_sizes { labels_to_avoid }
-import ./steps { canvas, is_inside, island_with, drag, open_paused, pixel_of, place_of, switch_to }
-
-fn open_island(is_projector: Bool) -> BrowserTab {
-  if not is_projector { return open_paused(1280, 780) }
-  tab = open_paused(1024, 600)
-  switch_to(tab, "Map only")
-  tab
-}
+import ./steps { View, canvas, drag, is_inside, island_with, open_view, pixel_of, place_of }
 
 // Whether each "Full" tag is clear of the others and of the labels.
 fn are_readable(tab: BrowserTab) -> Bool {
@@ -30,7 +23,7 @@ fn pixels_to(tab: BrowserTab, tag: BoundingBox, from: Str, to: Str) -> F32 {
 test "a full line that crosses the main one leaves both tags readable, each by its own line"
     with test_tabs {
   set_time_limit(2m)
-  tab = open_island(each(false, true))
+  tab = open_view(each(View.desktop, View.projector))
   for (from, to) in [("Loch Dam", "Southsea"), ("Crow Cross", "Kingsmouth")] {
     drag(tab, place_of(from), place_of(to))
     expect tab.texts(css(".full")) == ["Full · 40", "Full · 40", "Full · 30", "Full · 10"]
@@ -83,10 +76,10 @@ test "after any one new strand on the island, no Full tag covers another or a la
 
 test "those sizes are the page's, and it draws each tag within the room that it's given"
     with test_tabs {
-  is_projector = each(false, true)
-  tab = open_island(is_projector)
+  (view, size) = each((View.desktop, rooms[0]), (View.projector, rooms[1]))
+  tab = open_view(view)
   map = tab.bounding_box(canvas)
-  expect (map.width.round(), map.height.round()) == rooms[if is_projector { 1 } else { 0 }]
+  expect (map.width.round(), map.height.round()) == size
 
   drag(tab, place_of("Sealsand"), place_of("Eastleigh"))
   country = island_with("Sealsand", "Eastleigh")

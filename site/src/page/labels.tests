@@ -3,7 +3,7 @@ import test_tabs { BoundingBox, BrowserTab, css, open_blank_tab, wait }
 import ../land/maps { Start }
 import ./steps {
   canvas, click_at, demolish, drag, fit_window, hold_line, is_inside, open_page, pixel_of, place_of,
-  point_at, slide, switch_to, windows,
+  point_at, slide, switch_to, whole_window, windows,
 }
 
 with test_tabs
@@ -169,7 +169,7 @@ test "in any window, the bar's blackout stays in sight as the page is scrolled" 
   tab.type("Time of day", "1110")
   for (width, height) in windows {
     fit_window(tab, width, height)
-    window = BoundingBox { x: 0, y: 0, width: F64(width), height: F64(height) }
+    window = whole_window(width, height)
     for distance in [-3000.0, 3000.0] {
       tab.scroll_by(css("footer"), 0, distance)
       wait(200ms)
@@ -231,11 +231,7 @@ test "in any window, the notice that there's no GPU is clear of the labels and t
 }
 
 test "on a small laptop, with or without touch, the full line has its tag, clear of the labels" {
-  tab = open_blank_tab()
-  if each(true, false) { tab.add_touch_screen() }
-  tab.set_frame_rate(10)
-  tab.visit("/")
-  fit_window(tab, 1024, 600)
+  tab = open_page(width: 1024, height: 600, has_touch: each(true, false))
   expect tab.texts(css(".full")) == ["Full · 30"]
 
   (map, tag) = (tab.bounding_box(canvas), tab.bounding_box(css(".full")))

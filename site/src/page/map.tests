@@ -17,11 +17,7 @@ test "the wheel zooms in on the pointer, and the labels go along" {
 }
 
 test "on a phone the page fits, a finger strings a line, and a second finger drops it" {
-  tab = open_blank_tab()
-  tab.add_touch_screen()
-  tab.resize(390, 800)
-  tab.visit("/")
-  wait(100ms)
+  tab = open_page(width: 390, height: 800, has_touch: true)
   expect not tab.overflows_horizontally(css("html"))
 
   (from, to) = (pixel_of(tab, place_of("Tarn")), pixel_of(tab, place_of("Southsea")))

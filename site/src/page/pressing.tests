@@ -3,8 +3,8 @@ import shading { vec2 }
 import test_tabs { BoundingBox, BrowserTab, css }
 import ../land/maps { Start }
 import ./steps {
-  canvas, click_at, drag, drag_finger, is_inside, net, open_card, open_paused, place_of, switch_to,
-  tap_at,
+  View, open_view, canvas, click_at, drag, drag_finger, is_inside, net, open_card, open_paused,
+  place_of, switch_to, tap_at,
 }
 
 with test_tabs
@@ -25,9 +25,9 @@ fn click_in(tab: BrowserTab, box: BoundingBox, across: F64 = 0.5, down: F64 = 0.
   tab.pointer_up()
 }
 
-fn is_open(tab: BrowserTab, site: Str) -> Bool {
-  tab.texts(css(".inspector h2"))
-    .any(title => title.starts_with("$") and title.contains(" {site} "))
+// The card is there, though hidden, in "Map only".
+fn has_card(tab: BrowserTab, site: Str) -> Bool {
+  tab.count(css(".inspector select")) == 1 and tab.count(css("option[value='{site}']")) == 0
 }
 
 test "a click on a site's name or price opens its card" {
@@ -36,7 +36,7 @@ test "a click on a site's name or price opens its card" {
   for part in ["name", "price"] {
     for site in Start.island.country().sites {
       click_in(tab, box_of(tab, site.name, part))
-      expect is_open(tab, site.name)
+      expect has_card(tab, site.name) and tab.has_text(css(".inspector h2"), " {site.name} ")
     }
   }
 }
@@ -59,29 +59,11 @@ test "with Cut, a click on Southsea's name leaves the line beneath it" {
   expect tab.is_disabled("Undo")
 }
 
-type View = desktop | projector | zoomed | laptop
-
-fn open_view(view: View) -> BrowserTab {
-  tab = if view is :desktop | :zoomed { open_paused(1280, 780) } else { open_paused(1024, 600) }
-  if view == :projector { switch_to(tab, "Map only") }
-  if view == :zoomed {
-    drag(tab, vec2(70, 88), vec2(60, 80))
-    tab.scroll_by(canvas, 0, -200)
-  }
-
-  tab
-}
-
 // Each label that's wholly on the map, as the browser has drawn it, with its site's name.
 fn labels_in_sight(tab: BrowserTab) -> List<(Text, BoundingBox)> {
   (map, boxes) = (tab.bounding_box(canvas), tab.bounding_boxes(css(".site")))
   sites = Start.island.country().sites
   List.filled_by(20, j => (sites[j].name, boxes[j])).filter(((_, box)) => is_inside(box, map))
-}
-
-// The card is there, though hidden, in "Map only".
-fn has_card(tab: BrowserTab, site: Str) -> Bool {
-  tab.count(css(".inspector select")) == 1 and tab.count(css("option[value='{site}']")) == 0
 }
 
 test "in any view, a label is its site from one corner to the other, and no further" {
@@ -103,7 +85,7 @@ test "in any view, a label is its site from one corner to the other, and no furt
   }
 }
 
-test "a line can be dragged from any label, and let go on any" {
+test "a line can be dragged from any and let go on any" {
   set_time_limit(5m)
   tab = open_view(each(View.desktop, View.zoomed, View.laptop))
   labels = labels_in_sight(tab)
@@ -134,7 +116,7 @@ test "with Cut, no click on any part of any name changes anything" {
 }
 
 // A label hangs most of the way to a site that's as near as one can be, and covers its rim.
-test "where a label lies over a disc or another label, the one that's on top is pressed" {
+test "where a label lies over a disc or another the one that's on top is pressed" {
   tab = open_paused(1280, 780)
   tab.click("Bare land")
   for at in [vec2(40, 49.2), vec2(40, 40), vec2(49.2, 40)] {

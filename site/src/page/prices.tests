@@ -89,11 +89,7 @@ test "the arrow keys step through the hours, which then stop following the clock
 
 test "on a phone, a touch picks the hour that's drawn under it" {
   set_time_limit(2m)
-  tab = open_blank_tab()
-  tab.add_touch_screen()
-  tab.set_frame_rate(10)
-  tab.visit("/")
-  fit_window(tab, 320, 568)
+  tab = open_page(width: 320, height: 568, has_touch: true)
   open_card(tab, "Kingsmouth")
   width = tab.bounding_box(css(".prices svg")).width
   for hour in 0..24 {

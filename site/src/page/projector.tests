@@ -2,22 +2,13 @@ import shading { vec2 }
 import test_tabs { BoundingBox, BrowserTab, css, open_blank_tab, wait }
 import ../land/maps { Start }
 import ./steps {
-  canvas, click_at, demolish, drag, fit_window, hold_line, is_inside, label, open_page, pixel_of,
-  place_of, reading, slide, string, switch_to, view_of, whole_window, windows,
+  canvas, click_at, demolish, drag, fit_window, hold_line, is_inside, label, open_page, open_view,
+  pixel_of, place_of, reading, slide, string, switch_to, view_of, whole_window, windows,
 }
 
 with test_tabs
 
 const strip = css(".strip")
-
-// A first visit on a classroom's projector, paused at 16:00.
-fn open_classroom() -> BrowserTab {
-  tab = open_page()
-  tab.click("Pause")
-  tab.type("Time of day", "960")
-  fit_window(tab, 1024, 600)
-  tab
-}
 
 fn fills(tab: BrowserTab, width: Int, height: Int) -> Bool {
   window = whole_window(width, height)
@@ -25,7 +16,7 @@ fn fills(tab: BrowserTab, width: Int, height: Int) -> Bool {
 }
 
 test "the map fills a projector and has all its names, and the page comes back as it began" {
-  tab = open_classroom()
+  tab = open_view(:laptop)
   (began, map) = (tab.screen(), tab.bounding_box(canvas))
   expect (map.width.round(), map.height.round()) == (625.0, 366.0)
 
@@ -43,7 +34,7 @@ test "the map fills a projector and has all its names, and the page comes back a
 
 test "Tab reaches the strip, the ring and the labels, and nothing that's been put away" {
   set_time_limit(2m)
-  tab = open_classroom()
+  tab = open_view(:laptop)
   click_at(tab, place_of("Tarn"))
   switch_to(tab, "Map only")
   var reached = Set<Text>()
@@ -61,7 +52,7 @@ test "Tab reaches the strip, the ring and the labels, and nothing that's been pu
 }
 
 test "undo and redo work by the keys, and the next visit shows everything" {
-  tab = open_classroom()
+  tab = open_view(:laptop)
   drag(tab, place_of("Tarn"), place_of("Southsea"))
   switch_to(tab, "Map only")
   tab.press("control+z")
@@ -75,8 +66,7 @@ test "undo and redo work by the keys, and the next visit shows everything" {
 }
 
 test "Escape drops a line that's being dragged, and the next brings the rest back" {
-  tab = open_classroom()
-  switch_to(tab, "Map only")
+  tab = open_view(:projector)
   hold_line(tab, place_of("Tarn"), place_of("Southsea"))
   expect tab.count(css(".quote")) == 1
 
@@ -92,14 +82,14 @@ test "Escape drops a line that's being dragged, and the next brings the rest bac
 }
 
 test "with everything showing, Escape puts the tool down and leaves the focus alone" {
-  tab = open_classroom()
+  tab = open_view(:laptop)
   tab.click("Cut")
   tab.press_in("Calm", "escape")
   expect tab.attribute("String copper", "aria-pressed") == "true" and tab.is_focused("Calm")
 }
 
 test "going in picks up the copper, and a site that's clicked has its card afterward" {
-  tab = open_classroom()
+  tab = open_view(:laptop)
   tab.click("Cut")
   switch_to(tab, "Map only")
   hold_line(tab, place_of("Tarn"), place_of("Southsea"))
@@ -125,7 +115,7 @@ fn outcome_of(tab: BrowserTab, name: Str) -> Text {
 }
 
 test "the strip plays and pauses the clock, in the wind that was chosen" {
-  tab = open_classroom()
+  tab = open_view(:laptop)
   tab.click("Gale")
   tab.type("Time of day", "750")
   switch_to(tab, "Map only")
@@ -142,7 +132,7 @@ test "the strip plays and pauses the clock, in the wind that was chosen" {
 }
 
 test "going in and out from the keyboard keeps the view, and passes the focus" {
-  tab = open_classroom()
+  tab = open_view(:laptop)
   (sea, middle) = (vec2(3, 40), place_of("Crow Cross"))
   drag(tab, sea, sea + vec2(80, 50) - middle)
   tab.press_in("Aim at the map", "+")
@@ -161,10 +151,7 @@ test "going in and out from the keyboard keeps the view, and passes the focus" {
 
 test "in any window, by mouse or by finger, both buttons and the strip with its blackout are in sight" {
   set_time_limit(2m)
-  tab = open_blank_tab()
-  if each(true, false) { tab.add_touch_screen() }
-  tab.set_frame_rate(10)
-  tab.visit("/")
+  tab = open_page(has_touch: each(true, false))
   tab.type("Time of day", "1110")
   for (width, height) in windows {
     fit_window(tab, width, height)
@@ -182,7 +169,7 @@ test "in any window, by mouse or by finger, both buttons and the strip with its 
 }
 
 test "on a projector, the strip covers no site or label of the island, even in a blackout" {
-  tab = open_classroom()
+  tab = open_view(:laptop)
   drag(tab, place_of("Tarn"), place_of("Southsea"))
   if each(false, true) {
     tab.click("Calm")
@@ -201,7 +188,7 @@ test "on a projector, the strip covers no site or label of the island, even in a
 }
 
 test "the strip counts a blackout whose town is out of sight, for as long as it lasts" {
-  tab = open_classroom()
+  tab = open_view(:laptop)
   tab.type("Time of day", "1110")
   switch_to(tab, "Map only")
   expect tab.texts(css(".labels .short")) == ["1 unmet"]
@@ -217,7 +204,7 @@ test "the strip counts a blackout whose town is out of sight, for as long as it 
 
 test "going in and out changes no map, baseline, step, time, wind or price" {
   set_time_limit(2m)
-  tab = open_classroom()
+  tab = open_view(:laptop)
   string(tab, "Tarn", "Southsea")
   tab.click("Judge from here")
   slide(tab, "Saltmarsh", "Capacity", 30)
@@ -242,7 +229,7 @@ test "going in and out changes no map, baseline, step, time, wind or price" {
 }
 
 test "a clock that's running keeps its speed, in and out" {
-  tab = open_classroom()
+  tab = open_view(:laptop)
   tab.click("Fast")
   for (button, time) in [("Map only", "Day 1, 18:00"), ("Show everything", "Day 1, 20:00")] {
     tab.click(button)

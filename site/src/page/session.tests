@@ -23,7 +23,7 @@ fn asks_before_a_reload(tab: BrowserTab) -> Bool {
 }
 
 // All that the page says of its map at 18:30.
-fn reading(tab: BrowserTab) -> List<List<Text>> {
+fn evening_figures(tab: BrowserTab) -> List<List<Text>> {
   tab.type("Time of day", "1110")
   [".labels", "header:has(.supply)", ".chart", ".against", "dd", "tbody tr"].map(
     part => tab.texts(css(part))
@@ -46,10 +46,10 @@ test "a reload opens on the same map, at a first visit's time, wind and zoom" {
   open_card(tab, "Tarn")
   expect tab.is_visible("Line to East Gap")
 
-  left = reading(tab)
+  left = evening_figures(tab)
   tab.click("Two towns")
   tab.click("Undo")
-  expect not asks_before_a_reload(tab) and reading(tab) == left
+  expect not asks_before_a_reload(tab) and evening_figures(tab) == left
 }
 
 test "every kind of change is kept, and so is an undo or a redo" {
@@ -86,8 +86,8 @@ test "every kind of change is kept, and so is an undo or a redo" {
       }
     }
 
-    left = reading(tab)
-    expect not asks_before_a_reload(tab) and reading(tab) == left
+    left = evening_figures(tab)
+    expect not asks_before_a_reload(tab) and evening_figures(tab) == left
     seen.add(left)
   }
 

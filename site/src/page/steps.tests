@@ -9,31 +9,42 @@ import ../scene/tokens
 
 pub const canvas = css("canvas")
 
-// Opens the page with a real layout but no GPU, which is quick, and enough for its words.
-pub fn open_page() -> BrowserTab {
-  tab = open_blank_tab()
-  tab.resize(1280, 780)
-  tab.set_frame_rate(10)
-  tab.visit("/")
-  wait(250ms)
-
-  // Asking for a size is what moves a test to a real browser.
-  expect tab.bounding_box(canvas).width > 800
-  tab
-}
-
-// A first visit in a window of this size, paused at 16:00.
-pub fn open_paused(width: Int, height: Int, has_touch: Bool = false) -> BrowserTab {
+// A first visit, with a real layout but no GPU, which is quick, and enough for the page's words.
+pub fn open_page(width: Int = 1280, height: Int = 780, has_touch: Bool = false) -> BrowserTab {
   tab = open_blank_tab()
   if has_touch { tab.add_touch_screen() }
   tab.resize(width, height)
   tab.set_frame_rate(10)
   tab.visit("/")
+  wait(250ms)
+
+  // Asking for a size is what moves a test to a real browser.
+  expect tab.bounding_box(css("html")).width == F64(width)
+  tab
+}
+
+// The same, paused at 16:00 and scrolled to its top.
+pub fn open_paused(width: Int, height: Int, has_touch: Bool = false) -> BrowserTab {
+  tab = open_page(width: width, height: height, has_touch: has_touch)
   tab.click("Pause")
   tab.type("Time of day", "960")
   wait(250ms)
   tab.scroll_by(css("footer"), 0, -3000)
   expect tab.bounding_box(css("html")).y == 0
+  tab
+}
+
+// The ways in which a class may see the paused map. A projector has it in "Map only".
+pub type View = desktop | projector | zoomed | laptop
+
+pub fn open_view(view: View) -> BrowserTab {
+  tab = if view is :desktop | :zoomed { open_paused(1280, 780) } else { open_paused(1024, 600) }
+  if view == :projector { switch_to(tab, "Map only") }
+  if view == :zoomed {
+    drag(tab, vec2(70, 88), vec2(60, 80))
+    tab.scroll_by(canvas, 0, -200)
+  }
+
   tab
 }
 

@@ -1,5 +1,5 @@
 import test_tabs { BoundingBox, css, open_blank_tab }
-import ./steps { fit_window, is_inside, open_page, windows }
+import ./steps { fit_window, is_inside, open_page, whole_window, windows }
 
 with test_tabs
 
@@ -13,13 +13,10 @@ test "on a small laptop, Undo, Redo and all the tools are in sight" {
 
 test "in any window, by mouse or by finger, Undo and Redo show without scrolling" {
   set_time_limit(2m)
-  tab = open_blank_tab()
-  if each(true, false) { tab.add_touch_screen() }
-  tab.set_frame_rate(10)
-  tab.visit("/")
+  tab = open_page(has_touch: each(true, false))
   for (width, height) in windows[..] + List.filled_by(9, k => (900, 400 + k * 50)) {
     fit_window(tab, width, height)
-    window = BoundingBox { x: 0, y: 0, width: F64(width), height: F64(height) }
+    window = whole_window(width, height)
     for button in [tab.bounding_box("Undo"), tab.bounding_box("Redo")] {
       expect is_inside(button, tab.bounding_box(css(".tools"))) and is_inside(button, window)
     }
