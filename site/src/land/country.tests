@@ -3,6 +3,7 @@ import ./day { forecast }
 import ./gains { Gains }
 import ./likeness { are_alike, have_same_works }
 import ./maps { Start }
+import ./moves { Move, cut_off, make }
 import ./weather { Wind }
 
 // At seven in the evening the towns want all of their size.
@@ -61,39 +62,18 @@ test "every map's sites stand where a student could have built them" {
   for site in each(Start.all).country().sites { expect country.build(site.kind, site.at) succeeds }
 }
 
-type Change =
-  | string(u8, u8)
-  | cut(u8)
-  | build(Kind, u8, u8)
-  | demolish(u8)
-  | adjust(u8, Setting)
-  | judge
-  | go_back
-
-fn apply(edit country: Country, change: Change) {
-  (sites, wires) = (country.sites.size, country.wires.size)
-  match change {
-    :string(a, b) if sites > 0 and a % sites != b % sites => country.string(a % sites, b % sites)
-    :cut(k) if wires > 0 => country.cut(k % wires)
-    :build(kind, x, y) => _ = country.build(kind, vec2(F32(x) / 1.6, F32(y) / 2.6))
-    :demolish(j) if sites > 0 => country.demolish(j % sites)
-    :adjust(j, setting) if sites > 0 => country.adjust(j % sites, setting)
-    :judge => country.judge_from_here()
-    :go_back => country.back_to_baseline()
-    else => {}
-  }
+fn after_moves(start: Start, moves: [Move]) -> Country {
+  var country = start.country()
+  for move in moves { make(edit country, move) }
+  country
 }
 
 test "after any changes, every unit that's wanted is made or unmet" (
   start: Start,
-  changes: List<Change>,
+  moves: List<Move>,
   hour: u8,
 ) {
-  var country = start.country()
-  for change in changes {
-    apply(edit country, change) catch Refusal(_) {}
-  }
-
+  country = after_moves(start, moves)
   market = country.market(Weather.new(F32(hour)))
   expect market.plan.outputs.sum() + market.plan.unmet.sum() == market.demands.sum()
   expect country.shortage(Weather.new(F32(hour))) == market.plan.unmet.sum()
@@ -115,34 +95,26 @@ fn account(country: Country, wind: Wind) -> (Bool, List<Int>, Map<Text, Int>) {
 
 test "demolishing any site of any map gives the same account as cutting it off at size 0" (
   start: Start,
-  changes: List<Change>,
+  moves: List<Move>,
   victim: u8,
   wind: Wind,
 ) {
   set_time_limit(2m)
-  var country = start.country()
-  for change in changes {
-    apply(edit country, change) catch Refusal(_) {}
-  }
-
+  var country = after_moves(start, moves)
   if country.sites.is_empty() { return }
   j = victim % country.sites.size
-  var cut_off = copy country
-  while cut_off.wires.find_where(wire => wire.from == j or wire.to == j) is some(k) {
-    cut_off.cut(k)
-  }
-
-  cut_off.adjust(j, :size(0))
+  var twin = copy country
+  cut_off(edit twin, j)
   country.demolish(j)
-  expect account(country, wind) == account(cut_off, wind)
+  expect account(country, wind) == account(twin, wind)
 }
 
-// Makes the changes that leave the towns and the baseline alone.
-fn change_works(edit country: Country, changes: [Change]) {
-  for change in changes {
+// Makes the moves that leave the towns and the baseline alone.
+fn change_works(edit country: Country, moves: [Move]) {
+  for move in moves {
     var changed = copy country
-    apply(edit changed, change) catch Refusal(_) {}
-    if towns_of(changed) == towns_of(country) and change is not :judge | :go_back {
+    make(edit changed, move)
+    if towns_of(changed) == towns_of(country) and move is not :judge | :go_back {
       country = changed
     }
   }
@@ -152,8 +124,8 @@ fn towns_of(country: Country) -> List<Site> { country.sites.filter(site => site.
 
 test "the gains of two plans in turn add up to those of both at once" (
   start: Start,
-  first: List<Change>,
-  second: List<Change>,
+  first: List<Move>,
+  second: List<Move>,
   wind: Wind,
 ) {
   set_time_limit(2m)
@@ -173,15 +145,11 @@ test "the gains of two plans in turn add up to those of both at once" (
 
 test "the account is the same whichever way the lines were strung, and empty if it's hidden" (
   start: Start,
-  changes: List<Change>,
+  moves: List<Move>,
   wind: Wind,
 ) {
   set_time_limit(2m)
-  var country = start.country()
-  for change in changes {
-    apply(edit country, change) catch Refusal(_) {}
-  }
-
+  country = after_moves(start, moves)
   var restrung = copy country
   while not restrung.wires.is_empty() { restrung.cut(0) }
   for wire in country.wires.reversed() {
@@ -227,21 +195,14 @@ fn has_circle(market: Market) -> Bool {
   not arrows.is_empty()
 }
 
-test "power doesn't go round in circles" (changes: List<Change>, hour: u8) {
-  var country = Start.island.country()
-  for change in changes {
-    apply(edit country, change) catch Refusal(_) {}
-  }
-
+test "power doesn't go round in circles" (moves: List<Move>, hour: u8) {
+  country = after_moves(:island, moves)
   expect not has_circle(country.market(Weather.new(F32(hour))))
 }
 
 // Five sites with many lines among them, which makes far more rings than the island has.
 test "power doesn't go round in circles on a dense grid" (strands: [(u8, u8); 12], hour: u8) {
   var country = Country(Start.two_towns.country().sites, [])
-  for (a, b) in strands {
-    apply(edit country, :string(a, b)) catch Refusal(_) {}
-  }
-
+  for (a, b) in strands { make(edit country, :string(a, b)) }
   expect not has_circle(country.market(Weather.new(F32(hour))))
 }

@@ -1,33 +1,17 @@
 import shading { vec2 }
-import ./sites { Kind, Units }
+import ./moves { Move, make }
 import ./weather { Weather }
 
-type Dollars = Int where 0 <= it <= 200
-
-// What a student can do. A place has all the digits that a pointer's might.
-type Move =
-  | string(u8, u8)
-  | cut(u8)
-  | build(Kind, u16, u16)
-  | demolish(u8)
-  | resize(u8, Units)
-  | set_cost(u8, Dollars)
-  | judge
-
-fn make(edit country: Country, move: Move) {
-  (count, lines) = (country.sites.size, country.wires.size)
+// Makes a move as far as the cards allow. A pylon has no slider, and a town has none for its cost.
+fn make_on_the_page(edit country: Country, move: Move) {
+  kinds = country.sites.map(site => site.kind)
   match move {
-    :build(kind, x, y) => _ = country.build(kind, vec2(F32(x % 997) / 6.23, F32(y % 991) / 9.91))
-    :judge => country.judge_from_here()
-    _ if count == 0 => {}
-    :string(a, b) if a % count != b % count => country.string(a % count, b % count)
-    :cut(k) if lines > 0 => country.cut(k % lines)
-    :demolish(j) => country.demolish(j % count)
-    :resize(j, size) if country.sites[j % count].kind != :pylon =>
-      country.adjust(j % count, :size(size))
-    :set_cost(j, cost) if country.sites[j % count].kind.is_generator() =>
-      country.adjust(j % count, :cost(cost))
-    else => {}
+    :resize(_, _) | :set_cost(_, _) if kinds.is_empty() => {}
+    :resize(j, _) => if kinds[j % kinds.size] != :pylon { make(edit country, move) }
+    :set_cost(j, cost) => if kinds[j % kinds.size].is_generator() {
+      make(edit country, :set_cost(j, min(cost, 200)))
+    }
+    else => make(edit country, move)
   }
 }
 
@@ -38,10 +22,7 @@ fn read_back(kept: KeptMap) -> Country? {
 test "every map that a student makes comes back" (start: Start, moves: List<Move>) {
   var country = start.country()
   expect read_back(KeptMap.of(country)) == country
-  for move in moves {
-    make(edit country, move) catch Refusal(_) {}
-  }
-
+  for move in moves { make_on_the_page(edit country, move) }
   expect read_back(KeptMap.of(country)) == country
 }
 
@@ -173,12 +154,10 @@ test "whatever is added to what's kept, reading it never panics" (extra: Layout)
 
 // ## Maps that were kept before there were baselines
 
-// Makes a move, and keeps `all_sites` as that version did. It had no way to judge from here.
+// Makes a move, and keeps `all_sites` as that version did. It had no baseline to set or go
+// back to.
 fn make_as_before(edit country: Country, edit all_sites: List<Site>, move: Move) {
-  if move is not :judge {
-    make(edit country, move) catch Refusal(_) {}
-  }
-
+  if move is not :judge | :go_back { make_on_the_page(edit country, move) }
   for edit site in all_sites {
     if country.site_named(site.name) is some(j) {
       site = copy country.sites[j]

@@ -1,9 +1,11 @@
+import json
 import random { Rng }
 import shading { vec2 }
 import test_tabs { BrowserTab, css, open_tab }
 import ../land/country { Country }
+import ../land/kept { KeptMap }
 import ../land/maps { Start }
-import ../land/sites { Units }
+import ../land/moves { Move, cut_off }
 import ../land/weather { Wind }
 import ./steps {
   amounts, click_at, cut, demolish, drag, earnings, fit_window, go_to_tomorrow, island_with,
@@ -41,19 +43,38 @@ test "a line that nobody needs is a loss" {
   expect tab.is_visible("Nobody's bill or profit changes.")
 }
 
-// Reads back the saving, every row of the table, and the marks on the map.
-fn expect_gains(tab: BrowserTab, before: Country, after: Country, day: Int, wind: Wind) {
+fn rows(tab: BrowserTab) -> List<Text> { tab.texts(css("tbody tr")) }
+
+// Reads back the totals, every row of the table, and the marks on the map. The sites that are
+// `gone` have been demolished on the page, and only cut off in `after`.
+fn expect_gains(
+  tab: BrowserTab,
+  before: Country,
+  after: Country,
+  day: Int,
+  wind: Wind,
+  gone: Set<Text> = Set(),
+) {
   (was, now) = (takings(before, day, wind), takings(after, day, wind))
-  var rows: List<(Text, Int)> = [("The lines rent", now.lines - was.lines)]
+  var all: List<(Text, Int)> = [("The lines rent", now.lines - was.lines)], marks = List<Text>()
   for j, site in after.sites {
-    rows.push(("{site.name} {site.kind.name}", now.sites[j] - was.sites[j]))
+    (gain, is_gone) = (now.sites[j] - was.sites[j], gone.has(site.name))
+    all.push(("{site.name} {site.kind.name}{if is_gone { ", demolished" } else { "" }}", gain))
+    if gain != 0 and not is_gone {
+      marks.push(if gain > 0 { "+" } else { "−" })
+    }
   }
 
-  expect amounts(tab, "dd")[0] == was.spent - now.spent
-  expect tab.texts(css("tbody tr")).sorted()
-    == rows.filter(row => row.1 != 0).map(((who, gain)) => "{who} {signed_dollars(gain)}").sorted()
-  expect tab.texts(css(".outcome")).map(mark => mark == "+")
-    == rows[1..].filter(row => row.1 != 0).map(row => row.1 > 0)
+  (saving, copper) = (was.spent - now.spent, after.copper_upkeep() - before.copper_upkeep())
+  stations = after.station_upkeep() - before.station_upkeep()
+  expect amounts(tab, "dd")
+    == if after == before { [] } else { [saving, copper, stations, saving - copper - stations] }
+  expect rows(tab) == all
+    .filter(row => row.1 != 0)
+    .sorted_by(row => (-row.1, row.0[..]))
+    .map(((who, gain)) => "{who} {signed_dollars(gain)}")
+  expect amounts(tab, ".gain").sum() == saving and tab.texts(css(".outcome")) == marks
+  expect tab.count(css(".labels .site")) == after.sites.size - gone.size
 }
 
 test "every party's gain is for the day and the wind that the clock shows" {
@@ -66,7 +87,7 @@ test "every party's gain is for the day and the wind that the clock shows" {
       tab.click(wind.label)
       expect tab.has_text(css(".time"), "Day {day + 1},")
       expect_gains(tab, Start.island.country(), island_with("Tarn", "Southsea"), day, wind)
-      seen.add(tab.texts(css("tbody tr")))
+      seen.add(rows(tab))
     }
 
     go_to_tomorrow(tab)
@@ -88,9 +109,14 @@ test "a town that's built or changed is so on both sides, and a generator only o
   tab.type("Cost of a unit", "90")
   drag(tab, place_of("Tarn"), place_of("Southsea"))
   string(tab, "Ashby", "Sealsand")
+
+  // A click lands on a whole pixel, and the copper's upkeep goes by just where that was.
+  kept = json.decode<KeptMap>(tab.stored(:local, "map") else panic("nothing was kept"))
+  ashby = kept.map.sites.last()?.at else panic("nothing was built")
+  expect (ashby - vec2(26, 82)).length() < 0.25
   var countries = [Start.island.country(), island_with("Tarn", "Southsea")]
   for edit country in countries {
-    _ = country.build(:town, vec2(26, 82))
+    _ = country.build(:town, ashby)
     country.adjust(11, :size(60))
   }
 
@@ -109,8 +135,6 @@ test "cutting one of the map's own lines is a loss, less its upkeep" {
   totals = amounts(tab, "dd")
   expect totals[0] < 0 and totals[1..] == [-2419, 0, totals[0] + 2419]
 }
-
-fn rows(tab: BrowserTab) -> List<Text> { tab.texts(css("tbody tr")) }
 
 test "demolishing West Gap is a loss, and one strand across the gap only wins some of it back" {
   tab = open_tab("/")
@@ -143,18 +167,8 @@ test "a demolished town wants nothing on either side, and so isn't listed" {
   expect not rows(tab).any(row => row.contains("Kingsmouth"))
 }
 
-// What a demolition has to read as: the site still stands, with no strands and a size of 0.
-fn cut_off(edit country: Country, j: Size) {
-  while country.wires.find_where(wire => wire.from == j or wire.to == j) is some(k) {
-    country.cut(k)
-  }
-
-  country.adjust(j, :size(0))
-}
-
-type Move = demolish(u8) | string(u8, u8) | cut(u8) | resize(u8, Units)
-
-// Makes a move on the page, and on a twin of its map in which nothing is ever demolished.
+// Makes a move on the page, and on a twin of its map in which nothing is ever demolished. It
+// knows the four kinds that `any_move` draws.
 fn play(tab: BrowserTab, edit twin: Country, edit gone: Set<Text>, move: Move) {
   standing = twin.sites.filter(site => not gone.has(site.name)).map(site => site.name)
   numbers = standing.filter_map(name => twin.site_named(name))
@@ -171,14 +185,12 @@ fn play(tab: BrowserTab, edit twin: Country, edit gone: Set<Text>, move: Move) {
     }
     :cut(k) if not twin.wires.is_empty() => {
       wire = twin.wires[k % twin.wires.size]
-      open_card(tab, twin.sites[wire.from].name)
-      tab.click("Line to {twin.sites[wire.to].name}")
-      tab.click("Take one off")
+      cut(tab, twin.sites[wire.from].name, twin.sites[wire.to].name)
       twin.cut(k % twin.wires.size)
     }
     :resize(a, size) if twin.sites[numbers[a % count]].kind != :pylon => {
-      open_card(tab, standing[a % count])
-      tab.type(css(".slider:nth-of-type(1) input"), "{size}")
+      is_town = twin.sites[numbers[a % count]].kind == :town
+      slide(tab, standing[a % count], if is_town { "Peak demand" } else { "Capacity" }, size)
       twin.adjust(numbers[a % count], :size(size))
     }
     else => {}
@@ -217,26 +229,7 @@ test "whatever is done before and after, a demolished site reads as one that's c
     if site.kind == :town { first.adjust(j, :size(site.size)) }
   }
 
-  (was, now) = (takings(first, 0, :changing), takings(twin, 0, :changing))
-  var all: List<(Text, Int)> = [("The lines rent", now.lines - was.lines)], marks = List<Text>()
-  for j, site in twin.sites {
-    (gain, is_gone) = (now.sites[j] - was.sites[j], gone.has(site.name))
-    all.push(("{site.name} {site.kind.name}{if is_gone { ", demolished" } else { "" }}", gain))
-    if gain != 0 and not is_gone {
-      marks.push(if gain > 0 { "+" } else { "−" })
-    }
-  }
-
-  (saving, copper) = (was.spent - now.spent, twin.copper_upkeep() - first.copper_upkeep())
-  stations = twin.station_upkeep() - first.station_upkeep()
-  expect amounts(tab, "dd")
-    == if twin == first { [] } else { [saving, copper, stations, saving - copper - stations] }
-  expect rows(tab) == all
-    .filter(row => row.1 != 0)
-    .sorted_by(row => (-row.1, row.0[..]))
-    .map(((who, gain)) => "{who} {signed_dollars(gain)}")
-  expect amounts(tab, ".gain").sum() == saving and tab.texts(css(".outcome")) == marks
-  expect tab.count(css(".labels .site")) == twin.sites.size - gone.size
+  expect_gains(tab, first, twin, 0, :changing, gone: gone)
 }
 
 test "a demolished site's ground can be built on, and its loss still counts" {
