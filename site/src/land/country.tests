@@ -1,4 +1,5 @@
 import shading { vec2 }
+import ./by_name
 import ./day { forecast }
 import ./gains { Gains }
 import ./likeness { are_alike, have_same_works }
@@ -10,10 +11,10 @@ import ./weather { Wind }
 const windy_evening = Weather.new(19, wind: :gale)
 const calm_evening = Weather.new(19, wind: :calm)
 
-// In the two towns, these are the numbers of the towns, and of the line between them.
-const tarn = 2
-const kingsmouth = 3
-const link = 2
+const two_towns = Start.two_towns.country()
+const tarn = by_name.site(two_towns, "Tarn")
+const kingsmouth = by_name.site(two_towns, "Kingsmouth")
+const link = by_name.line(two_towns, "Tarn", "Kingsmouth")
 
 fn town_prices(country: Country, weather: Weather) -> (Int, Int) {
   market = country.market(weather)
@@ -51,7 +52,7 @@ test "a site needs room, and most need land" {
 
 test "demolishing a site leaves the other lines where they were" {
   var country = Start.two_towns.country()
-  country.demolish(1)
+  by_name.demolish(edit country, "Blackpit")
   ends = country.wires.map(wire => "{country.sites[wire.from].name}-{country.sites[wire.to].name}")
   expect ends == ["Gale Head-Tarn", "Tarn-Kingsmouth", "Saltmarsh-Kingsmouth"]
   expect country.baseline() == Start.two_towns.country()
@@ -164,7 +165,7 @@ test "the account is the same whichever way the lines were strung, and empty if 
 test "a site that a student builds and demolishes leaves no trace" {
   var country = Start.two_towns.country()
   country.string(tarn, country.build(:coal, vec2(40, 50)))
-  country.demolish(5)
+  by_name.demolish(edit country, "Fox Hill")
   expect country == Start.two_towns.country()
 }
 
@@ -172,7 +173,7 @@ test "a new site doesn't get the name of one in the baseline, until that's forgo
   var country = Start.bare.country()
   _ = country.build(:gas, vec2(40, 50))
   country.judge_from_here()
-  country.demolish(0)
+  by_name.demolish(edit country, "Fox Hill")
   _ = country.build(:gas, vec2(40, 50))
   expect country.sites[0].name == "Long Acre" and not have_same_works(country, country.baseline())
   country.judge_from_here()

@@ -1,3 +1,4 @@
+import ./by_name
 import ./maps { Start }
 import ./sites { Units }
 
@@ -19,7 +20,7 @@ test "an hour's worst shortage is the most that any of its twelve markets leaves
 ) {
   set_time_limit(2m)
   var country = Start.two_towns.country()
-  country.adjust(4, :size(gas))
+  by_name.adjust(edit country, "Saltmarsh", :size(gas))
   unmet = List.filled_by(288, k => {
     country.market(Weather.new(F32(Int(day) * 288 + k) / 12, wind: wind)).plan.unmet.sum()
   })

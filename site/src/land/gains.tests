@@ -1,3 +1,4 @@
+import ./by_name
 import ./maps { Start }
 import ./weather { Wind }
 
@@ -17,7 +18,7 @@ test "another strand never makes the day dearer for the island" (
 test "a generator that one side lacks earns nothing there, however the rest are numbered" {
   whole = Start.island.country()
   var without = copy whole
-  without.demolish(12)
+  by_name.demolish(edit without, "Saltmarsh")
   (before, after) = (forecast(whole, 0, :changing), forecast(without, 0, :changing))
   (lost, won) = (Gains.between(before, after), Gains.between(after, before))
   expect (lost.saving, lost.lines) == (-95_880, 156_600)

@@ -1,4 +1,5 @@
 import shading { vec2 }
+import ./by_name
 import ./moves { Move, make }
 import ./weather { Weather }
 
@@ -29,9 +30,9 @@ test "every map that a student makes comes back" (start: Start, moves: List<Move
 test "a map comes back with a name that's out of turn, and a site where a demolished one stood" {
   var country = Start.two_towns.country()
   _ = country.build(:town, vec2(40, 50))
-  country.demolish(2)
+  by_name.demolish(edit country, "Tarn")
   _ = country.build(:town, vec2(56, 48))
-  country.demolish(4)
+  by_name.demolish(edit country, "Ashby")
   expect country.sites[4].name == "Birkdale" and read_back(KeptMap.of(country)) == country
 }
 
@@ -57,7 +58,7 @@ test "a packed map comes back, even if a packed baseline has taken as many names
 // The two towns, less Blackpit, and then a town and a pylon of the student's.
 fn lesson() -> Layout {
   var country = Start.two_towns.country()
-  country.demolish(1)
+  by_name.demolish(edit country, "Blackpit")
   _ = country.build(:town, vec2(40, 50))
   _ = country.build(:pylon, vec2(90, 8))
   Layout.of(country)
@@ -110,11 +111,23 @@ test "a site that no student could have built or set is refused, on a map or its
   ) == refused
 }
 
+fn number_in(layout: Layout, name: Str) -> Size {
+  layout.sites.find_where(site => site.name == name) else panic("no such site")
+}
+
 test "lines that no student could have strung, or sites out of order, are refused" {
   layout = lesson()
-  with_wire = [(0, 4), (0, 6), (1, 0)].map(((from, to)) => Layout {
+  (gale_head, tarn) = (number_in(layout, "Gale Head"), number_in(layout, "Tarn"))
+
+  // A new line, one to no site, and one that's there already.
+  ends = [
+    (gale_head, number_in(layout, "Ashby")),
+    (gale_head, layout.sites.size),
+    (tarn, gale_head),
+  ]
+  with_wire = ends.map(((from, to)) => Layout {
     ..layout,
-    wires: layout.wires + [Wire { from: Size(from), to: Size(to), strands: 1 }],
+    wires: layout.wires + [Wire { from, to, strands: 1 }],
   })
 
   expect with_wire.map(verdicts) == [accepted, refused, refused]
@@ -203,17 +216,18 @@ test "once all its sites have gone, only a start that had lines can be told from
 }
 
 test "an old map with a start that there never was, or a ruin that's been altered, is refused" {
-  // Blackpit goes, and then Tarn.
-  (_, kept) = kept_before(:two_towns, [:demolish(1), :demolish(1), :build(:town, 250, 500)])
+  (blackpit, tarn) = (u8(number_in(two_towns, "Blackpit")), u8(number_in(two_towns, "Tarn")))
+  (_, kept) =
+    kept_before(:two_towns, [:demolish(tarn), :demolish(blackpit), :build(:town, 250, 500)])
   var altered = copy kept
   match each(0..8) {
     0 => altered.first_wires = kept.first_wires[1..]
     1 => altered.first_wires = []
     2 => altered.all_sites = kept.sites
-    3 => altered.all_sites[1].kind = :gas
-    4 => altered.all_sites[1].cost = 201
-    5 => altered.all_sites[2].size = 20
-    6 => altered.all_sites[3].at.x += 1
+    3 => altered.all_sites[blackpit].kind = :gas
+    4 => altered.all_sites[blackpit].cost = 201
+    5 => altered.all_sites[tarn].size = 20
+    6 => altered.all_sites[number_in(two_towns, "Kingsmouth")].at.x += 1
     else => altered.all_sites += kept.all_sites
   }
 
@@ -221,7 +235,7 @@ test "an old map with a start that there never was, or a ruin that's been altere
 }
 
 test "whatever is added to an old map, reading it never panics" (extra: KeptMapV1) {
-  (_, kept) = kept_before(:two_towns, [:demolish(1)])
+  (_, kept) = kept_before(:two_towns, [:demolish(u8(number_in(two_towns, "Blackpit")))])
   for mixed in [
     extra,
     KeptMapV1 { ..extra, first_wires: kept.first_wires },

@@ -1,5 +1,6 @@
 import shading { vec2 }
 import test_tabs { css, open_tab }
+import ../land/by_name
 import ../land/maps { Start }
 import ./steps {
   click_at, demolish, drag, earnings, hold_line, label, open_card, open_page, place_of, takings,
@@ -190,7 +191,7 @@ test "each generator's profit is its own, in the clock's wind, after the sites a
   demolish(tab, "Skua Moor")
   tab.click("Gale")
   var country = Start.island.country()
-  country.demolish(1)
+  by_name.demolish(edit country, "Skua Moor")
   profits = takings(country, 0, :gale).sites
   for j, site in country.sites {
     if not site.kind.is_generator() { continue }

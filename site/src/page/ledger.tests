@@ -2,6 +2,7 @@ import json
 import random { Rng }
 import shading { vec2 }
 import test_tabs { BrowserTab, css, open_tab }
+import ../land/by_name
 import ../land/country { Country }
 import ../land/kept { KeptMap }
 import ../land/maps { Start }
@@ -117,11 +118,11 @@ test "a town that's built or changed is so on both sides, and a generator only o
   var countries = [Start.island.country(), island_with("Tarn", "Southsea")]
   for edit country in countries {
     _ = country.build(:town, ashby)
-    country.adjust(11, :size(60))
+    by_name.adjust(edit country, "Kingsmouth", :size(60))
   }
 
-  countries[1].adjust(12, :cost(90))
-  countries[1].string(20, 7)
+  by_name.adjust(edit countries[1], "Saltmarsh", :cost(90))
+  by_name.string(edit countries[1], "Ashby", "Sealsand")
   expect_gains(tab, countries[0], countries[1], 0, :changing)
 }
 
@@ -130,7 +131,7 @@ test "cutting one of the map's own lines is a loss, less its upkeep" {
   tab.click("Cut")
   click_at(tab, vec2(82, 45.5))
   var thinner = Start.island.country()
-  thinner.cut(12)
+  by_name.cut(edit thinner, "West Gap", "East Gap")
   expect_gains(tab, Start.island.country(), thinner, 0, :changing)
   totals = amounts(tab, "dd")
   expect totals[0] < 0 and totals[1..] == [-2419, 0, totals[0] + 2419]

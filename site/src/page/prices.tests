@@ -1,5 +1,6 @@
 import shading { vec2 }
 import test_tabs { BrowserTab, css, open_blank_tab, open_tab, wait }
+import ../land/by_name
 import ../land/country { Country }
 import ../land/maps { Start }
 import ../land/weather { Weather }
@@ -32,7 +33,8 @@ test "a card gives any hour's price as it was and as it is, and leaves the clock
   expect tab.is_visible("Day 1, 10:00")
 }
 
-fn calm_prices(country: Country, j: Size) -> List<Int> {
+fn calm_prices(country: Country, name: Str) -> List<Int> {
+  j = by_name.site(country, name)
   List.filled_by(
     24,
     hour => Int(country.market(Weather.new(F32(hour) + 0.5, wind: :calm)).price(j)),
@@ -47,14 +49,14 @@ test "both lines are the site's own, for today's towns and wind, though it's bee
   slide(tab, "Kingsmouth", "Peak demand", 50)
   slide(tab, "Saltmarsh", "Cost of a unit", 80)
   var before = Start.island.country()
-  before.adjust(11, :size(50))
+  by_name.adjust(edit before, "Kingsmouth", :size(50))
   var after = copy before
-  after.adjust(12, :cost(80))
-  after.demolish(4)
+  by_name.adjust(edit after, "Saltmarsh", :cost(80))
+  by_name.demolish(edit after, "Loch Dam")
 
   // East Gap takes the number of West Gap, whose prices are quite different.
   open_card(tab, "East Gap")
-  (was, now) = (calm_prices(before, 10), calm_prices(after, 9))
+  (was, now) = (calm_prices(before, "East Gap"), calm_prices(after, "East Gap"))
   for hour in 0..24 {
     expect caption_at(tab, hour)
       == "Price at {hour.zero_pad(2)}:30 was ${was[hour]} is ${now[hour]}"

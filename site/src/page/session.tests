@@ -1,6 +1,7 @@
 import json
 import shading { vec2 }
 import test_tabs { BrowserTab, css, open_blank_tab, open_tab, wait }
+import ../land/by_name
 import ../land/kept { KeptMap }
 import ./steps { amounts, click_at, demolish, drag, label, open_card, open_page, place_of, string }
 
@@ -187,8 +188,10 @@ const apology = "The kept map couldn't be read, so this is the whole island."
 test "if what's kept isn't a map that a student could make, the whole island opens and says so" {
   set_time_limit(2m)
   var towns = Start.two_towns.country()
-  towns.string(0, 4)
+  by_name.string(edit towns, "Gale Head", "Saltmarsh")
   good = json.encode(KeptMap.of(towns))
+
+  // This is how that line is written.
   line = `{"from":0,"to":4,"strands":1}`
   tab = visit_with(good)
   expect tab.count(css(".labels .site")) == 5 and not tab.is_visible(apology)
@@ -222,7 +225,7 @@ test "if what's kept isn't a map that a student could make, the whole island ope
 // The whole island with a bigger Saltmarsh, as it was written before there were baselines.
 fn old_map() -> Text {
   var made = Start.island.country()
-  made.adjust(12, :size(60))
+  by_name.adjust(edit made, "Saltmarsh", :size(60))
   (sites, wires) = (json.encode(made.sites), json.encode(made.wires))
   "\{\"sites\":{sites},\"wires\":{wires},\"all_sites\":{sites},\"first_wires\":{wires}}"
 }
@@ -242,7 +245,7 @@ test "a baseline with a town in the sea, or a line of seven strands, can't be re
   var made = Start.bare.country()
   made.string(made.build(:town, vec2(40, 50)), made.build(:gas, vec2(50, 50)))
   made.judge_from_here()
-  made.demolish(0)
+  by_name.demolish(edit made, "Ashby")
   good = json.encode(KeptMap.of(made))
   tab = visit_with(good)
   expect tab.count(css(".labels .site")) == 1 and not tab.is_visible(apology)

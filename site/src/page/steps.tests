@@ -1,6 +1,7 @@
 // Steps that the page's tests share.
 import shading { Vec2, vec2 }
 import test_tabs { BoundingBox, BrowserTab, css, open_blank_tab, wait }
+import ../land/by_name
 import ../land/country { Country }
 import ../land/maps { Start }
 import ../land/weather { Weather, Wind }
@@ -88,15 +89,17 @@ pub fn pixel_of(tab: BrowserTab, at: Vec2) -> (F64, F64) {
 // They're worked out from where two labels hang.
 pub fn view_of(tab: BrowserTab) -> (Vec2, F64) {
   (map, labels) = (tab.bounding_box(canvas), tab.bounding_boxes(css(".site")))
-  sites = Start.island.country().sites
-  (west, east) = (labels[6].x + labels[6].width / 2, labels[15].x + labels[15].width / 2)
-  scale = (east - west) / F64(sites[15].at.x - sites[6].at.x)
+  island = Start.island.country()
+  (west, east) = (by_name.site(island, "Westhaven"), by_name.site(island, "Dogger Shoal"))
+  (left, right) = (labels[west].x + labels[west].width / 2, labels[east].x + labels[east].width / 2)
+  town = island.sites[west]
+  scale = (right - left) / F64(island.sites[east].at.x - town.at.x)
   offset = vec2(
-    F32((map.x + map.width / 2 - west) / scale),
-    F32((map.y + map.height / 2 - labels[6].y) / scale) + tokens.radius(sites[6]) + 0.3,
+    F32((map.x + map.width / 2 - left) / scale),
+    F32((map.y + map.height / 2 - labels[west].y) / scale) + tokens.radius(town) + 0.3,
   )
 
-  (sites[6].at + offset, scale / min(map.width / 160, map.height / 100))
+  (town.at + offset, scale / min(map.width / 160, map.height / 100))
 }
 
 pub fn point_at(tab: BrowserTab, at: Vec2) {
@@ -186,8 +189,7 @@ pub fn go_to_tomorrow(tab: BrowserTab) {
 // The island with one more strand, between the sites of these names.
 pub fn island_with(from: Str, to: Str) -> Country {
   var country = Start.island.country()
-  (some(a), some(b)) = (country.site_named(from), country.site_named(to)) else panic("no such site")
-  country.string(a, b)
+  by_name.string(edit country, from, to)
   country
 }
 

@@ -1,4 +1,5 @@
 import test_tabs { css, wait }
+import ../land/by_name
 import ../land/country { Country }
 import ../land/maps { Start }
 import ../land/weather { Weather, Wind }
@@ -116,7 +117,7 @@ test "an hour of the chart is red just when one of its markets goes short" {
   tab.press_in(css(".site", showing: "Saltmarsh"), "enter")
   for gas in 0..=80 by 16 {
     var country = Start.island.country()
-    country.adjust(12, :size(gas))
+    by_name.adjust(edit country, "Saltmarsh", :size(gas))
     tab.type("Capacity", "{gas}")
     for wind in Wind.all {
       tab.click(wind.label)
@@ -151,7 +152,7 @@ test "the chart leaves out what's been demolished" {
   var country = Start.island.country()
   for name in ["Crow Cross", "Gale Head", "Skua Moor"] {
     demolish(tab, name)
-    country.demolish(country.site_named(name) else panic("no such site"))
+    by_name.demolish(edit country, name)
   }
 
   hours = List.filled_by(24, hour => country.market(Weather.new(0.5 + F32(hour), wind: :gale)))

@@ -1,5 +1,6 @@
 import shading { vec2 }
 import test_tabs { css }
+import ../land/by_name
 import ../land/island
 import ../land/weather { Wind }
 import ./steps {
@@ -44,7 +45,7 @@ test "a quote is for the clock's day and wind, on top of the copper that's there
   drag(tab, place_of("West Gap"), place_of("East Gap"))
   before = island_with("West Gap", "East Gap")
   var after = copy before, seen = Set<Int>()
-  after.string(8, 16)  // From Tarn to Southsea.
+  by_name.string(edit after, "Tarn", "Southsea")
   for day in 0..2 {
     for wind in Wind.all {
       tab.click(wind.label)

@@ -1,3 +1,4 @@
+import ../land/by_name
 import ../land/maps { Start }
 import ../land/weather { Weather }
 
@@ -11,9 +12,9 @@ expect paying(499, 500) == "It falls short by $1." and paying(500, 500) == "It p
 test "the headline says what splits the country" {
   var country = Start.two_towns.country()
   expect headline_of(country) == "One full line splits the country: $35 at Tarn, $60 at Kingsmouth."
-  country.cut(2)
+  by_name.cut(edit country, "Tarn", "Kingsmouth")
   expect headline_of(country) == "Prices run from $35 to $300, in places that no line joins."
-  for _ in 0..6 { country.string(3, 2) }
+  for _ in 0..6 { by_name.string(edit country, "Kingsmouth", "Tarn") }
   expect headline_of(country) == "One price everywhere: $60."
   expect headline_of(Start.bare.country()).starts_with("Build a town")
 }
@@ -21,27 +22,31 @@ test "the headline says what splits the country" {
 test "unmet demand is counted" {
   var country = Start.two_towns.country()
   expect supply(country.market(calm_evening)) == "All 70 units met"
-  country.cut(2)
+  by_name.cut(edit country, "Tarn", "Kingsmouth")
   expect supply(country.market(calm_evening)) == "Blackout: 5 of 70 units unmet"
 }
 
 test "a line's words follow its power, whichever way it was strung" {
   var country = Start.two_towns.country()
-  country.cut(2)
-  country.string(3, 2)
+  by_name.cut(edit country, "Tarn", "Kingsmouth")
+  by_name.string(edit country, "Kingsmouth", "Tarn")
   market = country.market(calm_evening)
-  expect carrying(country, market, 3) == "It carries 10 of 10 units toward Kingsmouth."
-  expect why_gap(market, 3)
+  (full, idle) =
+    (by_name.line(country, "Tarn", "Kingsmouth"), by_name.line(country, "Gale Head", "Tarn"))
+  expect carrying(country, market, full) == "It carries 10 of 10 units toward Kingsmouth."
+  expect why_gap(market, full)
     == "It's full. It buys at $35 and sells at $60, and so earns $250 an hour."
   expect headline_of(country) == "One full line splits the country: $35 at Tarn, $60 at Kingsmouth."
-  expect carrying(country, market, 0) == "It could carry 60 units, and is idle."
-  expect why_gap(market, 0) == "Both ends pay $35, so more copper here would save nothing just now."
+  expect carrying(country, market, idle) == "It could carry 60 units, and is idle."
+  expect why_gap(market, idle)
+    == "Both ends pay $35, so more copper here would save nothing just now."
 }
 
 test "a price is traced to the generator at the far end of its route" {
   country = Start.two_towns.country()
   market = country.market(calm_evening)
-  expect why_price(country, market, 0)
+  expect why_price(country, market, by_name.site(country, "Gale Head"))
     .starts_with("One more unit would come from Blackpit, for $35.")
-  expect why_price(country, market, 1) == "One more unit would be made right here, for $35."
+  expect why_price(country, market, by_name.site(country, "Blackpit"))
+    == "One more unit would be made right here, for $35."
 }

@@ -1,36 +1,41 @@
 import shading { vec2 }
+import ../land/by_name
 import ../land/maps { Start }
 import ../land/weather { Weather }
 
 const windy = Weather.new(19, wind: :gale)
 const calm = Weather.new(19, wind: :calm)
 
+const two_towns = Start.two_towns.country()
+const tarn = by_name.site(two_towns, "Tarn")
+const link = by_name.line(two_towns, "Tarn", "Kingsmouth")
+
 test "a price sweeps to its new level in a second or two" {
   country = Start.two_towns.country()
   var motion = Motion {}
   motion.step(country, country.market(windy), 0.1)
   motion.step(country, country.market(calm), 0.1)
-  expect 0 < motion.sites[2].level < palette.level(35) / 2
+  expect 0 < motion.sites[tarn].level < palette.level(35) / 2
   motion.step(country, country.market(calm), 2)
-  expect (motion.sites[2].level - palette.level(35)).abs() < 0.01
+  expect (motion.sites[tarn].level - palette.level(35)).abs() < 0.01
 }
 
 test "when a line is cut, the next doesn't take on its glow" {
   var country = Start.two_towns.country(), motion = Motion {}
   motion.step(country, country.market(windy), 0.1)
-  expect motion.wires[2].strain == 1
-  country.cut(2)
+  expect motion.wires[link].strain == 1
+  country.cut(link)
   motion.step(country, country.market(windy), 0.1)
-  expect motion.wires[2] == WireMotion { flow: 45, strain: 0 }
+  expect motion.wires[link] == WireMotion { flow: 45, strain: 0 }
 }
 
 test "when a cut is undone, the line doesn't take on the next one's pulses" {
   whole = Start.two_towns.country()
   var cut = copy whole, motion = Motion {}
-  cut.cut(2)
+  cut.cut(link)
   motion.step(cut, cut.market(windy), 0.1)
   motion.step(whole, whole.market(windy), 0.1)
-  expect motion.wires[2] == WireMotion { flow: 10, strain: 1 }
+  expect motion.wires[link] == WireMotion { flow: 10, strain: 1 }
 }
 
 // One of the maps, less some of its lines and sites.
@@ -79,7 +84,8 @@ test "new copper doesn't interrupt the sweep" {
   var country = Start.two_towns.country(), motion = Motion {}
   motion.step(country, country.market(windy), 0.1)
   before = copy motion
-  country.string(0, country.build(:pylon, vec2(70, 30)))
+  _ = country.build(:pylon, vec2(70, 30))
+  by_name.string(edit country, "Gale Head", "Fox Hill")
   motion.step(country, country.market(calm), 0)
   expect motion.sites[..5] == before.sites and motion.wires[..4] == before.wires
 }

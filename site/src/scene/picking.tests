@@ -1,11 +1,12 @@
 import shading { vec2 }
+import ../land/by_name
 import ../land/maps { Start }
 
-// Tarn is site 2, at (56, 48), and line 2 runs from there to Kingsmouth at (104, 54).
+// Tarn is at (56, 48), and a line runs from there to Kingsmouth at (104, 54).
 test "a site comes before its lines, and open ground is nothing" {
   country = Start.two_towns.country()
-  expect target_at(country, vec2(58, 48.2), 1) == :site(2)
-  expect target_at(country, vec2(80, 52), 1) == :wire(2)
+  expect target_at(country, vec2(58, 48.2), 1) == :site(by_name.site(country, "Tarn"))
+  expect target_at(country, vec2(80, 52), 1) == :wire(by_name.line(country, "Tarn", "Kingsmouth"))
   expect target_at(country, vec2(80, 53), 1) is none
   expect target_at(Start.bare.country(), vec2(80, 52), 1) is none
 }
@@ -20,7 +21,7 @@ test "a press that's exactly the slack away from a disc misses it" {
 
 test "a line's end snaps to a site wherever there's no room for a pylon" {
   country = Start.two_towns.country()
-  expect site_near(country, vec2(56, 39.1)) == 2
+  expect site_near(country, vec2(56, 39.1)) == by_name.site(country, "Tarn")
   expect site_near(country, vec2(56, 38.9)) is none
 }
 
@@ -55,12 +56,13 @@ test "Cut takes a site on its disc, and a line at every other place along that l
   }
 }
 
-// Holm Diesel is site 19, at (147, 78), and has a radius of 3.4. Its line, 23, leaves to the
-// southwest.
+// Holm Diesel is at (147, 78), and has a radius of 3.4. Its line leaves to the southwest.
 test "Cut takes whichever of a disc and a line a near miss is nearer to" {
   country = Start.island.country()
-  expect cut_target_at(country, vec2(142.5, 84), 5) == :wire(23)
-  expect cut_target_at(country, vec2(146, 82), 5) == :site(19)
-  expect cut_target_at(country, vec2(152, 78), 5) == :site(19)
+  (station, line) =
+    (by_name.site(country, "Holm Diesel"), by_name.line(country, "Holm Diesel", "Little Holm"))
+  expect cut_target_at(country, vec2(142.5, 84), 5) == :wire(line)
+  expect cut_target_at(country, vec2(146, 82), 5) == :site(station)
+  expect cut_target_at(country, vec2(152, 78), 5) == :site(station)
   expect cut_target_at(country, vec2(152, 78), 1) is none
 }
