@@ -1,5 +1,5 @@
 import shading { vec2 }
-import test_tabs { css, open_blank_tab, wait }
+import test_tabs { css, wait }
 import ./steps {
   canvas, click_at, drag, fit_window, label, open_page, pixel_of, place_of, point_at, view_of,
   windows,
@@ -38,6 +38,17 @@ test "with no GPU the page says so, and still shows the prices" {
   tab = open_page()
   expect tab.is_visible("The map needs a browser that has WebGPU.")
   expect label(tab, "Kingsmouth") == "$60 Kingsmouth"
+}
+
+test "in any window, the notice that there's no GPU is clear of the labels and the pointer" {
+  set_time_limit(2m)
+  tab = open_page()
+  for (width, height) in windows {
+    fit_window(tab, width, height)
+    (map, notice) = (tab.bounding_box(canvas), tab.bounding_box(css(".no-gpu")))
+    expect not tab.bounding_boxes(css(".pin > *")).any(label => label.overlaps(notice))
+    tab.point_at(canvas, map.width / 2, notice.y + notice.height / 2 - map.y)
+  }
 }
 
 const sight = "Aim at the map"

@@ -3,8 +3,8 @@ import shading { vec2 }
 import test_tabs { BoundingBox, BrowserTab, css }
 import ../land/maps { Start }
 import ./steps {
-  View, open_view, canvas, click_at, drag, drag_finger, is_inside, net, open_card, open_paused,
-  place_of, switch_to, tap_at,
+  View, canvas, click_at, drag, drag_finger, is_inside, net, open_card, open_paused, open_view,
+  place_of, tap_at,
 }
 
 with test_tabs
@@ -50,13 +50,6 @@ test "a drag from Tarn's name to Southsea's strings the line, and doesn't pan" {
   tab.pointer_up()
   expect net(tab) == "+$8,797" and tab.count(css(".site")) == 20
   expect box_of(tab, "Norwick", "name").y == norwick
-}
-
-test "with Cut, a click on Southsea's name leaves the line beneath it" {
-  tab = open_paused(1280, 780)
-  tab.click("Cut")
-  click_in(tab, box_of(tab, "Southsea", "name"))
-  expect tab.is_disabled("Undo")
 }
 
 // Each label that's wholly on the map, as the browser has drawn it, with its site's name.

@@ -1,10 +1,10 @@
 import shading { vec2 }
-import test_tabs { BrowserTab, css, open_blank_tab, open_tab, wait }
+import test_tabs { BrowserTab, css, open_tab, wait }
 import ../land/by_name
 import ../land/country { Country }
 import ../land/maps { Start }
 import ../land/weather { Weather }
-import ./steps { click_at, demolish, fit_window, open_card, open_page, place_of, slide, string }
+import ./steps { click_at, demolish, open_card, open_page, place_of, slide, string }
 
 with test_tabs
 

@@ -1,5 +1,5 @@
 import shading { vec2 }
-import test_tabs { BoundingBox, BrowserTab, css, open_blank_tab, wait }
+import test_tabs { BoundingBox, BrowserTab, css, wait }
 import ../land/maps { Start }
 import ./steps {
   canvas, click_at, demolish, drag, fit_window, hold_line, is_inside, label, open_page, open_view,

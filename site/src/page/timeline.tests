@@ -3,7 +3,9 @@ import ../land/by_name
 import ../land/country { Country }
 import ../land/maps { Start }
 import ../land/weather { Weather, Wind }
-import ./steps { amounts, demolish, drag, go_to_tomorrow, label, open_card, open_page, place_of }
+import ./steps {
+  amounts, demolish, drag, fit_window, go_to_tomorrow, label, open_card, open_page, place_of,
+}
 
 with test_tabs
 
@@ -164,4 +166,15 @@ test "the chart leaves out what's been demolished" {
   nuclear = tab.bounding_box(css(".hour:nth-child(20) .part-nuclear")).height
   gas = tab.bounding_box(css(".hour:nth-child(20) .part-gas")).height
   expect (nuclear / gas - 35.0 / 45.0).abs() < 0.02
+}
+
+test "at any width, the chart's prices fit in their hours" {
+  set_time_limit(2m)
+  tab = open_page()
+  tab.type("Time of day", "1140")
+  tab.click("Calm")
+  for width in 330..1100 by 40 {
+    fit_window(tab, width, 600)
+    expect not tab.overflows_horizontally(css(".chart .price"))
+  }
 }

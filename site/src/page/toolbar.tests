@@ -1,4 +1,4 @@
-import test_tabs { BoundingBox, css, open_blank_tab }
+import test_tabs { css }
 import ./steps { fit_window, is_inside, open_page, whole_window, windows }
 
 with test_tabs
