@@ -7,6 +7,9 @@ pub const all_nudges = List
   .filled_by(11 * 25, k => ((k % 11 - 5) * 12, (k / 11 - 12) * 6))
   .sorted_by(((across, down)) => across * across + down * down)
 
+// None of them goes further than this, either across or down.
+pub const longest_nudge = 12 * 6
+
 // ## Stepping aside, for a + or a −, and for a "Full" tag at the middle of its line
 
 // Any further, and it wouldn't be clear which site or line was meant.

@@ -3,7 +3,7 @@ import shading { vec2 }
 import ../land/sites { Site }
 import ../scene/camera { Camera }
 import ../scene/tokens
-import ./nudges { all_nudges }
+import ./nudges { all_nudges, longest_nudge }
 import ./rects { Rect, gap, is_within }
 
 const tag_width = 58
@@ -77,11 +77,37 @@ pub fn place(wanted: [Rect], map: Rect, labels: [Rect] = []) -> List<Rect?> {
 }
 
 fn free_spot(wanted: Rect, map: Rect, placed: [Rect], labels: [Rect]) -> Rect? {
+  claim if result is some(spot) {
+    not is_within(gap, spot, labels) and not is_within(gap, spot, placed)
+  }
+
+  claim if result is some(spot) {
+    spot == pushed_inside(wanted, map)
+      or any nudge in all_nudges { spot == nudged(wanted, nudge, map) }
+  }
+
+  claim if result is none {
+    every nudge in all_nudges {
+      spot = nudged(wanted, nudge, map)
+      is_within(gap, spot, labels) or is_within(gap, spot, placed)
+    }
+  }
+
+  claim result is not none
+    or is_within(gap, pushed_inside(wanted, map), labels)
+    or is_within(gap, pushed_inside(wanted, map), placed)
+
   own = pushed_inside(wanted, map)
   if own.is_clear_of(labels) and own.is_clear_of(placed) { return own }
+
+  // It only looks at those within reach, or a packed map would be slow to pan.
+  near_labels = labels.filter(label => own.is_near(label, longest_nudge + gap))
+  near_tags = placed.filter(tag => own.is_near(tag, longest_nudge + gap))
   for nudge in all_nudges {
     spot = nudged(wanted, nudge, map)
-    if spot.is_clear_of(labels) and spot.is_clear_of(placed) { return spot }
+    prove nudge.0.abs() <= longest_nudge and nudge.1.abs() <= longest_nudge
+    prove (spot.x - own.x).abs() <= longest_nudge and (spot.y - own.y).abs() <= longest_nudge
+    if spot.is_clear_of(near_labels) and spot.is_clear_of(near_tags) { return spot }
   }
 
   none
