@@ -14,6 +14,23 @@ fn open_strung() -> BrowserTab {
   tab
 }
 
+test "the first lesson in README.md runs as it's told" {
+  tab = open_paused(1280, 780)
+  expect tab.is_visible("One full line splits the country: $0 at West Gap, $60 at East Gap.")
+  expect tab.texts(css(".full")) == ["Full · 30"] and label(tab, "Tarn") == "$0 Tarn"
+
+  hold_line(tab, place_of("Tarn"), place_of("Southsea"))
+  expect tab.texts(css(".quote")) == ["Saves $11,805 today, for $3,008"]
+  tab.pointer_up()
+  expect label(tab, "Tarn") == "$10 Tarn" and net(tab) == "+$8,797"
+  expect tab.texts(css("tbody tr")).has("Tarn town −$710") and tab.count(css(".outcome")) == 15
+
+  click_at(tab, place_of("Tarn"))
+  expect tab.has_text(css(".why"), "One more unit would come from Sealsand, for $10.")
+  tab.click("Undo")
+  expect label(tab, "Tarn") == "$0 Tarn"
+}
+
 test "a strand from Tarn to Southsea touches 16 parties, which can be sorted by gain or by name" {
   tab = open_strung()
   expect tab.is_visible("4 full lines split the country, and prices run from $0 to $60.")
